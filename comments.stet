@@ -1,0 +1,1 @@
+// Turns raw livestream comments into typed pieces, and trims them to a display width.
