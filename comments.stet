@@ -1,1 +1,3 @@
 // Turns raw livestream comments into typed pieces, and trims them to a display width.
+
+import ./src/tables
