@@ -1,3 +1,4 @@
 // Turns raw livestream comments into typed pieces, and trims them to a display width.
 
-import ./src/tables
+import ./src/cleaning
+import ./src/char_tables

@@ -1,0 +1,60 @@
+import ./samples { family, keycap_one, scotland, tables }
+
+const acute = "\u{301}"
+
+test "ordinary text and emoji are left alone" {
+  text = each("", "主播好，多少钱？", "Ｈｉ there", "e\u{323}\u{302}", family, keycap_one, scotland)
+  expect clean(tables, text) == text
+}
+
+test "direction controls are removed, whatever the tables say" {
+  control = each(
+    0x61c,
+    0x200e,
+    0x200f,
+    0x202a,
+    0x202b,
+    0x202c,
+    0x202d,
+    0x202e,
+    0x2066,
+    0x2067,
+    0x2068,
+    0x2069,
+  )
+  c = Char.of(u32(control)) else panic("it's a character")
+  expect clean(Tables.new([], []), "a{c}b") == "ab"
+}
+
+test "other controls are removed" {
+  expect clean(tables, "a\u{0}\u{1b}\u{7f}\u{9b}\u{200b}b") == "ab"
+}
+
+test "a tab or a line break becomes a space" {
+  gap = each("\t", "\n", "\u{b}", "\u{c}", "\r", "\u{85}", "\u{2028}", "\u{2029}")
+  expect clean(tables, "a{gap}b") == "a b"
+}
+
+test "malformed bytes become U+FFFD" {
+  expect clean(tables, ['a', 0xff, 'b', 0xe4, 0xb8]) == "a\u{fffd}b\u{fffd}"
+  expect clean(tables, [0xed, 0xa0, 0x80]) == "\u{fffd}".repeat(3)
+}
+
+test "removing a control doesn't join the bytes around it into another" {
+  expect clean(tables, [0xe2, 0x80, 0, 0xae]) == "\u{fffd}\u{fffd}"
+}
+
+test "each character keeps its first four accents" {
+  count = each(3, 4, 5, 100)
+  kept = acute.repeat(min(count, 4))
+  expect clean(tables, "a{acute.repeat(count)}b{acute.repeat(count)}") == "a{kept}b{kept}"
+}
+
+test "a pile can't hide behind invisible characters" {
+  filler = each("\u{202e}", "\u{200b}", "\u{200c}", "\u{200d}", "\u{fe0f}", "\u{1160}", "\u{93e}")
+  expect clean(tables, "a" + "{acute}{acute}{acute}{acute}{filler}".repeat(5)).count(acute) == 4
+}
+
+test "an accent at the start is removed, since it would land on the sender's name" {
+  expect clean(tables, "{acute}\u{202e}{acute}a") == "a"
+}
