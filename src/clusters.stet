@@ -1,0 +1,130 @@
+// Groups code points into visible characters, which Unicode calls grapheme clusters (UAX #29), and
+// measures them.
+
+import ./char_tables { Category, Tables }
+
+// The columns that an emoji sequence from the tables takes.
+export const emoji_width = 2
+
+// One visible character, as a range of bytes in a cleaned comment.
+pub data Cluster {
+  start: Size,
+  end: Size,
+  width: Size,
+  // The code point that the others are attached to.
+  base: Char,
+  // Whether the base is all there is.
+  is_bare: Bool,
+  is_letter: Bool,
+}
+
+// The text has to be clean, since this leaves out Unicode's rules for controls and line breaks.
+pub fn split(tables: Tables, text: Str) -> List<Cluster> {
+  claim covers(result, text, text.size)
+
+  var clusters = List<Cluster>(), at: Size = 0
+  clusters.reserve(text.char_count())
+  while at < text.size {
+    invariant covers(clusters, text, at) and text.is_boundary(at)
+
+    cluster = cluster_at(tables, text, at)
+    clusters.push(cluster)
+    at = cluster.end
+  }
+
+  clusters
+}
+
+// The clusters follow one another with no gaps, from the start of the text to `end`.
+pub spec fn covers(clusters: [Cluster], text: Str, end: Int) -> Bool {
+  start_of(clusters, clusters.size) == end and every i, cluster in clusters {
+    cluster.start == start_of(clusters, i)
+      and cluster.start < cluster.end
+      and text.is_boundary(cluster.end)
+  }
+}
+
+// Returns the byte offset after the first `count` clusters.
+pub fn start_of(clusters: [Cluster], count: Int) -> Size {
+  require 0 <= count <= clusters.size
+
+  if count == 0 { 0 } else { clusters[count - 1].end }
+}
+
+fn cluster_at(tables: Tables, text: Str, start: Size) -> Cluster {
+  require start < text.size, text.is_boundary(start)
+  claim result.start == start and start < result.end and text.is_boundary(result.end)
+
+  // Starting as if after a prepended mark makes the first code point join, and become the base.
+  var state = State.prepended, end = start, width = 0, base = ' '
+  for c in text[start..].chars {
+    invariant start <= end <= text.size and _rest.bytes == text.bytes[end..]
+    invariant text.is_boundary(end) and (start < end or state is :prepended)
+
+    traits = tables.traits(c)
+    if not joins(state, traits.category) { break }
+    if state is :prepended { base = c }
+    state = if ends_conjunct(state, c) { :other } else { advance(state, traits.category) }
+    width += traits.width
+    end += c.utf8_size()
+  }
+
+  // A font draws a sequence that it doesn't know as its parts, side by side.
+  is_bare = end - start == base.utf8_size()
+  is_emoji = not is_bare and tables.has_emoji(text[start..end])
+  Cluster {
+    start,
+    end,
+    width: if is_emoji { emoji_width } else { width },
+    base,
+    is_bare,
+    is_letter: not is_emoji and tables.traits(base).is_letter,
+  }
+}
+
+// What a cluster ends with so far.
+type State =
+  | other
+  | prepended
+  | half_flag
+  | emoji
+  | emoji_and_joiner
+  | consonant
+  | linked_consonant
+  | hangul_lead
+  | hangul_vowel
+  | hangul_trail
+
+table joins(state: State, next: Category) -> Bool {
+  _                 | :accent or :linker or :extend or :joiner or :spacing_mark => true
+  :prepended        | _                      => true
+  :half_flag        | :regional_indicator    => true
+  :emoji_and_joiner | :pictograph            => true
+  :linked_consonant | :consonant             => true
+  :hangul_lead      | :hangul_l or :hangul_v or :hangul_lv or :hangul_lvt => true
+  :hangul_vowel     | :hangul_v or :hangul_t => true
+  :hangul_trail     | :hangul_t              => true
+  _                 | _                      => false
+}
+
+table advance(state: State, next: Category) -> State {
+  _                 | :prepend                                 => :prepended
+  :half_flag        | :regional_indicator                      => :other
+  _                 | :regional_indicator                      => :half_flag
+  _                 | :pictograph                              => :emoji
+  :emoji            | :accent or :linker or :extend            => :emoji
+  :emoji            | :joiner                                  => :emoji_and_joiner
+  _                 | :consonant                               => :consonant
+  :consonant        | :accent or :extend or :joiner            => :consonant
+  :consonant        | :linker                                  => :linked_consonant
+  :linked_consonant | :accent or :linker or :extend or :joiner => :linked_consonant
+  _                 | :hangul_l                                => :hangul_lead
+  _                 | :hangul_v or :hangul_lv                  => :hangul_vowel
+  _                 | :hangul_t or :hangul_lvt                 => :hangul_trail
+  _                 | _                                        => :other
+}
+
+// The zero-width non-joiner is the one `extend` that keeps two consonants apart.
+fn ends_conjunct(state: State, c: Char) -> Bool {
+  c == '\u{200c}' and state is :consonant | :linked_consonant
+}
