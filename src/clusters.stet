@@ -6,6 +6,10 @@ import ./char_tables { Category, Tables }
 // The columns that an emoji sequence from the tables takes.
 export const emoji_width = 2
 
+// These bounds follow from the types, and show that sums of widths can't overflow.
+const max_text_size = 1 << 48
+pub const max_width_per_byte = 255
+
 // One visible character, as a range of bytes in a cleaned comment.
 pub data Cluster {
   start: Size,
@@ -16,7 +20,7 @@ pub data Cluster {
   // Whether the base is all there is.
   is_bare: Bool,
   is_letter: Bool,
-}
+} where start < end <= max_text_size and width <= max_width_per_byte * (end - start)
 
 // The text has to be clean, since this leaves out Unicode's rules for controls and line breaks.
 pub fn split(tables: Tables, text: Str) -> List<Cluster> {
@@ -37,11 +41,13 @@ pub fn split(tables: Tables, text: Str) -> List<Cluster> {
 
 // The clusters follow one another with no gaps, from the start of the text to `end`.
 pub spec fn covers(clusters: [Cluster], text: Str, end: Int) -> Bool {
-  start_of(clusters, clusters.size) == end and every i, cluster in clusters {
-    cluster.start == start_of(clusters, i)
-      and cluster.start < cluster.end
-      and text.is_boundary(cluster.end)
-  }
+  are_adjacent(clusters)
+    and start_of(clusters, clusters.size) == end
+    and every cluster in clusters { text.is_boundary(cluster.end) }
+}
+
+pub spec fn are_adjacent(clusters: [Cluster]) -> Bool {
+  every i, cluster in clusters { cluster.start == start_of(clusters, i) }
 }
 
 // Returns the byte offset after the first `count` clusters.
@@ -49,6 +55,23 @@ pub fn start_of(clusters: [Cluster], count: Int) -> Size {
   require 0 <= count <= clusters.size
 
   if count == 0 { 0 } else { clusters[count - 1].end }
+}
+
+// Returns the width of `clusters[first..end]`.
+pub fn width_between(clusters: [Cluster], first: Size, end: Size) -> Size {
+  proved require first < end <= clusters.size, are_adjacent(clusters)
+  claim clusters[first].start < clusters[end - 1].end
+  claim result <= max_width_per_byte * (clusters[end - 1].end - clusters[first].start)
+
+  var width = 0
+  for i in first..end {
+    invariant 0 <= width <= max_width_per_byte * (start_of(clusters, i) - clusters[first].start)
+    invariant i == first or clusters[first].start < start_of(clusters, i)
+
+    width += clusters[i].width
+  }
+
+  width
 }
 
 fn cluster_at(tables: Tables, text: Str, start: Size) -> Cluster {

@@ -1,0 +1,71 @@
+import ./src/samples { keycap_one, tables }
+
+const sample_show = Show.new([1, 3, 12, 18_446_744_073_709_551_615])
+
+// Writes each piece as it was typed, with its token in front unless it's text.
+fn describe(line: Line) -> List<Text> {
+  line.pieces.map(piece => {
+    typed = line.text[piece.start..piece.end]
+    match piece.token {
+      :text => copy typed
+      :product(number) => "product {number}: {typed}"
+    }
+  })
+}
+
+fn pieces_of(raw: Str) -> List<Text> { describe(tokenize(tables, sample_show, raw)) }
+
+test "an empty comment has no pieces" {
+  expect tokenize(tables, sample_show, each("", "\u{202e}"))
+    == Line { text: "", pieces: [], width: 0 }
+}
+
+test "a product number in this show is a link, in every form" {
+  typed = each("#12", "＃１２", "#１2", "#012", "12号链接", "１２号链接", "#12号链接")
+  expect pieces_of("买{typed}吧") == ["买", "product 12: {typed}", "吧"]
+  expect pieces_of(typed) == ["product 12: {typed}"]
+}
+
+test "links can follow one another" {
+  expect pieces_of("#1#3号链接12号链接")
+    == ["product 1: #1", "product 3: #3号链接", "product 12: 12号链接"]
+}
+
+test "a number that isn't in this show is text" {
+  typed = each("#2", "#0", "2号链接", "#2号链接")
+  expect pieces_of("买{typed}吧") == ["买{typed}吧"]
+}
+
+test "a number needs a hash or the whole suffix" {
+  typed = each("12", "12号发货", "12号链", "#", "# 12", "号链接")
+  expect pieces_of(typed) == [typed]
+}
+
+test "part of a longer number or word isn't a link" {
+  typed = each(
+    "#123",
+    "112号链接",
+    "#1st",
+    "A12号链接",
+    "#12\u{301}",
+    "#1{keycap_one}",
+    "1\u{200d}3号链接",
+    "\u{600}13号链接",
+    "#\u{fe0f}\u{20e3}12",
+  )
+  expect pieces_of(typed) == [typed]
+}
+
+test "a number that's too large doesn't wrap around to a product's" {
+  expect pieces_of("#18446744073709551615")
+    == ["product 18446744073709551615: #18446744073709551615"]
+  typed = each("#18446744073709551617", "#184467440737095516163", "18446744073709551617号链接")
+  expect pieces_of(typed) == [typed]
+}
+
+test "tokens are found after cleaning" { expect pieces_of("#1\u{202e}2") == ["product 12: #12"] }
+
+test "a piece is as wide as its characters" {
+  line = tokenize(tables, sample_show, "好a＃１2🇨🇳")
+  expect line.pieces.map(piece => piece.width) == [3, 5, 2] and line.width == 10
+}

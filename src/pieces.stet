@@ -1,0 +1,30 @@
+// The typed pieces that a comment is divided into.
+
+pub type Token =
+  | text
+  // A link to the product with this number.
+  | product(u64)
+
+// `start` and `end` are byte offsets in the line's text, and `width` is in columns.
+pub data Piece { token: Token, start: Size, end: Size, width: Size }
+
+// Something to draw. Its pieces cover all of its text, in order, and its width is the sum of
+// theirs.
+pub data Line { text: Text, pieces: List<Piece>, width: Size }
+
+pub spec fn is_well_formed(line: Line) -> Bool {
+  tile(line.pieces, line.text.size) and line.width == total_width(line.pieces)
+}
+
+// The pieces follow one another from offset 0 to `end`, and none is empty.
+pub spec fn tile(pieces: [Piece], end: Int) -> Bool {
+  end_of(pieces, pieces.size) == end
+    and every i, piece in pieces { piece.start == end_of(pieces, i) and piece.start < piece.end }
+}
+
+// The byte offset after the first `count` pieces.
+pub spec fn end_of(pieces: [Piece], count: Int) -> Int {
+  if 0 < count <= pieces.size { pieces[count - 1].end } else { 0 }
+}
+
+pub spec fn total_width(pieces: [Piece]) -> Int { pieces.sum(piece => piece.width) }

@@ -1,0 +1,50 @@
+// Divides a cleaned comment into pieces.
+
+import ./clusters { Cluster, covers, max_width_per_byte, start_of }
+import ./pieces { Line, Piece, is_well_formed, tile, total_width }
+import ./shows { Show }
+import ./tokens { token_at }
+
+pub fn scan(show: Show, take text: Text, characters: [Cluster]) -> Line {
+  proved require covers(characters, text, text.size)
+  claim result.text == old text and is_well_formed(result)
+  claim links_only_to(show, result.pieces)
+
+  var found = List<Piece>(), width = 0, at: Size = 0
+  while at < characters.size {
+    invariant at <= characters.size and tile(found, start_of(characters, at))
+    invariant width == total_width(found)
+    invariant 0 <= width <= max_width_per_byte * start_of(characters, at)
+    invariant links_only_to(show, found)
+
+    next = token_at(show, characters, at)
+    piece = Piece {
+      token: next.token,
+      start: characters[at].start,
+      end: characters[next.end - 1].end,
+      width: clusters.width_between(characters, at, next.end),
+    }
+
+    width += piece.width
+    append(edit found, piece)
+    at = next.end
+  }
+
+  Line { text, pieces: found, width }
+}
+
+pub spec fn links_only_to(show: Show, found: [Piece]) -> Bool {
+  every piece in found {
+    if piece.token is :product(number) { show.has_product(number) }
+  }
+}
+
+// Text that follows text joins its piece.
+inline fn append(edit found: List<Piece>, take piece: Piece) {
+  if piece.token is :text and edit found.last() is some(last) and last.token is :text {
+    last.end = piece.end
+    last.width += piece.width
+  } else {
+    found.push(piece)
+  }
+}

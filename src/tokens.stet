@@ -1,0 +1,86 @@
+// Recognizes the token that starts at a given visible character. Positions here count clusters, so
+// a token never takes part of one.
+
+import ./clusters { Cluster }
+import ./folding { fold_char }
+import ./pieces { Token }
+import ./shows { Show }
+
+// A token, and the position after it.
+pub data Match { token: Token, end: Size }
+
+// A character that starts no token is one character of text.
+pub fn token_at(show: Show, characters: [Cluster], at: Size) -> Match {
+  require at < characters.size
+  claim at < result.end <= characters.size
+  claim if result.token is :product(number) { show.has_product(number) }
+
+  product_at(show, characters, at) else Match { token: :text, end: at + 1 }
+}
+
+const link_suffix = ['号', '链', '接']
+
+// Matches "#12", "12号链接" or "#12号链接". The number mustn't be part of a longer word or number,
+// or a viewer could be sent to a product that nobody named.
+fn product_at(show: Show, characters: [Cluster], at: Size) -> Match? {
+  require at < characters.size
+  claim if result is some(found) {
+    at < found.end <= characters.size
+      and found.token is :product(number)
+      and show.has_product(number)
+  }
+
+  has_hash = is_symbol(characters, at, '#')
+  if not has_hash and is_alphanumeric(characters, at - 1) { return none }
+  (number, end) = try number_at(characters, if has_hash { at + 1 } else { at })
+  if not show.has_product(number) { return none }
+
+  if has_link_suffix(characters, end) {
+    return Match { token: :product(number), end: end + link_suffix.size }
+  }
+
+  if not has_hash or is_alphanumeric(characters, end) { return none }
+  Match { token: :product(number), end }
+}
+
+// Returns a number and the position after it, or none if there are no digits or it's too large to
+// be any product's.
+fn number_at(characters: [Cluster], start: Size) -> (u64, Size)? {
+  claim if result is some((_, end)) { start < end <= characters.size }
+
+  var number: u64 = 0, end = start
+  while symbol_at(characters, end) is some(c) and c.to_digit(10) is some(digit) {
+    tens = try number.checked_mul(10)
+    number = try tens.checked_add(u64(digit))
+    end += 1
+  }
+
+  if end == start { none } else { (number, end) }
+}
+
+fn has_link_suffix(characters: [Cluster], at: Size) -> Bool {
+  claim if result { at + link_suffix.size <= characters.size }
+
+  for i, c in link_suffix {
+    if not is_symbol(characters, at + i, c) { return false }
+  }
+
+  true
+}
+
+// Returns the ordinary form of the character at a position. It's none if anything is attached to
+// the character, so that the keycap 1️⃣ isn't a digit.
+fn symbol_at(characters: [Cluster], at: Int) -> Char? {
+  cluster = try characters.get(at)
+  if cluster.is_bare { fold_char(cluster.base) } else { none }
+}
+
+fn is_symbol(characters: [Cluster], at: Int, symbol: Char) -> Bool {
+  symbol_at(characters, at) == symbol
+}
+
+// True of an ASCII letter or digit in either form, whatever is attached to it.
+fn is_alphanumeric(characters: [Cluster], at: Int) -> Bool {
+  characters.get(at) is some(cluster)
+    and fold_char(cluster.base) is '0'..='9' | 'A'..='Z' | 'a'..='z'
+}
