@@ -1,6 +1,4 @@
-import ./src/samples { keycap_one, tables }
-
-const sample_show = Show.new([1, 3, 12, 18_446_744_073_709_551_615])
+import ./src/samples { keycap_one, sample_show, tables }
 
 // Writes each piece as it was typed, with its token in front unless it's text.
 fn describe(line: Line) -> List<Text> {
@@ -8,6 +6,7 @@ fn describe(line: Line) -> List<Text> {
     typed = line.text[piece.start..piece.end]
     match piece.token {
       :text => copy typed
+      :emote(id) => "emote {id}: {typed}"
       :product(number) => "product {number}: {typed}"
     }
   })
@@ -68,4 +67,27 @@ test "tokens are found after cleaning" { expect pieces_of("#1\u{202e}2") == ["pr
 test "a piece is as wide as its characters" {
   line = tokenize(tables, sample_show, "好a＃１2🇨🇳")
   expect line.pieces.map(piece => piece.width) == [3, 5, 2] and line.width == 10
+}
+
+test "an emote of this show is recognized in every form" {
+  typed = each("[doge]", "［ｄｏｇｅ］", "【doge】", "[doge】")
+  expect pieces_of("a{typed}b") == ["a", "emote 1: {typed}", "b"]
+}
+
+test "an emote's name may have spaces, emoji and full-width forms" {
+  expect pieces_of("[OK\u{3000}👍🏽][比心]") == ["emote 3: [OK\u{3000}👍🏽]", "emote 2: [比心]"]
+}
+
+test "anything else in brackets is text" {
+  typed = each("[cat]", "[]", "[doge", "doge]", "[Doge]", "[ doge]", "[doge]\u{301}")
+  expect pieces_of(typed) == [typed]
+}
+
+test "other brackets don't hide a token" {
+  expect pieces_of("[[doge]]") == ["[", "emote 1: [doge]", "]"]
+  expect pieces_of("【3号链接】") == ["【", "product 3: 3号链接", "】"]
+}
+
+test "an emote is as wide as its picture" {
+  expect tokenize(tables, sample_show, "【ｄｏｇｅ】[比心]").width == 5
 }

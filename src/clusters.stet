@@ -57,16 +57,27 @@ pub fn start_of(clusters: [Cluster], count: Int) -> Size {
   if count == 0 { 0 } else { clusters[count - 1].end }
 }
 
+// Returns the text of `clusters[first..end]`.
+pub fn text_between(text: Str, clusters: [Cluster], first: Size, end: Size) -> Str {
+  proved require first <= end <= clusters.size, covers(clusters, text, text.size)
+
+  proof offsets_rise(clusters, first, end)
+  text[start_of(clusters, first)..start_of(clusters, end)]
+}
+
+pub proof fn offsets_rise(clusters: [Cluster], first: Size, end: Size) {
+  require first <= end <= clusters.size, are_adjacent(clusters)
+  claim first == end or start_of(clusters, first) < start_of(clusters, end)
+}
+
 // Returns the width of `clusters[first..end]`.
 pub fn width_between(clusters: [Cluster], first: Size, end: Size) -> Size {
   proved require first < end <= clusters.size, are_adjacent(clusters)
-  claim clusters[first].start < clusters[end - 1].end
   claim result <= max_width_per_byte * (clusters[end - 1].end - clusters[first].start)
 
   var width = 0
   for i in first..end {
     invariant 0 <= width <= max_width_per_byte * (start_of(clusters, i) - clusters[first].start)
-    invariant i == first or clusters[first].start < start_of(clusters, i)
 
     width += clusters[i].width
   }

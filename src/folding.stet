@@ -11,3 +11,9 @@ pub fn fold_char(c: Char) -> Char {
     else => c
   }
 }
+
+pub fn fold(text: Str) -> Text {
+  var folded = ""
+  for c in text.chars { folded.push_char(fold_char(c)) }
+  folded
+}

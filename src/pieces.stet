@@ -2,6 +2,8 @@
 
 pub type Token =
   | text
+  // The show's emote with this id.
+  | emote(u64)
   // A link to the product with this number.
   | product(u64)
 

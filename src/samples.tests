@@ -1,12 +1,28 @@
-// Small tables that the tests share. They agree with Unicode on the characters that the tests use.
+// Small tables and a show that the tests share. The tables agree with Unicode on the characters
+// that the tests use.
 
 import ./char_tables { Category, CharRange, Tables, Traits }
+import ./shows { Emote, Show }
 
 pub const family = "👨\u{200d}👩\u{200d}👧"
 pub const keycap_one = "1\u{fe0f}\u{20e3}"
 pub const scotland = "🏴\u{e0067}\u{e0062}\u{e0073}\u{e0063}\u{e0074}\u{e007f}"
 
 pub const tables: Tables = sample_tables()
+
+pub const sample_show: Show = make_show()
+
+fn make_show() -> Show {
+  emotes = [
+    Emote { id: 1, name: "doge", width: 3 },
+    Emote { id: 2, name: "比心", width: 2 },
+    Emote { id: 3, name: "ＯＫ 👍🏽", width: 20 },
+  ]
+
+  Show.new(tables, emotes, [1, 3, 12, 18_446_744_073_709_551_615]) catch _ {
+    panic("the sample emotes are valid")
+  }
+}
 
 fn sample_tables() -> Tables {
   ranges = [

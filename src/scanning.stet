@@ -17,12 +17,13 @@ pub fn scan(show: Show, take text: Text, characters: [Cluster]) -> Line {
     invariant 0 <= width <= max_width_per_byte * start_of(characters, at)
     invariant links_only_to(show, found)
 
-    next = token_at(show, characters, at)
+    next = token_at(show, text, characters, at)
+    proof clusters.offsets_rise(characters, at, next.end)
     piece = Piece {
       token: next.token,
       start: characters[at].start,
       end: characters[next.end - 1].end,
-      width: clusters.width_between(characters, at, next.end),
+      width: next.picture_width else clusters.width_between(characters, at, next.end),
     }
 
     width += piece.width

@@ -1,21 +1,47 @@
 // Recognizes the token that starts at a given visible character. Positions here count clusters, so
 // a token never takes part of one.
 
-import ./clusters { Cluster }
+import ./clusters { Cluster, covers }
 import ./folding { fold_char }
 import ./pieces { Token }
 import ./shows { Show }
 
-// A token, and the position after it.
-pub data Match { token: Token, end: Size }
+// A token, and the position after it. One that's drawn as a picture has that picture's width.
+pub data Match { token: Token, end: Size, picture_width: u8? = none }
 
 // A character that starts no token is one character of text.
-pub fn token_at(show: Show, characters: [Cluster], at: Size) -> Match {
+pub fn token_at(show: Show, text: Str, characters: [Cluster], at: Size) -> Match {
+  proved require covers(characters, text, text.size)
   require at < characters.size
   claim at < result.end <= characters.size
   claim if result.token is :product(number) { show.has_product(number) }
 
-  product_at(show, characters, at) else Match { token: :text, end: at + 1 }
+  found = match symbol_at(characters, at) {
+    some('[') => emote_at(show, text, characters, at)
+    some('#' | '0'..='9') => product_at(show, characters, at)
+    else => none
+  }
+
+  found else Match { token: :text, end: at + 1 }
+}
+
+// Matches "[name]".
+fn emote_at(show: Show, text: Str, characters: [Cluster], at: Size) -> Match? {
+  proved require covers(characters, text, text.size), at < characters.size
+  claim if result is some(found) {
+    at < found.end <= characters.size and found.token is :emote(_)
+  }
+
+  for close in at + 1..characters.size {
+    // No name has a bracket, and stopping here keeps a long run of them from taking quadratic time.
+    if is_symbol(characters, close, '[') { return none }
+    if is_symbol(characters, close, ']') {
+      emote = try show.emote(clusters.text_between(text, characters, at + 1, close))
+      return Match { token: :emote(emote.id), end: close + 1, picture_width: emote.width }
+    }
+  }
+
+  none
 }
 
 const link_suffix = ['号', '链', '接']
