@@ -7,6 +7,7 @@ fn describe(line: Line) -> List<Text> {
     match piece.token {
       :text => copy typed
       :emote(id) => "emote {id}: {typed}"
+      :mention(name) => "mention {name}: {typed}"
       :product(number) => "product {number}: {typed}"
     }
   })
@@ -90,4 +91,30 @@ test "other brackets don't hide a token" {
 
 test "an emote is as wide as its picture" {
   expect tokenize(tables, sample_show, "【ｄｏｇｅ】[比心]").width == 5
+}
+
+test "a mention carries its name in ordinary forms" {
+  typed = each("@Li_2", "＠Ｌｉ＿２")
+  expect pieces_of("666{typed} hi") == ["666", "mention Li_2: {typed}", " hi"]
+}
+
+test "a name may have any letters, accents, hyphens and middle dots" {
+  name = each("主播", "e\u{301}-b", "古丽·阿里")
+  expect pieces_of("@{name}") == ["mention {name}: @{name}"]
+}
+
+test "a name ends at a space, punctuation or an emoji" {
+  rest = each(" 好", "\u{3000}好", "，好", ".com", "🇨🇳", keycap_one)
+  expect pieces_of("@主播{rest}") == ["mention 主播: @主播", rest]
+}
+
+test "a name ends at another token" {
+  expect pieces_of("@a@b[doge]") == ["mention a: @a", "mention b: @b", "emote 1: [doge]"]
+  expect pieces_of("@主播3号链接多少钱") == ["mention 主播: @主播", "product 3: 3号链接", "多少钱"]
+  expect pieces_of("@3号链接") == ["@", "product 3: 3号链接"]
+}
+
+test "an @ with no name, or in an email address, is text" {
+  typed = each("@", "@ a", "@@", "li@example.com", "ｌｉ＠１６３．ｃｏｍ")
+  expect pieces_of(typed) == [typed]
 }

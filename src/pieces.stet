@@ -4,6 +4,8 @@ pub type Token =
   | text
   // The show's emote with this id.
   | emote(u64)
+  // The name without its @, in ordinary forms. The host decides whether anyone has that name.
+  | mention(Text)
   // A link to the product with this number.
   | product(u64)
 

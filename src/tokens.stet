@@ -2,7 +2,7 @@
 // a token never takes part of one.
 
 import ./clusters { Cluster, covers }
-import ./folding { fold_char }
+import ./folding { fold, fold_char }
 import ./pieces { Token }
 import ./shows { Show }
 
@@ -18,6 +18,7 @@ pub fn token_at(show: Show, text: Str, characters: [Cluster], at: Size) -> Match
 
   found = match symbol_at(characters, at) {
     some('[') => emote_at(show, text, characters, at)
+    some('@') => mention_at(show, text, characters, at)
     some('#' | '0'..='9') => product_at(show, characters, at)
     else => none
   }
@@ -42,6 +43,28 @@ fn emote_at(show: Show, text: Str, characters: [Cluster], at: Size) -> Match? {
   }
 
   none
+}
+
+// Matches "@name". Chinese has no spaces, so a name also ends where a product link begins.
+fn mention_at(show: Show, text: Str, characters: [Cluster], at: Size) -> Match? {
+  proved require covers(characters, text, text.size), at < characters.size
+  claim if result is some(found) {
+    at < found.end <= characters.size and found.token is :mention(_)
+  }
+
+  var end = at + 1
+  while is_in_name(characters, end) and product_at(show, characters, end) is none { end += 1 }
+
+  is_email_address = is_alphanumeric(characters, at - 1)
+    and is_symbol(characters, end, '.')
+    and is_alphanumeric(characters, end + 1)
+  if end == at + 1 or is_email_address { return none }
+  Match { token: :mention(fold(clusters.text_between(text, characters, at + 1, end))), end }
+}
+
+fn is_in_name(characters: [Cluster], at: Size) -> Bool {
+  characters.get(at) is some(cluster)
+    and (cluster.is_letter or fold_char(cluster.base) is '_' | '-' | '·')
 }
 
 const link_suffix = ['号', '链', '接']
