@@ -9,16 +9,40 @@ import ./src/clusters
 import ./src/pieces { Line, is_well_formed }
 import ./src/scanning { links_only_to, scan }
 import ./src/shows { Show }
+import ./src/trimming { ellipsis, is_cut_safely, trim }
 
-// Cleans a comment, and divides it into pieces. It accepts any bytes.
-export fn tokenize(tables: Tables, show: Show, raw: [u8]) -> Line {
+pub data Comment {
+  // The whole cleaned comment.
+  full: Line,
+  // As much of it as fits, which ends in an ellipsis if anything was left out. It's empty if not
+  // even the ellipsis fits.
+  trimmed: Line,
+}
+
+// Cleans a comment, divides it into pieces, and trims it to `max_width` columns. It accepts any
+// bytes and any width.
+export fn tokenize(tables: Tables, show: Show, raw: [u8], max_width: Int) -> Comment {
   // The pieces are the cleaned comment, with nothing lost or repeated.
-  claim result.text == clean(tables, raw) and is_well_formed(result)
+  claim result.full.text == clean(tables, raw) and is_well_formed(result.full)
 
   // A product number becomes a link only if it's in this show.
-  claim links_only_to(show, result.pieces)
+  claim links_only_to(show, result.full.pieces) and links_only_to(show, result.trimmed.pieces)
+
+  // The trimmed line fits, counting its ellipsis, and a comment that fits is left alone.
+  claim is_well_formed(result.trimmed) and result.trimmed.width <= max(max_width, 0)
+  claim if result.full.width <= max_width { result.trimmed == result.full }
+
+  // Trimming never splits a visible character, an emote or a product link.
+  spec ellipsis_width = tables.traits('…').width
+  claim if max_width < min(result.full.width, ellipsis_width) { result.trimmed.text.is_empty() }
+  claim if ellipsis_width <= max_width < result.full.width {
+    characters = clusters.split(tables, result.full.text)
+    is_cut_safely(result.full, result.trimmed, characters, ellipsis_width)
+  }
 
   text = clean(tables, raw)
   characters = clusters.split(tables, text)
-  scan(show, text, characters)
+  full = scan(show, text, characters)
+  trimmed = trim(full, characters, max_width, tables.traits(ellipsis).width)
+  Comment { full, trimmed }
 }

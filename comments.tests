@@ -1,4 +1,4 @@
-import ./src/samples { keycap_one, sample_show, tables }
+import ./src/samples { family, keycap_one, sample_show, scotland, tables }
 
 // Writes each piece as it was typed, with its token in front unless it's text.
 fn describe(line: Line) -> List<Text> {
@@ -6,6 +6,7 @@ fn describe(line: Line) -> List<Text> {
     typed = line.text[piece.start..piece.end]
     match piece.token {
       :text => copy typed
+      :ellipsis => "ellipsis: {typed}"
       :emote(id) => "emote {id}: {typed}"
       :mention(name) => "mention {name}: {typed}"
       :product(number) => "product {number}: {typed}"
@@ -13,11 +14,16 @@ fn describe(line: Line) -> List<Text> {
   })
 }
 
-fn pieces_of(raw: Str) -> List<Text> { describe(tokenize(tables, sample_show, raw)) }
+fn full(raw: Str) -> Line { tokenize(tables, sample_show, raw, 0).full }
+
+fn trimmed(raw: Str, max_width: Int) -> Line {
+  tokenize(tables, sample_show, raw, max_width).trimmed
+}
+
+fn pieces_of(raw: Str) -> List<Text> { describe(full(raw)) }
 
 test "an empty comment has no pieces" {
-  expect tokenize(tables, sample_show, each("", "\u{202e}"))
-    == Line { text: "", pieces: [], width: 0 }
+  expect full(each("", "\u{202e}")) == Line { text: "", pieces: [], width: 0 }
 }
 
 test "a product number in this show is a link, in every form" {
@@ -66,7 +72,7 @@ test "a number that's too large doesn't wrap around to a product's" {
 test "tokens are found after cleaning" { expect pieces_of("#1\u{202e}2") == ["product 12: #12"] }
 
 test "a piece is as wide as its characters" {
-  line = tokenize(tables, sample_show, "好a＃１2🇨🇳")
+  line = full("好a＃１2🇨🇳")
   expect line.pieces.map(piece => piece.width) == [3, 5, 2] and line.width == 10
 }
 
@@ -89,9 +95,7 @@ test "other brackets don't hide a token" {
   expect pieces_of("【3号链接】") == ["【", "product 3: 3号链接", "】"]
 }
 
-test "an emote is as wide as its picture" {
-  expect tokenize(tables, sample_show, "【ｄｏｇｅ】[比心]").width == 5
-}
+test "an emote is as wide as its picture" { expect full("【ｄｏｇｅ】[比心]").width == 5 }
 
 test "a mention carries its name in ordinary forms" {
   typed = each("@Li_2", "＠Ｌｉ＿２")
@@ -117,4 +121,48 @@ test "a name ends at another token" {
 test "an @ with no name, or in an email address, is text" {
   typed = each("@", "@ a", "@@", "li@example.com", "ｌｉ＠１６３．ｃｏｍ")
   expect pieces_of(typed) == [typed]
+}
+
+test "a comment that fits exactly isn't trimmed" {
+  expect trimmed("主播好", each(6, 7, Int.max_value())) == full("主播好")
+}
+
+test "the ellipsis counts toward the width" {
+  line = trimmed("主播你好", each(6, 7))
+  expect describe(line) == ["主播", "ellipsis: …"] and line.width == 6
+  expect trimmed("主播你好", each(2, 3)).text == "…"
+}
+
+test "nothing is shown if not even the ellipsis fits" {
+  expect trimmed("abc", each(1, 0, -1, Int.min_value())) == Line { text: "", pieces: [], width: 0 }
+}
+
+test "a character, an emote or a link is kept whole or not at all" {
+  (unit, width) = each(
+    ("🇨🇳", 2),
+    (family, 2),
+    (scotland, 2),
+    ("👍🏽", 2),
+    (keycap_one, 2),
+    ("e\u{301}", 1),
+    ("👨\u{200d}👨", 4),
+    ("[doge]", 3),
+    ("＃１２", 6),
+    ("12号链接", 8),
+  )
+  typed = "好{unit} and more"
+  for room in 0..width { expect trimmed(typed, 4 + room).text == "好…" }
+  expect trimmed(typed, 4 + width).text == "好{unit}…"
+}
+
+test "nothing after a dropped token is kept, even if it would fit" {
+  expect trimmed("好12号链接b", 10).text == "好…"
+}
+
+test "a mention that's cut keeps its whole name" {
+  expect describe(trimmed("@主播小美", 7)) == ["mention 主播小美: @主播", "ellipsis: …"]
+}
+
+test "trimming doesn't turn a longer number into a link" {
+  expect describe(trimmed("#123456", 5)) == ["#12", "ellipsis: …"]
 }

@@ -50,6 +50,11 @@ pub spec fn are_adjacent(clusters: [Cluster]) -> Bool {
   every i, cluster in clusters { cluster.start == start_of(clusters, i) }
 }
 
+// Some visible character ends at this byte offset.
+pub spec fn is_edge(clusters: [Cluster], offset: Int) -> Bool {
+  any cluster in clusters { cluster.end == offset }
+}
+
 // Returns the byte offset after the first `count` clusters.
 pub fn start_of(clusters: [Cluster], count: Int) -> Size {
   require 0 <= count <= clusters.size

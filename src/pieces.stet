@@ -8,6 +8,8 @@ pub type Token =
   | mention(Text)
   // A link to the product with this number.
   | product(u64)
+  // The … that ends a trimmed line.
+  | ellipsis
 
 // `start` and `end` are byte offsets in the line's text, and `width` is in columns.
 pub data Piece { token: Token, start: Size, end: Size, width: Size }

@@ -1,6 +1,6 @@
 // Divides a cleaned comment into pieces.
 
-import ./clusters { Cluster, covers, max_width_per_byte, start_of }
+import ./clusters { Cluster, covers, is_edge, max_width_per_byte, start_of }
 import ./pieces { Line, Piece, is_well_formed, tile, total_width }
 import ./shows { Show }
 import ./tokens { token_at }
@@ -9,13 +9,14 @@ pub fn scan(show: Show, take text: Text, characters: [Cluster]) -> Line {
   proved require covers(characters, text, text.size)
   claim result.text == old text and is_well_formed(result)
   claim links_only_to(show, result.pieces)
+  claim end_at_edges(characters, result.pieces)
 
   var found = List<Piece>(), width = 0, at: Size = 0
   while at < characters.size {
     invariant at <= characters.size and tile(found, start_of(characters, at))
     invariant width == total_width(found)
     invariant 0 <= width <= max_width_per_byte * start_of(characters, at)
-    invariant links_only_to(show, found)
+    invariant links_only_to(show, found) and end_at_edges(characters, found)
 
     next = token_at(show, text, characters, at)
     proof clusters.offsets_rise(characters, at, next.end)
@@ -38,6 +39,10 @@ pub spec fn links_only_to(show: Show, found: [Piece]) -> Bool {
   every piece in found {
     if piece.token is :product(number) { show.has_product(number) }
   }
+}
+
+pub spec fn end_at_edges(characters: [Cluster], found: [Piece]) -> Bool {
+  every piece in found { is_edge(characters, piece.end) }
 }
 
 // Text that follows text joins its piece.

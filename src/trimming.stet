@@ -1,0 +1,123 @@
+// Shortens a line to a width.
+
+import ./clusters { Cluster, covers, is_edge }
+import ./pieces { Line, Piece, Token, end_of, is_well_formed, tile, total_width }
+import ./scanning { end_at_edges }
+
+pub const ellipsis = '…'
+
+// Returns the longest start of the line that fits along with an ellipsis. `characters` are the
+// line's, and say where text may be cut.
+pub fn trim(line: Line, characters: [Cluster], max_width: Int, ellipsis_width: u8) -> Line {
+  proved require is_well_formed(line), covers(characters, line.text, line.text.size)
+  proved require end_at_edges(characters, line.pieces)
+  claim is_well_formed(result) and result.width <= max(max_width, 0)
+  claim if line.width <= max_width { result == line }
+  claim if max_width < min(line.width, ellipsis_width) { result.text.is_empty() }
+  claim if ellipsis_width <= max_width < line.width {
+    is_cut_safely(line, result, characters, ellipsis_width)
+  }
+
+  if line.width <= max_width { return line }
+  if max_width < ellipsis_width { return Line { text: "", pieces: [], width: 0 } }
+
+  var kept = pieces_that_fit(line.pieces, characters, max_width - ellipsis_width)
+  cut = if kept.last() is some(last) { last.end } else { 0 }
+  proof pieces_are_in_order(line.pieces)
+  width = kept.sum(piece => piece.width) + ellipsis_width
+  text = "{line.text[..cut]}{ellipsis}"
+  kept.push(Piece { token: :ellipsis, start: cut, end: text.size, width: ellipsis_width })
+  Line { text, pieces: kept, width }
+}
+
+// `trimmed` is the start of `full` and then an ellipsis, and the cut isn't inside a visible
+// character, an emote or a product link.
+pub spec fn is_cut_safely(
+  full: Line,
+  trimmed: Line,
+  characters: [Cluster],
+  ellipsis_width: Int,
+) -> Bool {
+  last = trimmed.pieces.last() else return false
+  cut = last.start
+  last.token is :ellipsis
+    and last.width == ellipsis_width
+    and cut <= full.text.size
+    and trimmed.text.bytes == full.text.bytes[..cut] + "…".bytes
+    and (cut == 0 or is_edge(characters, cut))
+    and is_start_of(full.pieces, trimmed.pieces[..trimmed.pieces.size - 1])
+    and every piece in full.pieces {
+      if piece.token is :emote(_) | :product(_) { not piece.start < cut < piece.end }
+    }
+}
+
+// Each kept piece is the original one, or a shorter part of text or of a mention.
+spec fn is_start_of(all: [Piece], kept: [Piece]) -> Bool {
+  kept.size <= all.size and every i, piece in kept {
+    piece == all[i]
+      or (piece.token is :text | :mention(_)
+        and piece.token == all[i].token
+        and piece.start == all[i].start
+        and piece.end < all[i].end)
+  }
+}
+
+fn pieces_that_fit(all: [Piece], characters: [Cluster], room: Size) -> List<Piece> {
+  proved require tile(all, end_of(all, all.size)), end_at_edges(characters, all)
+  claim is_start_of(all, result) and total_width(result) <= room
+  claim tile(result, end_of(result, result.size)) and end_at_edges(characters, result)
+
+  var kept = List<Piece>(), left = room
+  for i, piece in all {
+    invariant kept == all[..i] and left == room - total_width(kept)
+
+    if piece.width > left {
+      if may_be_cut(piece.token) and shortened(piece, characters, left) is some(part) {
+        kept.push(part)
+      }
+
+      break
+    }
+
+    kept.push(piece)
+    left -= piece.width
+  }
+
+  kept
+}
+
+table may_be_cut(token: Token) -> Bool {
+  :text or :mention(_)                  => true
+  :emote(_) or :product(_) or :ellipsis => false
+}
+
+// Returns as many of the piece's characters as fit, short of all of them, or none if the first
+// doesn't.
+fn shortened(piece: Piece, characters: [Cluster], room: Size) -> Piece? {
+  claim if result is some(part) {
+    part.token == piece.token
+      and piece.start == part.start < part.end < piece.end
+      and part.width <= room
+      and is_edge(characters, part.end)
+  }
+
+  var end = piece.start, width = 0
+  for cluster in characters {
+    invariant 0 <= width <= room
+    invariant end == piece.start or (piece.start < end < piece.end and is_edge(characters, end))
+
+    if cluster.end <= piece.start { continue }
+    if cluster.end >= piece.end or cluster.width > room - width { break }
+    end = cluster.end
+    width += cluster.width
+  }
+
+  if end == piece.start { none } else { Piece { ..piece, end, width } }
+}
+
+proof fn pieces_are_in_order(all: [Piece]) {
+  require tile(all, end_of(all, all.size))
+  claim every j in 0..all.size {
+    every i in 0..j { all[i].end <= all[j].start }
+  }
+}
