@@ -16,6 +16,7 @@ pub type ShowError = bad_name(Size) | duplicate_name(Size) | no_width(Size)
 // A show's emotes and product numbers. It never changes once it's built, so threads can share it.
 pub type Show { emotes: Map<Text, Emote>, products: Set<u64> }
 
+// Builds a show from its emotes and product numbers, in any order.
 export fn Show.new(tables: Tables, emotes: [Emote], products: [u64]) -> Show fails ShowError {
   claim if succeeds {
     every number: u64 { result.has_product(number) == products.has(number) }
