@@ -1,0 +1,180 @@
+// Tests the built library from C++, with the real Unicode tables. ICU's own BreakIterator says where
+// visible characters end.
+#include <unicode/brkiter.h>
+
+#include <iostream>
+#include <memory>
+#include <random>
+#include <thread>
+
+#include "icu_tables.hpp"
+
+using comments::Comment;
+using comments::view;
+
+static const comments::Tables tables = comments::icu_tables();
+static const comments::Show show(tables, {{1, "doge", 2}, {2, "比心", 3}}, {1, 3, 12});
+
+#define EXPECT(condition, input) expect(condition, #condition, __LINE__, input)
+
+static void expect(bool is_true, const char *condition, int line, std::string_view input) {
+  if (is_true) return;
+  std::cerr << "tests.cpp:" << line << ": " << condition << " is false for: " << input.substr(0, 200) << "\n";
+  std::_Exit(1);
+}
+
+static std::string utf8(UChar32 c) {
+  std::string text;
+  return icu::UnicodeString(c).toUTF8String(text);
+}
+
+static std::string repeat(std::string_view part, size_t count) {
+  std::string text;
+  while (count--) text += part;
+  return text;
+}
+
+// Returns the byte offset after each visible character.
+static std::vector<int64_t> icu_edges(std::string_view text) {
+  UErrorCode status = U_ZERO_ERROR;
+  static std::unique_ptr<icu::BreakIterator> breaks(
+      icu::BreakIterator::createCharacterInstance(icu::Locale::getRoot(), status));
+  icu::LocalUTextPointer utext(utext_openUTF8(nullptr, text.data(), text.size(), &status));
+  breaks->setText(utext.getAlias(), status);
+  EXPECT(U_SUCCESS(status), text);
+
+  std::vector<int64_t> edges;
+  for (int32_t edge; (edge = breaks->next()) != icu::BreakIterator::DONE;) edges.push_back(edge);
+  return edges;
+}
+
+// Trimming to each width in turn has to cut just where ICU does, apart from before a character that
+// takes no room.
+static void expect_cuts_like_icu(const std::string &raw) {
+  Comment whole(tables, show, raw + "好好", INT64_MAX);
+  std::string_view text = view(whole.full().text);
+  std::vector<int64_t> edges = icu_edges(text);
+  for (int64_t width = 2; width < whole.full().width; width++) {
+    int64_t expected = 0;
+    for (int64_t edge : edges) {
+      if (Comment(tables, show, text.substr(0, edge), 0).full().width + 2 <= width) expected = edge;
+    }
+    Comment comment(tables, show, text, width);
+    EXPECT(view(comment.trimmed().text) == std::string(text.substr(0, expected)) + "…", raw);
+  }
+}
+
+static void every_emoji_is_kept_whole() {
+  std::vector<std::string> emoji = comments::icu_emoji();
+  EXPECT(emoji.size() > 2000, "ICU's emoji");
+  for (const std::string &one : emoji) {
+    std::string raw = repeat(one, 3);
+    EXPECT(view(Comment(tables, show, raw, 6).trimmed().text) == raw, raw);
+    EXPECT(view(Comment(tables, show, raw, 5).trimmed().text) == one + "…", raw);
+    EXPECT(view(Comment(tables, show, raw, 3).trimmed().text) == "…", raw);
+  }
+}
+
+static void every_code_point_is_cleaned_and_cut_as_icu_says() {
+  for (UChar32 c = 0; c <= UCHAR_MAX_VALUE; c++) {
+    if (U_IS_SURROGATE(c)) continue;
+    std::string one = utf8(c), raw = "好" + repeat(one, 6);
+    std::string cleaned = comments::clean(tables, raw);
+    if (u_hasBinaryProperty(c, UCHAR_BIDI_CONTROL)) EXPECT(cleaned == "好", raw);
+    if (u_getCombiningClass(c) != 0 && u_charType(c) == U_NON_SPACING_MARK) {
+      EXPECT(cleaned == "好" + repeat(one, 4), raw);
+    }
+    if (u_charType(c) != U_UNASSIGNED && u_charType(c) != U_PRIVATE_USE_CHAR) {
+      expect_cuts_like_icu("a" + one + one);
+    }
+  }
+}
+
+static void everyday_writing_is_left_alone() {
+  for (std::string raw : {"Tie\u0302\u0301ng Việt", "ที่นี่น้ำ", "བསྒྲུབས་", "स्त्र्यं", "ياخشىمۇسىز", "שָׁלוֹם",
+                          "ကျွန်ုပ်", "\u1112\u1161\u11ab글", "(๑•̀ㅂ•́)و✧", "ｶﾞｷﾞ"}) {
+    EXPECT(comments::clean(tables, raw) == raw, raw);
+  }
+}
+
+static void mixed_comments_are_cut_as_icu_says() {
+  const char *fragments[] = {"a", "好", "🇨", "🇳", "👩", "❤", "🏽", "\u200d", "\ufe0f", "\u0301", "\u0600",
+                             "\u1100", "\u1161", "\u11a8", "가", "\u093e", "\u202e", "\n", "\xff", "\xe2\x80"};
+  std::mt19937 random(1);
+  for (int round = 0; round < 20000; round++) {
+    std::string raw;
+    for (int i = 0; i < 10; i++) raw += fragments[random() % std::size(fragments)];
+    expect_cuts_like_icu(raw);
+  }
+}
+
+template <typename Build>
+static std::string refusal(Build build) {
+  try {
+    build();
+  } catch (const std::exception &error) {
+    return error.what();
+  }
+  return "";
+}
+
+static void bad_tables_and_emotes_throw() {
+  auto of_range = [](comments::CharRange range) { return refusal([&] { comments::Tables({range}, {}); }); };
+  EXPECT(of_range({2, 1, {}}) == "bad range at index 0", "a backward range");
+  EXPECT(!of_range({1, 2, {99, 1, false}}).empty(), "an unknown category");
+
+  auto of_emote = [](comments::Emote emote) {
+    return refusal([&] { comments::Show(tables, {{1, "ok", 2}, emote}, {}); });
+  };
+  EXPECT(of_emote({2, "[a]", 2}) == "bad emote name at index 1", "brackets");
+  EXPECT(of_emote({2, "ｏｋ", 2}) == "duplicate emote name at index 1", "a duplicate");
+  EXPECT(of_emote({2, "a", 0}) == "emote with no width at index 1", "no width");
+  EXPECT(!of_emote({2, "\xff", 2}).empty(), "bad UTF-8");
+}
+
+static void empty_arguments_are_accepted() {
+  comments::Tables no_tables({}, {});
+  comments::Show no_show(no_tables, {}, {});
+  EXPECT(comments::pieces(Comment(no_tables, no_show, std::string_view(), 10).trimmed()).empty(), "");
+  EXPECT(view(Comment(no_tables, no_show, "#1\u202e[doge]", 4).trimmed().text) == "#1[…", "no tables");
+}
+
+static void threads_share_the_tables_and_the_show() {
+  std::vector<std::jthread> threads;
+  for (int id = 0; id < 4; id++) {
+    threads.emplace_back([id] {
+      std::string name = "观众" + std::to_string(id), raw = "＠" + name + " #12【比心】还有吗";
+      std::vector<Comment> queue;
+      for (int i = 0; i < 20000; i++) queue.emplace_back(tables, show, raw, 16);
+      queue.erase(queue.begin(), queue.begin() + 10000);
+      for (const Comment &comment : queue) {
+        EXPECT(view(comment.trimmed().text) == "＠" + name + " #12【比心】…", raw);
+        EXPECT(view(comments::pieces(comment.trimmed())[0].token.mention) == name, raw);
+      }
+    });
+  }
+}
+
+// Any of these would take hours if its time grew with the square of its size.
+static void huge_comments_are_handled() {
+  for (std::string_view part : {"[", "[a", "]", "0", "#", "#0", "@", "@a", "a", "a@", "好0", "#1", "[doge]", "🇨",
+                                "👩\u200d", "\u0301", "\u0600", "\u202e", "\xff"}) {
+    for (std::string start : {"@", "["}) {
+      std::string raw = start + repeat(part, (2 << 20) / part.size()) + "].a";
+      Comment comment(tables, show, raw, 40);
+      EXPECT(comment.trimmed().width <= 40, raw);
+      EXPECT(comments::clean(tables, view(comment.full().text)) == view(comment.full().text), raw);
+    }
+  }
+}
+
+int main() {
+  every_emoji_is_kept_whole();
+  every_code_point_is_cleaned_and_cut_as_icu_says();
+  everyday_writing_is_left_alone();
+  mixed_comments_are_cut_as_icu_says();
+  bad_tables_and_emotes_throw();
+  empty_arguments_are_accepted();
+  threads_share_the_tables_and_the_show();
+  huge_comments_are_handled();
+}
