@@ -40,6 +40,9 @@ export fn tokenize(tables: Tables, show: Show, raw: [u8], max_width: Int) -> Com
     is_cut_safely(result.full, result.trimmed, characters, ellipsis_width)
   }
 
+  // No comment can hang the server.
+  claim terminates
+
   text = clean(tables, raw)
   characters = clusters.split(tables, text)
   full = scan(show, text, characters)
