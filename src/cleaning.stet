@@ -20,13 +20,14 @@ export fn clean(tables: Tables, raw: [u8]) -> Text {
   spec var seen: [Char] = []
   for typed in text.chars {
     invariant seen + _rest.chars.remaining() == chars_of(text)
+
+    // What's been kept is clean, and if the whole text is clean, nothing has been dropped.
     invariant is_clean(tables, chars_of(cleaned))
-    invariant room == room_after(tables, chars_of(cleaned)) and 0 <= room <= max_accents
     invariant if is_clean(tables, chars_of(text)) { chars_of(cleaned) == seen }
+    invariant room == room_after(tables, chars_of(cleaned)) and 0 <= room <= max_accents
 
     spec seen += [typed]
     proof prefix_is_clean(tables, chars_of(text), seen.size)
-    spec before = cleaned
     c = if is_tab_or_line_break(typed) { ' ' } else { typed }
     match role(tables, c) {
       :control => continue
@@ -37,7 +38,6 @@ export fn clean(tables: Tables, raw: [u8]) -> Text {
     }
 
     cleaned.push_char(c)
-    proof char_is_appended(before, c, cleaned)
   }
 
   proof same_chars_are_same_text(cleaned, text)

@@ -29,8 +29,6 @@ pub fn split(tables: Tables, text: Str) -> List<Cluster> {
   var clusters = List<Cluster>(), at: Size = 0
   clusters.reserve(text.char_count())
   while at < text.size {
-    invariant covers(clusters, text, at) and text.is_boundary(at)
-
     cluster = cluster_at(tables, text, at)
     clusters.push(cluster)
     at = cluster.end
@@ -66,7 +64,6 @@ pub fn start_of(clusters: [Cluster], count: Int) -> Size {
 pub fn text_between(text: Str, clusters: [Cluster], first: Size, end: Size) -> Str {
   proved require first <= end <= clusters.size, covers(clusters, text, text.size)
 
-  proof offsets_rise(clusters, first, end)
   text[start_of(clusters, first)..start_of(clusters, end)]
 }
 
@@ -98,7 +95,6 @@ fn cluster_at(tables: Tables, text: Str, start: Size) -> Cluster {
   var state = State.prepended, end = start, width = 0, base = ' '
   for c in text[start..].chars {
     invariant start <= end <= text.size and _rest.bytes == text.bytes[end..]
-    invariant text.is_boundary(end) and (start < end or state is :prepended)
 
     traits = tables.traits(c)
     if not joins(state, traits.category) { break }

@@ -68,9 +68,7 @@ fn pieces_that_fit(all: [Piece], characters: [Cluster], room: Size) -> List<Piec
   claim tile(result, end_of(result, result.size)) and end_at_edges(characters, result)
 
   var kept = List<Piece>(), left = room
-  for i, piece in all {
-    invariant kept == all[..i] and left == room - total_width(kept)
-
+  for piece in all {
     if piece.width > left {
       if may_be_cut(piece.token) and shortened(piece, characters, left) is some(part) {
         kept.push(part)
@@ -103,9 +101,6 @@ fn shortened(piece: Piece, characters: [Cluster], room: Size) -> Piece? {
 
   var end = piece.start, width = 0
   for cluster in characters {
-    invariant 0 <= width <= room
-    invariant end == piece.start or (piece.start < end < piece.end and is_edge(characters, end))
-
     if cluster.end <= piece.start { continue }
     if cluster.end >= piece.end or cluster.width > room - width { break }
     end = cluster.end

@@ -59,19 +59,9 @@ proof fn chars_match_code_points(text: Str) {
   claim chars_of(text).map(c => Int(u32(c))) == utf8_chars(text)
 }
 
-proof fn char_is_appended(before: Str, c: Char, after: Str) {
-  require after.bytes == before.bytes + "{c}".bytes
-  claim chars_of(after) == chars_of(before) + [c]
-
-  utf8_push(before, Int(c))
-  chars_match_code_points(before)
-  chars_match_code_points(after)
-}
-
 proof fn same_chars_are_same_text(a: Str, b: Str) {
   claim if chars_of(a) == chars_of(b) { a == b }
 
   utf8_back(a, b)
   chars_match_code_points(a)
-  chars_match_code_points(b)
 }
