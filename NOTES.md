@@ -20,3 +20,20 @@
    breaks or piles of accents.
 6. The pieces are the cleaned comment, in order, with nothing lost or repeated.
 7. No comment, however malformed, brings down the chat server.
+
+## Other rules
+- Pieces keep the forms that were typed. Only a mention's name is given in ordinary forms.
+- Emote names are case-sensitive, and the two brackets may be in different forms.
+- A show is refused if an emote has no width, a name that no comment could match, or another's name.
+- A token is made of whole visible characters, so `#1️⃣`, or `#12` with an accent on the 2, is text.
+- A product number may have leading zeros. It's text if it touches an ASCII letter or digit of either
+  form, as in `#1st` or `A12号链接`. `#12号链接` is one link.
+- A mention's name is letters, digits, `_`, `-` and `·`. It ends at anything else, or where a product
+  link begins, so `@主播3号链接` is a mention and a link. An email address isn't a mention.
+- An emote is as wide as its picture, and an emoji sequence that the tables list is two columns. Any
+  other character, even a made-up flag or joined emoji, is as wide as its code points together.
+- Trimming stops at the first thing that doesn't fit, even if something after it would.
+- A negative width is the same as no room.
+- Accents at the very start are removed. Any other visible code point of no width counts as an accent.
+- Joiners, variation selectors and tags are kept, however many there are, since they draw nothing.
+- Spaces aren't collapsed or stripped, so CR LF becomes two.

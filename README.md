@@ -1,3 +1,85 @@
 # Live comment tokenizer
-A library for a C++ chat server, which turns raw livestream comments into text, emotes, mentions and
-product links, and trims them to a display width.
+A library for a C++ chat server. It cleans a raw livestream comment, divides it into text, emotes,
+mentions and product links, and trims it to a display width.
+
+| Piece | Typed as | Its token holds |
+|-|-|-|
+| Emote of this show | `[doge]`, `［ｄｏｇｅ］`, `【doge】` | the emote's id |
+| Mention | `@小美`, `＠小美` | the name |
+| Link to a product in this show | `#12`, `＃１２`, `12号链接` | the number |
+
+Cleaning replaces malformed bytes with U+FFFD and tabs and line breaks with spaces, removes controls,
+and keeps at most four accents on a character. NOTES.md has the finer rules.
+
+## Try it
+The demo needs make, g++ with C++20, and ICU 70 or later. The library itself doesn't use ICU.
+
+```sh
+stet release comments.stet --lib c -o dist/c
+make -C hosts/cpp
+echo '＠小美 ３号链接还有吗【比心】🇨🇳🇨🇳🇨🇳' | dist/overlay 28
+```
+```text
+＠小美 ３号链接还有吗【比心】🇨🇳…  (27 columns)
+  mention 小美: "＠小美"
+  text: " "
+  product 3: "３号链接"
+  text: "还有吗"
+  emote 2: "【比心】"
+  text: "🇨🇳"
+  ellipsis: "…"
+```
+
+## Call it
+Save this as hosts/cpp/example.cpp, and run `make -C hosts/cpp ../../dist/example && dist/example`.
+The Makefile shows what to link.
+
+```cpp
+#include <iostream>
+
+#include "icu_tables.hpp"
+
+int main() {
+  const comments::Tables tables = comments::icu_tables();           // Once, at startup.
+  const comments::Show show(tables, {{1, "doge", 2}}, {1, 3, 12});  // Emotes (id, name, width), products.
+
+  comments::Comment comment(tables, show, "买＃１２[doge]还是#99呢", 16);
+  const comments::Line &line = comment.trimmed();  // full() has all of it.
+  std::cout << comments::view(line.text) << "\n";  // 买＃１２[doge]还是…
+  for (const comments::Piece &piece : comments::pieces(line)) {
+    if (piece.token.kind == comments_Token_product) std::cout << piece.token.product << "\n";  // 12
+  }
+}
+```
+
+- **The tables are yours.** They give each code point's category and width, and list the emoji
+  sequences that your font draws as one picture. hosts/cpp/icu_tables.hpp fills them in from ICU. A
+  width is only as true as the tables.
+- **Draw from the pieces,** and escape their text if you draw HTML. Don't tokenize trimmed text again,
+  since `#123456` may have been cut to `#12…`.
+- **Threads may share** a `Tables` and a `Show`. When the products change, build a new `Show`.
+- **Limit a comment's size in the server.** The library sets no limit. A typical comment takes about
+  half a microsecond. Time and memory grow in proportion to size, and a comment that's all tokens can
+  take about 100 times its size in memory.
+
+## What's proved
+These hold for any bytes, tables, show and width.
+- Cleaning an already cleaned comment changes nothing.
+- A cleaned comment is valid UTF-8, with no direction controls, line breaks or C0 or C1 controls. A run
+  of its code points that takes no room has at most four accents.
+- The pieces cover the cleaned comment in order, with nothing lost or repeated.
+- Every product link is to a product in this show.
+- The widths of a trimmed comment's pieces, with the ellipsis, add up to no more than the width that was
+  asked for. A comment that fits isn't changed.
+- One that doesn't fit becomes its own start and an ellipsis, or nothing if the ellipsis doesn't fit. The
+  cut is never inside an emote, a product link or one of the visible characters that were found.
+- Tokenizing always ends, and never panics. It can still run out of memory.
+
+## What's only tested
+- Finding the visible characters, such as flags and joined emoji. That's compared with ICU and with a
+  second implementation of Unicode's rules, and tried on every emoji sequence that ICU lists.
+- Recognizing tokens, measuring each piece, and keeping as much as fits. Those are compared with a slow,
+  plain version in tests/model.tests.
+- That cleaning keeps everyday writing, and removes no more than it should from the rest.
+- Building the tables and checking emotes.
+- All of the C++ in hosts/cpp, and calls from several threads. test/hosts.sh builds and runs it.
