@@ -1,4 +1,5 @@
 import ./src/samples { family, keycap_one, sample_show, scotland, tables }
+import ./src/shows { Emote }
 
 // Writes each piece as it was typed, with its token in front unless it's text.
 fn describe(line: Line) -> List<Text> {
@@ -83,6 +84,12 @@ test "an emote of this show is recognized in every form" {
 
 test "an emote's name may have spaces, emoji and full-width forms" {
   expect pieces_of("[OK\u{3000}👍🏽][比心]") == ["emote 3: [OK\u{3000}👍🏽]", "emote 2: [比心]"]
+}
+
+test "an emote's name may have the first and last full-width forms" {
+  (name, typed) = each(("ok!", "［ｏｋ！］"), ("ok~", "［ｏｋ～］"), ("ｏｋ！～", "[ok!~]"))
+  show = Show.new(tables, [Emote { id: 7, name, width: 2 }], [])
+  expect describe(tokenize(tables, show, typed, 0).full) == ["emote 7: {typed}"]
 }
 
 test "anything else in brackets is text" {

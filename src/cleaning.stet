@@ -1,6 +1,7 @@
 // Removes whatever would let one comment disturb the rest of the overlay.
 
 import ./char_tables { Tables }
+import ./code_points { chars_of }
 
 part proofs/cleaning
 
@@ -70,8 +71,6 @@ pub fn is_always_removed(c: Char) -> Bool {
 fn is_direction_control(c: Char) -> Bool {
   c is '\u{61c}' | '\u{200e}' | '\u{200f}' | '\u{202a}'..='\u{202e}' | '\u{2066}'..='\u{2069}'
 }
-
-spec fn chars_of(text: Str) -> [Char] { text.chars.remaining() }
 
 // How many more accents may follow these characters.
 spec fn room_after(tables: Tables, chars: [Char]) -> Int {
