@@ -65,8 +65,9 @@ int main() {
 ## What's proved
 These hold for any bytes, tables, show and width.
 - Cleaning an already cleaned comment changes nothing.
-- A cleaned comment is valid UTF-8, with no direction controls, line breaks or C0 or C1 controls. A run
-  of its code points that takes no room has at most four accents.
+- A cleaned comment is valid UTF-8, with no direction controls, line breaks or C0 or C1 controls. No
+  character keeps more than four accents, whatever widths the tables give them, and no accent comes
+  before the first character.
 - The pieces cover the cleaned comment in order, with nothing lost or repeated.
 - Every product link is to a product in this show.
 - The widths of a trimmed comment's pieces, with the ellipsis, add up to no more than the width that was

@@ -1,3 +1,4 @@
+import ./char_tables { Category, CharRange, Traits }
 import ./samples { family, keycap_one, scotland, tables }
 
 const acute = "\u{301}"
@@ -57,4 +58,14 @@ test "a pile can't hide behind invisible characters" {
 
 test "an accent at the start is removed, since it would land on the sender's name" {
   expect clean(tables, "{acute}\u{202e}{acute}a") == "a"
+}
+
+fn tables_where_acute_is(category: Category, width: u8) -> Tables {
+  traits = Traits { category, width, is_letter: false }
+  Tables.new([CharRange { first: 0x301, last: 0x301, traits }], [])
+}
+
+test "a pile is cut down even if the tables give its accents a width" {
+  wide = tables_where_acute_is(each(Category.accent, :linker), each(1, 2, 255))
+  expect clean(wide, "{acute}a{acute.repeat(9)}") == "a{acute.repeat(4)}"
 }

@@ -22,17 +22,36 @@ pub proof fn no_control_survives(tables: Tables, raw: [u8]) {
   clean_text_has_no_controls(tables, chars_of(clean(tables, raw)))
 }
 
-// In any stretch that has more than four accents, some character takes up room.
+// No character is left with more than four accents, whatever widths the tables give them and
+// whatever is put between them. None is left before the first character.
 pub proof fn no_pile_survives(tables: Tables, raw: [u8], start: Size, end: Size) {
   spec chars = chars_of(clean(tables, raw))
 
   require start <= end <= chars.size
-  require every c in chars[start..end] { tables.traits(c).width == 0 }
+  require every c in chars[start..end] { not holds_accents(tables, c) }
 
-  claim chars[start..end].count(c => tables.traits(c).category is :accent | :linker) <= 4
+  claim accent_count(tables, chars[start..end]) <= if start == 0 { 0 } else { 4 }
 
   prefix_is_clean(tables, chars, end)
   accents_use_up_room(tables, chars[..end], start)
+}
+
+// These say again what `role` decides, so that a slip there can't change the claims.
+spec fn is_accent(tables: Tables, c: Char) -> Bool {
+  match tables.traits(c).category {
+    :accent | :linker => true
+    :extend | :joiner => false
+    else => tables.traits(c).width == 0
+  }
+}
+
+spec fn holds_accents(tables: Tables, c: Char) -> Bool {
+  traits = tables.traits(c)
+  traits.width > 0 and traits.category is not :accent | :linker | :extend | :joiner | :spacing_mark
+}
+
+spec fn accent_count(tables: Tables, chars: [Char]) -> Int {
+  chars.count(c => is_accent(tables, c))
 }
 
 proof fn clean_text_has_no_controls(tables: Tables, chars: [Char]) {
@@ -42,10 +61,9 @@ proof fn clean_text_has_no_controls(tables: Tables, chars: [Char]) {
 
 proof fn accents_use_up_room(tables: Tables, chars: [Char], start: Size) {
   require start <= chars.size, is_clean(tables, chars)
-  require every c in chars[start..] { tables.traits(c).width == 0 }
-  claim chars[start..].count(c => tables.traits(c).category is :accent | :linker)
-      + room_after(tables, chars)
-    <= max_accents
+  require every c in chars[start..] { not holds_accents(tables, c) }
+  claim accent_count(tables, chars[start..]) + room_after(tables, chars)
+    == room_after(tables, chars[..start])
 
   if start < chars.size { accents_use_up_room(tables, chars[..chars.size - 1], start) }
 }
