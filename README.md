@@ -68,6 +68,7 @@ These hold for any bytes, tables, show and width.
 - A cleaned comment is valid UTF-8, with no direction controls, line breaks or C0 or C1 controls. No
   character keeps more than four accents, whatever widths the tables give them, and no accent comes
   before the first character.
+- Cleaning removes only controls and accents, and leaves a comment alone if it has no control or pile.
 - The pieces cover the cleaned comment in order, with nothing lost or repeated.
 - Every product link is to a product in this show.
 - The widths of a trimmed comment's pieces, with the ellipsis, add up to no more than the width that was
@@ -81,6 +82,6 @@ These hold for any bytes, tables, show and width.
   second implementation of Unicode's rules, and tried on every emoji sequence that ICU lists.
 - Recognizing tokens, measuring each piece, and keeping as much as fits. Those are compared with a slow,
   plain version in tests/model.tests.
-- That cleaning keeps everyday writing, and removes no more than it should from the rest.
+- Which accents are kept in a comment that has a control or a pile, and that everyday writing has neither.
 - Building the tables and checking emotes.
 - All of the C++ in hosts/cpp, and calls from several threads. test/hosts.sh builds and runs it.

@@ -15,6 +15,10 @@ export fn clean(tables: Tables, raw: [u8]) -> Text {
   claim is_clean(tables, chars_of(result))
   claim if is_utf8(raw) and is_clean(tables, chars_of(raw.utf8_lossy())) { result == raw }
 
+  // Nothing but controls and accents is lost, and nothing is added or moved.
+  claim writing_in(tables, chars_of(result))
+    == writing_in(tables, with_spaces(chars_of(raw.utf8_lossy())))
+
   text = raw.utf8_lossy()
   var cleaned = "", room = 0
   cleaned.reserve(text.size)
@@ -26,6 +30,7 @@ export fn clean(tables: Tables, raw: [u8]) -> Text {
     invariant is_clean(tables, chars_of(cleaned))
     invariant if is_clean(tables, chars_of(text)) { chars_of(cleaned) == seen }
     invariant room == room_after(tables, chars_of(cleaned)) and 0 <= room <= max_accents
+    invariant writing_in(tables, chars_of(cleaned)) == writing_in(tables, with_spaces(seen))
 
     spec seen += [typed]
     proof prefix_is_clean(tables, chars_of(text), seen.size)

@@ -5,19 +5,9 @@ pub proof fn cleaning_twice_changes_nothing(tables: Tables, raw: [u8]) {
   claim clean(tables, clean(tables, raw)) == clean(tables, raw)
 }
 
-// Nothing is left that could reorder or break the overlay's line. The characters are listed again
-// here, so that a slip in the code's list can't change this one.
+// Nothing is left that could reorder or break the overlay's line.
 pub proof fn no_control_survives(tables: Tables, raw: [u8]) {
-  claim every c in chars_of(clean(tables, raw)) {
-    code = Int(c)
-    code >= 0x20
-      and not 0x7f <= code <= 0x9f
-      and code != 0x61c
-      and code != 0x200e
-      and code != 0x200f
-      and not 0x2028 <= code <= 0x202e
-      and not 0x2066 <= code <= 0x2069
-  }
+  claim every c in chars_of(clean(tables, raw)) { not is_control(tables, c) }
 
   clean_text_has_no_controls(tables, chars_of(clean(tables, raw)))
 }
@@ -28,15 +18,42 @@ pub proof fn no_pile_survives(tables: Tables, raw: [u8], start: Size, end: Size)
   spec chars = chars_of(clean(tables, raw))
 
   require start <= end <= chars.size
-  require every c in chars[start..end] { not holds_accents(tables, c) }
 
-  claim accent_count(tables, chars[start..end]) <= if start == 0 { 0 } else { 4 }
+  claim not is_pile(tables, chars, start, end)
 
+  no_control_survives(tables, raw)
   prefix_is_clean(tables, chars, end)
-  accents_use_up_room(tables, chars[..end], start)
+  if is_pile(tables, chars, start, end) { accents_use_up_room(tables, chars[..end], start) }
 }
 
-// These say again what `role` decides, so that a slip there can't change the claims.
+// A comment with no controls and no piles keeps everything, accents included.
+pub proof fn harmless_text_is_left_alone(tables: Tables, text: Str) {
+  require is_harmless(tables, chars_of(text))
+  claim clean(tables, text) == text
+
+  harmless_start_is_clean(tables, chars_of(text), chars_of(text).size)
+}
+
+spec fn is_harmless(tables: Tables, chars: [Char]) -> Bool {
+  (every c in chars { not is_control(tables, c) }) and every end in 0..=chars.size {
+    every start in 0..=end { not is_pile(tables, chars, start, end) }
+  }
+}
+
+// `chars[start..end]` has nothing for an accent to sit on, and more accents than the character
+// before it may have.
+spec fn is_pile(tables: Tables, chars: [Char], start: Int, end: Int) -> Bool {
+  0 <= start <= end <= chars.size
+    and (every c in chars[start..end] { not holds_accents(tables, c) })
+    and accent_count(tables, chars[start..end]) > if start == 0 { 0 } else { 4 }
+}
+
+// These say again what `role` decides, so that a slip in the code can't change the claims.
+spec fn is_control(tables: Tables, c: Char) -> Bool {
+  Int(c) is 0..=0x1f | 0x7f..=0x9f | 0x61c | 0x200e | 0x200f | 0x2028..=0x202e | 0x2066..=0x2069
+    or tables.traits(c).category is :control
+}
+
 spec fn is_accent(tables: Tables, c: Char) -> Bool {
   match tables.traits(c).category {
     :accent | :linker => true
@@ -54,18 +71,37 @@ spec fn accent_count(tables: Tables, chars: [Char]) -> Int {
   chars.count(c => is_accent(tables, c))
 }
 
+spec fn writing_in(tables: Tables, chars: [Char]) -> [Char] {
+  chars.filter(c => not is_control(tables, c) and not is_accent(tables, c))
+}
+
+spec fn with_spaces(chars: [Char]) -> [Char] {
+  chars.map(c => if Int(c) is 9..=13 | 0x85 | 0x2028 | 0x2029 { ' ' } else { c })
+}
+
 proof fn clean_text_has_no_controls(tables: Tables, chars: [Char]) {
   require is_clean(tables, chars)
   claim every c in chars { role(tables, c) is not :control }
 }
 
-proof fn accents_use_up_room(tables: Tables, chars: [Char], start: Size) {
-  require start <= chars.size, is_clean(tables, chars)
-  require every c in chars[start..] { not holds_accents(tables, c) }
+proof fn accents_use_up_room(tables: Tables, chars: [Char], start: Int) {
+  require 0 <= start <= chars.size
+  require every c in chars[start..] { not is_control(tables, c) and not holds_accents(tables, c) }
   claim accent_count(tables, chars[start..]) + room_after(tables, chars)
     == room_after(tables, chars[..start])
 
   if start < chars.size { accents_use_up_room(tables, chars[..chars.size - 1], start) }
+}
+
+proof fn harmless_start_is_clean(tables: Tables, chars: [Char], size: Int) {
+  require 0 <= size <= chars.size, is_harmless(tables, chars)
+  claim is_clean(tables, chars[..size])
+
+  if size == 0 { return }
+  harmless_start_is_clean(tables, chars, size - 1)
+  start = (chars[..size].find_last_where(c => holds_accents(tables, c)) else -1) + 1
+  accents_use_up_room(tables, chars[..size], start)
+  prove not is_pile(tables, chars, start, size)
 }
 
 proof fn prefix_is_clean(tables: Tables, chars: [Char], size: Int) {
