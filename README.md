@@ -75,6 +75,7 @@ These hold for any bytes, tables, show and width.
   asked for. A comment that fits isn't changed.
 - One that doesn't fit becomes its own start and an ellipsis, or nothing if the ellipsis doesn't fit. The
   cut is never inside an emote, a product link or one of the visible characters that were found.
+- The tables hold just what the host listed, and are refused only for a bad range.
 - Tokenizing always ends, and never panics. It can still run out of memory.
 
 ## What's only tested
@@ -83,5 +84,5 @@ These hold for any bytes, tables, show and width.
 - Recognizing tokens, measuring each piece, and keeping as much as fits. Those are compared with a slow,
   plain version in tests/model.tests.
 - Which accents are kept in a comment that has a control or a pile, and that everyday writing has neither.
-- Building the tables and checking emotes.
+- Checking emotes.
 - All of the C++ in hosts/cpp, and calls from several threads. test/hosts.sh builds and runs it.

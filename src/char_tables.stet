@@ -53,8 +53,26 @@ pub type Tables { by_code_point: List<Traits>, emoji: Set<Text> }
 // of one column. `emoji` lists the sequences of code points that the font draws as one picture,
 // such as flags, families and keycaps.
 export fn Tables.new(ranges: [CharRange], emoji: [Text]) -> Tables fails TablesError {
+  claim succeeds == every index in 0..ranges.size { is_in_order(ranges, index) }
+  claim if succeeds {
+    every c: Char { are_listed_traits(ranges, Int(c), result.traits(c)) }
+  }
+
+  claim if succeeds {
+    every sequence: Text { result.has_emoji(sequence) == emoji.has(sequence) }
+  }
+
   var by_code_point = List<Traits>()
   for index, range in ranges {
+    invariant by_code_point.size == if index == 0 { 0 } else { ranges[index - 1].last + 1 }
+    invariant every i in 0..index {
+      is_in_order(ranges, i) and ranges[i].last < by_code_point.size
+    }
+
+    invariant every code, traits in by_code_point {
+      are_listed_traits(ranges[..index], code, traits)
+    }
+
     if not by_code_point.size <= range.first <= range.last <= max_code_point {
       fail :bad_range(index)
     }
@@ -69,3 +87,16 @@ export fn Tables.new(ranges: [CharRange], emoji: [Text]) -> Tables fails TablesE
 pub fn Tables.traits(self, c: Char) -> Traits { @by_code_point.get(Int(c)) else unlisted }
 
 pub fn Tables.has_emoji(self, sequence: Str) -> Bool { @emoji.has(sequence) }
+
+spec fn is_in_order(ranges: [CharRange], index: Int) -> Bool {
+  range = ranges.get(index) else return false
+  range.first <= range.last <= 0x10_ffff and (index == 0 or ranges[index - 1].last < range.first)
+}
+
+// The traits are those of the range that has this code point, or `unlisted` if none does.
+spec fn are_listed_traits(ranges: [CharRange], code: Int, traits: Traits) -> Bool {
+  (traits == unlisted or any range in ranges { range.first <= code <= range.last })
+    and every range in ranges {
+      if range.first <= code <= range.last { traits == range.traits }
+    }
+}
