@@ -1,7 +1,14 @@
 // Groups code points into visible characters, which Unicode calls grapheme clusters (UAX #29), and
 // measures them.
 
+import ./break_rules {
+  ends_with_consonant, ends_with_emoji, ends_with_linked_consonant, flag_letters_at_end, is_break,
+  stay_together,
+}
 import ./char_tables { Category, Tables }
+import ./code_points { chars_between }
+
+part proofs/clusters
 
 // The columns that an emoji sequence from the tables takes.
 export const emoji_width = 2
@@ -25,16 +32,26 @@ pub data Cluster {
 // The text has to be clean, since this leaves out Unicode's rules for controls and line breaks.
 pub fn split(tables: Tables, text: Str) -> List<Cluster> {
   claim covers(result, text, text.size)
+  claim every cluster in result { is_one_character(tables, text, cluster.start, cluster.end) }
 
   var clusters = List<Cluster>(), at: Size = 0
   clusters.reserve(text.char_count())
   while at < text.size {
+    invariant is_break(tables, text, at)
+
     cluster = cluster_at(tables, text, at)
     clusters.push(cluster)
     at = cluster.end
   }
 
   clusters
+}
+
+// Unicode's rules allow a break at both of these offsets, and nowhere between them.
+pub spec fn is_one_character(tables: Tables, text: Str, start: Int, end: Int) -> Bool {
+  is_break(tables, text, start)
+    and is_break(tables, text, end)
+    and every at in start + 1..end { not is_break(tables, text, at) }
 }
 
 // The clusters follow one another with no gaps, from the start of the text to `end`.
@@ -89,17 +106,30 @@ pub fn width_between(clusters: [Cluster], first: Size, end: Size) -> Size {
 
 fn cluster_at(tables: Tables, text: Str, start: Size) -> Cluster {
   require start < text.size, text.is_boundary(start)
+  proved require is_break(tables, text, start)
   claim result.start == start and start < result.end and text.is_boundary(result.end)
+  claim is_one_character(tables, text, start, result.end)
 
   // Starting as if after a prepended mark makes the first code point join, and become the base.
   var state = State.prepended, end = start, width = 0, base = ' '
   for c in text[start..].chars {
     invariant start <= end <= text.size and _rest.bytes == text.bytes[end..]
+    invariant text.is_boundary(end)
+    invariant every at in start + 1..end { not is_break(tables, text, at) }
+    invariant state
+      == if end == start { :prepended } else { state_after(tables, chars_between(text, 0, end)) }
+
+    proof {
+      code_points.first_char_of_rest(text, end, c)
+      code_points.spans_join(text, 0, end, end + c.utf8_size())
+      joins_follows_the_rules(tables, chars_between(text, 0, end), c)
+      next_state_follows_the_rules(tables, chars_between(text, 0, end), c)
+    }
 
     traits = tables.traits(c)
     if not joins(state, traits.category) { break }
     if state is :prepended { base = c }
-    state = if ends_conjunct(state, c) { :other } else { advance(state, traits.category) }
+    state = next_state(state, c, traits.category)
     width += traits.width
     end += c.utf8_size()
   }
@@ -160,6 +190,7 @@ table advance(state: State, next: Category) -> State {
 }
 
 // The zero-width non-joiner is the one `extend` that keeps two consonants apart.
-fn ends_conjunct(state: State, c: Char) -> Bool {
-  c == '\u{200c}' and state is :consonant | :linked_consonant
+fn next_state(state: State, c: Char, category: Category) -> State {
+  next = advance(state, category)
+  if c == '\u{200c}' and next is :consonant | :linked_consonant { :other } else { next }
 }

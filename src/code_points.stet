@@ -1,3 +1,61 @@
 // Lets claims speak of a text's code points, where the code works with its bytes.
 
 pub spec fn chars_of(text: Str) -> [Char] { text.chars.remaining() }
+
+// The code points between two byte offsets. There are none if an offset is inside a code point.
+pub spec fn chars_between(text: Str, start: Int, end: Int) -> [Char] {
+  opaque
+
+  if is_span(text, start, end) { chars_of(text[start..end]) } else { [] }
+}
+
+pub spec fn is_span(text: Str, start: Int, end: Int) -> Bool {
+  start <= end and text.is_boundary(start) and text.is_boundary(end)
+}
+
+pub proof fn spans_join(text: Str, start: Int, middle: Int, end: Int) {
+  require is_span(text, start, middle), is_span(text, middle, end)
+  claim chars_between(text, start, end)
+    == chars_between(text, start, middle) + chars_between(text, middle, end)
+
+  unfold chars_between(text, start, end)
+  unfold chars_between(text, start, middle)
+  unfold chars_between(text, middle, end)
+  texts_join(text[start..end], text[start..middle], text[middle..end])
+}
+
+proof fn texts_join(whole: Str, a: Str, b: Str) {
+  require whole.bytes == a.bytes + b.bytes
+  claim chars_of(whole) == chars_of(a) + chars_of(b)
+
+  utf8_chars_join(a, b)
+}
+
+// The code point that starts at this offset is `c`.
+pub spec fn is_char_at(text: Str, at: Int, c: Char) -> Bool {
+  end = at + c.utf8_size()
+  is_span(text, at, end)
+    and chars_between(text, at, end) == [c]
+    and chars_between(text, at, text.size).first() == c
+    and every inside in at + 1..end { not text.is_boundary(inside) }
+}
+
+pub proof fn first_char_of_rest(text: Str, at: Int, c: Char) {
+  require text.is_boundary(at), chars_of(text[at..]).first() == c
+  claim is_char_at(text, at, c)
+
+  first_char(text[at..], c)
+  unfold chars_between(text, at, text.size)
+  unfold chars_between(text, at, at + c.utf8_size())
+  prove text[at..][..c.utf8_size()] == text[at..at + c.utf8_size()]
+}
+
+proof fn first_char(text: Str, c: Char) {
+  require chars_of(text).first() == c
+  claim text.is_boundary(c.utf8_size())
+  claim every inside in 1..c.utf8_size() { not text.is_boundary(inside) }
+  claim chars_of(text[..c.utf8_size()]) == [c]
+
+  utf8_rest(text)
+  prove c.utf8_size() == utf8_width(text[0])
+}
