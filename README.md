@@ -74,12 +74,14 @@ These hold for any bytes, tables, show and width.
 - The widths of a trimmed comment's pieces, with the ellipsis, add up to no more than the width that was
   asked for. A comment that fits isn't changed.
 - One that doesn't fit becomes its own start and an ellipsis, or nothing if the ellipsis doesn't fit. The
-  cut is never inside an emote, a product link or one of the visible characters that were found.
+  cut is never inside an emote, a product link or a visible character, as Unicode's rules (UAX #29,
+  written out in src/break_rules.stet) find them from the tables' categories.
+- Stated apart from those rules: a flag or a joined emoji is shown whole or not at all.
 - The tables hold just what the host listed, and are refused only for a bad range.
 - Tokenizing always ends, and never panics. It can still run out of memory.
 
 ## What's only tested
-- Finding the visible characters, such as flags and joined emoji. That's compared with ICU and with a
+- That src/break_rules.stet says what Unicode does. The library is compared with ICU and with a
   second implementation of Unicode's rules, and tried on every emoji sequence that ICU lists.
 - Recognizing tokens, measuring each piece, and keeping as much as fits. Those are compared with a slow,
   plain version in tests/model.tests.

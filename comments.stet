@@ -3,13 +3,17 @@
 // A panic would end the chat server.
 must not panic
 
+import ./src/break_rules { is_break, stay_together }
 import ./src/char_tables { Tables }
 import ./src/cleaning { clean }
 import ./src/clusters
+import ./src/code_points { chars_between, chars_of }
 import ./src/pieces { Line, is_well_formed }
 import ./src/scanning { links_only_to, scan }
 import ./src/shows { Show }
 import ./src/trimming { ellipsis, is_cut_safely, trim }
+
+part src/proofs/comments
 
 pub data Comment {
   // The whole cleaned comment.
@@ -39,6 +43,13 @@ export fn tokenize(tables: Tables, show: Show, raw: [u8], max_width: Int) -> Com
     characters = clusters.split(tables, result.full.text)
     is_cut_safely(result.full, result.trimmed, characters, ellipsis_width)
   }
+
+  // Each piece, and so the cut, ends where Unicode's rules allow a break.
+  claim every piece in result.full.pieces {
+    piece.token is not :ellipsis and is_break(tables, result.full.text, piece.end)
+  }
+
+  claim every piece in result.trimmed.pieces { is_break(tables, result.full.text, piece.start) }
 
   // No comment can hang the server.
   claim terminates

@@ -24,6 +24,14 @@ pub proof fn spans_join(text: Str, start: Int, middle: Int, end: Int) {
   texts_join(text[start..end], text[start..middle], text[middle..end])
 }
 
+pub proof fn text_is_its_two_sides(text: Str, at: Int) {
+  require text.is_boundary(at)
+  claim chars_of(text) == chars_between(text, 0, at) + chars_between(text, at, text.size)
+
+  spans_join(text, 0, at, text.size)
+  unfold chars_between(text, 0, text.size)
+}
+
 proof fn texts_join(whole: Str, a: Str, b: Str) {
   require whole.bytes == a.bytes + b.bytes
   claim chars_of(whole) == chars_of(a) + chars_of(b)

@@ -10,6 +10,7 @@ pub fn scan(show: Show, take text: Text, characters: [Cluster]) -> Line {
   claim result.text == old text and is_well_formed(result)
   claim links_only_to(show, result.pieces)
   claim end_at_edges(characters, result.pieces)
+  claim every piece in result.pieces { piece.token is not :ellipsis }
 
   var found = List<Piece>(), width = 0, at: Size = 0
   while at < characters.size {
@@ -17,6 +18,7 @@ pub fn scan(show: Show, take text: Text, characters: [Cluster]) -> Line {
     invariant width == total_width(found)
     invariant 0 <= width <= max_width_per_byte * start_of(characters, at)
     invariant links_only_to(show, found) and end_at_edges(characters, found)
+    invariant every piece in found { piece.token is not :ellipsis }
 
     next = token_at(show, text, characters, at)
     proof clusters.offsets_rise(characters, at, next.end)

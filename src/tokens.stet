@@ -13,7 +13,7 @@ pub data Match { token: Token, end: Size, picture_width: u8? = none }
 pub fn token_at(show: Show, text: Str, characters: [Cluster], at: Size) -> Match {
   proved require covers(characters, text, text.size)
   require at < characters.size
-  claim at < result.end <= characters.size
+  claim at < result.end <= characters.size and result.token is not :ellipsis
   claim if result.token is :product(number) { show.has_product(number) }
 
   found = match symbol_at(characters, at) {

@@ -1,0 +1,103 @@
+part of comments
+
+// These say what a viewer must never see, without relying on how break_rules.stet words the rules.
+
+// In a row of flags, trimming shows both letters of each flag or neither.
+pub proof fn no_flag_is_split(
+  tables: Tables,
+  show: Show,
+  raw: [u8],
+  max_width: Int,
+  start: Size,
+  end: Size,
+) {
+  spec comment = tokenize(tables, show, raw, max_width)
+  spec chars = chars_of(comment.full.text)
+  spec shown = shown_count(comment)
+
+  require start <= shown < end <= chars.size
+  require every c in chars[start..end] { tables.traits(c).category is :regional_indicator }
+  require start == 0 or tables.traits(chars[start - 1]).category is not :regional_indicator
+
+  claim (shown - start) % 2 == 0
+
+  cut_follows_the_rules(tables, show, raw, max_width)
+  flag_letters_are_counted(tables, chars, start, shown)
+}
+
+// Trimming shows all of a joined emoji or none of it.
+pub proof fn no_joined_emoji_is_split(
+  tables: Tables,
+  show: Show,
+  raw: [u8],
+  max_width: Int,
+  start: Size,
+  end: Size,
+) {
+  spec comment = tokenize(tables, show, raw, max_width)
+  spec chars = chars_of(comment.full.text)
+  spec shown = shown_count(comment)
+
+  require is_joined_emoji(tables, chars, start, end)
+
+  claim not start < shown < end
+
+  cut_follows_the_rules(tables, show, raw, max_width)
+  if start < shown < end { emoji_goes_on(tables, chars, start, end, shown) }
+}
+
+// How many of the cleaned comment's code points the trimmed line shows.
+spec fn shown_count(comment: Comment) -> Int {
+  last = comment.trimmed.pieces.last() else return 0
+  chars_between(
+    comment.full.text,
+    0,
+    if last.token is :ellipsis { last.start } else { last.end },
+  ).size
+}
+
+// `chars[start..end]` is pictographs with a joiner between each and the next. Each may have a skin
+// tone, a variation selector, accents or tags, so this covers flags such as Scotland's too.
+spec fn is_joined_emoji(tables: Tables, chars: [Char], start: Int, end: Int) -> Bool {
+  0 <= start < end <= chars.size
+    and tables.traits(chars[start]).category is :pictograph
+    and every i in start + 1..end {
+      if tables.traits(chars[i - 1]).category is :joiner {
+        tables.traits(chars[i]).category is :pictograph
+      } else {
+        tables.traits(chars[i]).category is :extend | :accent | :joiner
+      }
+    }
+}
+
+proof fn cut_follows_the_rules(tables: Tables, show: Show, raw: [u8], max_width: Int) {
+  spec comment = tokenize(tables, show, raw, max_width)
+  spec chars = chars_of(comment.full.text)
+  spec shown = shown_count(comment)
+
+  claim if shown < chars.size { not stay_together(tables, chars[..shown], chars[shown]) }
+
+  if comment.trimmed.pieces.last() is some(last) {
+    cut = if last.token is :ellipsis { last.start } else { last.end }
+    prove is_break(tables, comment.full.text, cut)
+    code_points.text_is_its_two_sides(comment.full.text, cut)
+  }
+}
+
+proof fn flag_letters_are_counted(tables: Tables, chars: [Char], start: Int, end: Int) {
+  require 0 <= start <= end <= chars.size
+  require every c in chars[start..end] { tables.traits(c).category is :regional_indicator }
+  require start == 0 or tables.traits(chars[start - 1]).category is not :regional_indicator
+  claim break_rules.flag_letters_at_end(tables, chars[..end]) == end - start
+
+  if start < end { flag_letters_are_counted(tables, chars, start, end - 1) }
+}
+
+proof fn emoji_goes_on(tables: Tables, chars: [Char], start: Int, end: Int, at: Int) {
+  require is_joined_emoji(tables, chars, start, end), start < at < end
+
+  spec is_after_joiner = tables.traits(chars[at - 1]).category is :joiner
+  claim break_rules.ends_with_emoji(tables, chars[..if is_after_joiner { at - 1 } else { at }])
+
+  if start + 1 < at { emoji_goes_on(tables, chars, start, end, at - 1) }
+}
