@@ -71,6 +71,7 @@ These hold for any bytes, tables, show and width.
 - Cleaning removes only controls and accents, and leaves a comment alone if it has no control or pile.
 - The pieces cover the cleaned comment in order, with nothing lost or repeated.
 - Every product link is to a product in this show.
+- Text, a mention or a link, whole or cut, reports exactly the width that the tables give its characters.
 - The widths of a trimmed comment's pieces, with the ellipsis, add up to no more than the width that was
   asked for. A comment that fits isn't changed.
 - One that doesn't fit becomes its own start and an ellipsis, or nothing if the ellipsis doesn't fit. The
@@ -83,7 +84,7 @@ These hold for any bytes, tables, show and width.
 ## What's only tested
 - That src/break_rules.stet says what Unicode does. The library is compared with ICU and with a
   second implementation of Unicode's rules, and tried on every emoji sequence that ICU lists.
-- Recognizing tokens, measuring each piece, and keeping as much as fits. Those are compared with a slow,
+- Recognizing tokens, an emote's width, and keeping as much as fits. Those are compared with a slow,
   plain version in tests/model.tests.
 - Which accents are kept in a comment that has a control or a pile, and that everyday writing has neither.
 - Checking emotes.

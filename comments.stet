@@ -9,7 +9,7 @@ import ./src/cleaning { clean }
 import ./src/clusters
 import ./src/code_points { chars_between, chars_of }
 import ./src/pieces { Line, is_well_formed }
-import ./src/scanning { links_only_to, scan }
+import ./src/scanning { are_measured, links_only_to, scan }
 import ./src/shows { Show }
 import ./src/trimming { ellipsis, is_cut_safely, trim }
 
@@ -32,6 +32,12 @@ export fn tokenize(tables: Tables, show: Show, raw: [u8], max_width: Int) -> Com
   // A product number becomes a link only if it's in this show.
   claim links_only_to(show, result.full.pieces) and links_only_to(show, result.trimmed.pieces)
 
+  // The claim on `split` says exactly what these characters and their widths are.
+  spec visible = clusters.split(tables, result.full.text)
+
+  // Text, mentions and links, whole or cut, are exactly as wide as their visible characters.
+  claim are_measured(visible, result.full.pieces) and are_measured(visible, result.trimmed.pieces)
+
   // The trimmed line fits, counting its ellipsis, and a comment that fits is left alone.
   claim is_well_formed(result.trimmed) and result.trimmed.width <= max(max_width, 0)
   claim if result.full.width <= max_width { result.trimmed == result.full }
@@ -40,8 +46,7 @@ export fn tokenize(tables: Tables, show: Show, raw: [u8], max_width: Int) -> Com
   spec ellipsis_width = tables.traits('…').width
   claim if max_width < min(result.full.width, ellipsis_width) { result.trimmed.text.is_empty() }
   claim if ellipsis_width <= max_width < result.full.width {
-    characters = clusters.split(tables, result.full.text)
-    is_cut_safely(result.full, result.trimmed, characters, ellipsis_width)
+    is_cut_safely(result.full, result.trimmed, visible, ellipsis_width)
   }
 
   // Each piece, and so the cut, ends where Unicode's rules allow a break.

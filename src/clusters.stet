@@ -6,7 +6,7 @@ import ./break_rules {
   stay_together,
 }
 import ./char_tables { Category, Tables }
-import ./code_points { chars_between }
+import ./code_points { chars_between, is_span }
 
 part proofs/clusters
 
@@ -31,8 +31,7 @@ pub data Cluster {
 
 // The text has to be clean, since this leaves out Unicode's rules for controls and line breaks.
 pub fn split(tables: Tables, text: Str) -> List<Cluster> {
-  claim covers(result, text, text.size)
-  claim every cluster in result { is_one_character(tables, text, cluster.start, cluster.end) }
+  claim are_characters_of(tables, text, result)
 
   var clusters = List<Cluster>(), at: Size = 0
   clusters.reserve(text.char_count())
@@ -47,8 +46,37 @@ pub fn split(tables: Tables, text: Str) -> List<Cluster> {
   clusters
 }
 
+// The clusters are the text's visible characters, each with its true width.
+pub spec fn are_characters_of(tables: Tables, text: Str, clusters: [Cluster]) -> Bool {
+  covers(clusters, text, text.size) and every cluster in clusters {
+    is_one_character(tables, text, cluster.start, cluster.end)
+      and cluster.width == character_width(tables, text, cluster.start, cluster.end)
+  }
+}
+
+// A sequence that the font knows takes two columns, and anything else is drawn as its parts.
+spec fn character_width(tables: Tables, text: Str, start: Int, end: Int) -> Int {
+  chars = chars_between(text, start, end)
+  if is_span(text, start, end) and chars.size > 1 and tables.has_emoji(text[start..end]) {
+    return 2
+  }
+
+  chars.sum(c => tables.traits(c).width)
+}
+
+// The width of the visible characters that end after one byte offset, and no later than another.
+pub spec fn width_within(clusters: [Cluster], start: Int, end: Int) -> Int {
+  width_up_to(clusters, end) - width_up_to(clusters, start)
+}
+
+pub spec fn width_up_to(clusters: [Cluster], offset: Int) -> Int {
+  opaque
+
+  clusters.sum(cluster => if cluster.end <= offset { cluster.width } else { 0 })
+}
+
 // Unicode's rules allow a break at both of these offsets, and nowhere between them.
-pub spec fn is_one_character(tables: Tables, text: Str, start: Int, end: Int) -> Bool {
+spec fn is_one_character(tables: Tables, text: Str, start: Int, end: Int) -> Bool {
   is_break(tables, text, start)
     and is_break(tables, text, end)
     and every at in start + 1..end { not is_break(tables, text, at) }
@@ -93,11 +121,14 @@ pub proof fn offsets_rise(clusters: [Cluster], first: Size, end: Size) {
 pub fn width_between(clusters: [Cluster], first: Size, end: Size) -> Size {
   proved require first < end <= clusters.size, are_adjacent(clusters)
   claim result <= max_width_per_byte * (clusters[end - 1].end - clusters[first].start)
+  claim result == width_within(clusters, clusters[first].start, clusters[end - 1].end)
 
   var width = 0
   for i in first..end {
     invariant 0 <= width <= max_width_per_byte * (start_of(clusters, i) - clusters[first].start)
+    invariant width == width_within(clusters, clusters[first].start, start_of(clusters, i))
 
+    proof width_of_one(clusters, i)
     width += clusters[i].width
   }
 
@@ -109,19 +140,29 @@ fn cluster_at(tables: Tables, text: Str, start: Size) -> Cluster {
   proved require is_break(tables, text, start)
   claim result.start == start and start < result.end and text.is_boundary(result.end)
   claim is_one_character(tables, text, start, result.end)
+  claim result.width == character_width(tables, text, start, result.end)
 
   // Starting as if after a prepended mark makes the first code point join, and become the base.
   var state = State.prepended, end = start, width = 0, base = ' '
   for c in text[start..].chars {
+    spec seen = chars_between(text, start, end)
+
     invariant start <= end <= text.size and _rest.bytes == text.bytes[end..]
     invariant text.is_boundary(end)
     invariant every at in start + 1..end { not is_break(tables, text, at) }
     invariant state
       == if end == start { :prepended } else { state_after(tables, chars_between(text, 0, end)) }
+    invariant width == seen.sum(part => tables.traits(part).width)
+    invariant match seen {
+      [] => end == start
+      [only] => only == base and end - start == base.utf8_size()
+      else => end - start > base.utf8_size()
+    }
 
     proof {
       code_points.first_char_of_rest(text, end, c)
       code_points.spans_join(text, 0, end, end + c.utf8_size())
+      code_points.spans_join(text, start, end, end + c.utf8_size())
       joins_follows_the_rules(tables, chars_between(text, 0, end), c)
       next_state_follows_the_rules(tables, chars_between(text, 0, end), c)
     }

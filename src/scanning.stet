@@ -1,6 +1,6 @@
 // Divides a cleaned comment into pieces.
 
-import ./clusters { Cluster, covers, is_edge, max_width_per_byte, start_of }
+import ./clusters { Cluster, covers, is_edge, max_width_per_byte, start_of, width_within }
 import ./pieces { Line, Piece, is_well_formed, tile, total_width }
 import ./shows { Show }
 import ./tokens { token_at }
@@ -9,7 +9,7 @@ pub fn scan(show: Show, take text: Text, characters: [Cluster]) -> Line {
   proved require covers(characters, text, text.size)
   claim result.text == old text and is_well_formed(result)
   claim links_only_to(show, result.pieces)
-  claim end_at_edges(characters, result.pieces)
+  claim end_at_edges(characters, result.pieces) and are_measured(characters, result.pieces)
   claim every piece in result.pieces { piece.token is not :ellipsis }
 
   var found = List<Piece>(), width = 0, at: Size = 0
@@ -18,6 +18,7 @@ pub fn scan(show: Show, take text: Text, characters: [Cluster]) -> Line {
     invariant width == total_width(found)
     invariant 0 <= width <= max_width_per_byte * start_of(characters, at)
     invariant links_only_to(show, found) and end_at_edges(characters, found)
+    invariant are_measured(characters, found)
     invariant every piece in found { piece.token is not :ellipsis }
 
     next = token_at(show, text, characters, at)
@@ -45,6 +46,14 @@ pub spec fn links_only_to(show: Show, found: [Piece]) -> Bool {
 
 pub spec fn end_at_edges(characters: [Cluster], found: [Piece]) -> Bool {
   every piece in found { is_edge(characters, piece.end) }
+}
+
+// Each piece that's drawn as the comment's own characters is exactly as wide as they are.
+pub spec fn are_measured(characters: [Cluster], found: [Piece]) -> Bool {
+  every piece in found {
+    piece.token is :emote(_) | :ellipsis
+      or piece.width == width_within(characters, piece.start, piece.end)
+  }
 }
 
 // Text that follows text joins its piece.

@@ -1,8 +1,8 @@
 // Shortens a line to a width.
 
-import ./clusters { Cluster, covers, is_edge }
+import ./clusters { Cluster, are_adjacent, covers, is_edge, start_of, width_within }
 import ./pieces { Line, Piece, Token, end_of, is_well_formed, tile, total_width }
-import ./scanning { end_at_edges }
+import ./scanning { are_measured, end_at_edges }
 
 pub const ellipsis = '…'
 
@@ -10,7 +10,8 @@ pub const ellipsis = '…'
 // line's, and say where text may be cut.
 pub fn trim(line: Line, characters: [Cluster], max_width: Int, ellipsis_width: u8) -> Line {
   proved require is_well_formed(line), covers(characters, line.text, line.text.size)
-  proved require end_at_edges(characters, line.pieces)
+  proved require end_at_edges(characters, line.pieces), are_measured(characters, line.pieces)
+  claim are_measured(characters, result.pieces)
   claim is_well_formed(result) and result.width <= max(max_width, 0)
   claim if line.width <= max_width { result == line }
   claim if max_width < min(line.width, ellipsis_width) { result.text.is_empty() }
@@ -64,6 +65,8 @@ spec fn is_start_of(all: [Piece], kept: [Piece]) -> Bool {
 
 fn pieces_that_fit(all: [Piece], characters: [Cluster], room: Size) -> List<Piece> {
   proved require tile(all, end_of(all, all.size)), end_at_edges(characters, all)
+  proved require are_adjacent(characters), are_measured(characters, all)
+  claim are_measured(characters, result)
   claim is_start_of(all, result) and total_width(result) <= room
   claim tile(result, end_of(result, result.size)) and end_at_edges(characters, result)
 
@@ -92,15 +95,22 @@ table may_be_cut(token: Token) -> Bool {
 // Returns as many of the piece's characters as fit, short of all of them, or none if the first
 // doesn't.
 fn shortened(piece: Piece, characters: [Cluster], room: Size) -> Piece? {
+  proved require are_adjacent(characters), piece.start == 0 or is_edge(characters, piece.start)
   claim if result is some(part) {
     part.token == piece.token
       and piece.start == part.start < part.end < piece.end
+      and part.width == width_within(characters, part.start, part.end)
       and part.width <= room
       and is_edge(characters, part.end)
   }
 
   var end = piece.start, width = 0
-  for cluster in characters {
+  for i, cluster in characters {
+    invariant end == max(piece.start, start_of(characters, i))
+    invariant width == width_within(characters, piece.start, end)
+
+    proof clusters.clusters_are_in_order(characters)
+    proof clusters.width_of_one(characters, i)
     if cluster.end <= piece.start { continue }
     if cluster.end >= piece.end or cluster.width > room - width { break }
     end = cluster.end

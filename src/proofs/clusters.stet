@@ -43,3 +43,31 @@ proof fn next_state_follows_the_rules(tables: Tables, before: [Char], c: Char) {
   prove (before + [c])[..before.size] == before
   cases category
 }
+
+pub proof fn width_of_one(clusters: [Cluster], at: Int) {
+  require 0 <= at < clusters.size, are_adjacent(clusters)
+  claim width_within(clusters, clusters[at].start, clusters[at].end) == clusters[at].width
+
+  width_of_first(clusters, at)
+  width_of_first(clusters, at + 1)
+}
+
+proof fn width_of_first(clusters: [Cluster], count: Int) {
+  require 0 <= count <= clusters.size, are_adjacent(clusters)
+
+  spec offset = start_of(clusters, count)
+  claim width_up_to(clusters, offset) == clusters[..count].sum(cluster => cluster.width)
+
+  clusters_are_in_order(clusters)
+  unfold width_up_to(clusters, offset)
+  prove every cluster in clusters[..count] { cluster.end <= offset }
+  prove every cluster in clusters[count..] { cluster.end > offset }
+  prove clusters == clusters[..count] + clusters[count..]
+}
+
+pub proof fn clusters_are_in_order(clusters: [Cluster]) {
+  require are_adjacent(clusters)
+  claim every j in 0..clusters.size {
+    every i in 0..j { clusters[i].end <= clusters[j].start }
+  }
+}
