@@ -70,7 +70,8 @@ These hold for any bytes, tables, show and width.
   before the first character.
 - Cleaning removes only controls and accents, and leaves a comment alone if it has no control or pile.
 - The pieces cover the cleaned comment in order, with nothing lost or repeated.
-- Every product link is to a product in this show.
+- Every product link is to a product in this show. Its number is the one that was typed, in ordinary or
+  full-width digits, and never part of a longer number or word.
 - Text, a mention or a link, whole or cut, reports exactly the width that the tables give its characters.
 - The widths of a trimmed comment's pieces, with the ellipsis, add up to no more than the width that was
   asked for. A comment that fits isn't changed.

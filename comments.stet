@@ -9,7 +9,7 @@ import ./src/cleaning { clean }
 import ./src/clusters
 import ./src/code_points { chars_between, chars_of }
 import ./src/pieces { Line, is_well_formed }
-import ./src/scanning { are_measured, links_only_to, scan }
+import ./src/scanning { are_as_typed, are_measured, links_only_to, scan }
 import ./src/shows { Show }
 import ./src/trimming { ellipsis, is_cut_safely, trim }
 
@@ -35,6 +35,9 @@ export fn tokenize(tables: Tables, show: Show, raw: [u8], max_width: Int) -> Com
   // The claim on `split` says exactly what these characters and their widths are.
   spec visible = clusters.split(tables, result.full.text)
 
+  // A link's number is the one that was typed, and all of it.
+  claim are_as_typed(result.full.text, visible, result.full.pieces)
+
   // Text, mentions and links, whole or cut, are exactly as wide as their visible characters.
   claim are_measured(visible, result.full.pieces) and are_measured(visible, result.trimmed.pieces)
 
@@ -50,9 +53,7 @@ export fn tokenize(tables: Tables, show: Show, raw: [u8], max_width: Int) -> Com
   }
 
   // Each piece, and so the cut, ends where Unicode's rules allow a break.
-  claim every piece in result.full.pieces {
-    piece.token is not :ellipsis and is_break(tables, result.full.text, piece.end)
-  }
+  claim every piece in result.full.pieces { is_break(tables, result.full.text, piece.end) }
 
   claim every piece in result.trimmed.pieces { is_break(tables, result.full.text, piece.start) }
 

@@ -46,11 +46,31 @@ pub fn split(tables: Tables, text: Str) -> List<Cluster> {
   clusters
 }
 
-// The clusters are the text's visible characters, each with its true width.
+// The clusters are the text's visible characters, each with its true width and base.
 pub spec fn are_characters_of(tables: Tables, text: Str, clusters: [Cluster]) -> Bool {
   covers(clusters, text, text.size) and every cluster in clusters {
     is_one_character(tables, text, cluster.start, cluster.end)
       and cluster.width == character_width(tables, text, cluster.start, cluster.end)
+      and has_true_base(tables, text, cluster)
+  }
+}
+
+// The base is the first code point that isn't a prepended mark, if there is one.
+spec fn has_true_base(tables: Tables, text: Str, cluster: Cluster) -> Bool {
+  chars = chars_between(text, cluster.start, cluster.end)
+  cluster.is_bare == (chars == [cluster.base]) and base_of(tables, chars) == cluster.base
+}
+
+spec fn base_of(tables: Tables, chars: [Char]) -> Char? {
+  chars.first_where(c => tables.traits(c).category is not :prepend) else chars.last()
+}
+
+// A bare cluster's base is all that the text has there, so tokens can be read from the bases.
+pub spec fn spell(clusters: [Cluster], text: Str) -> Bool {
+  covers(clusters, text, text.size) and every cluster in clusters {
+    if cluster.is_bare {
+      chars_between(text, cluster.start, cluster.end) == [cluster.base]
+    }
   }
 }
 
@@ -153,6 +173,8 @@ fn cluster_at(tables: Tables, text: Str, start: Size) -> Cluster {
     invariant state
       == if end == start { :prepended } else { state_after(tables, chars_between(text, 0, end)) }
     invariant width == seen.sum(part => tables.traits(part).width)
+    invariant (state is :prepended) == seen.all(part => tables.traits(part).category is :prepend)
+    invariant seen.is_empty() or base_of(tables, seen) == base
     invariant match seen {
       [] => end == start
       [only] => only == base and end - start == base.utf8_size()

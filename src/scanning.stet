@@ -1,16 +1,17 @@
 // Divides a cleaned comment into pieces.
 
-import ./clusters { Cluster, covers, is_edge, max_width_per_byte, start_of, width_within }
+import ./clusters { Cluster, is_edge, max_width_per_byte, spell, start_of, width_within }
 import ./pieces { Line, Piece, is_well_formed, tile, total_width }
 import ./shows { Show }
+import ./token_rules { is_whole_number, spells_link, typed_between }
 import ./tokens { token_at }
 
 pub fn scan(show: Show, take text: Text, characters: [Cluster]) -> Line {
-  proved require covers(characters, text, text.size)
+  proved require spell(characters, text)
   claim result.text == old text and is_well_formed(result)
   claim links_only_to(show, result.pieces)
   claim end_at_edges(characters, result.pieces) and are_measured(characters, result.pieces)
-  claim every piece in result.pieces { piece.token is not :ellipsis }
+  claim are_as_typed(result.text, characters, result.pieces)
 
   var found = List<Piece>(), width = 0, at: Size = 0
   while at < characters.size {
@@ -19,7 +20,7 @@ pub fn scan(show: Show, take text: Text, characters: [Cluster]) -> Line {
     invariant 0 <= width <= max_width_per_byte * start_of(characters, at)
     invariant links_only_to(show, found) and end_at_edges(characters, found)
     invariant are_measured(characters, found)
-    invariant every piece in found { piece.token is not :ellipsis }
+    invariant are_as_typed(text, characters, found)
 
     next = token_at(show, text, characters, at)
     proof clusters.offsets_rise(characters, at, next.end)
@@ -41,6 +42,19 @@ pub fn scan(show: Show, take text: Text, characters: [Cluster]) -> Line {
 pub spec fn links_only_to(show: Show, found: [Piece]) -> Bool {
   every piece in found {
     if piece.token is :product(number) { show.has_product(number) }
+  }
+}
+
+// Each token is the one that its piece of the text spells.
+pub spec fn are_as_typed(text: Str, characters: [Cluster], found: [Piece]) -> Bool {
+  every piece in found {
+    typed = typed_between(text, piece.start, piece.end)
+    match piece.token {
+      :product(number) =>
+        spells_link(typed, number) and is_whole_number(characters, typed, piece.start, piece.end)
+      :text | :emote(_) | :mention(_) => true
+      :ellipsis => false
+    }
   }
 }
 

@@ -1,26 +1,38 @@
 // Recognizes the token that starts at a given visible character. Positions here count clusters, so
 // a token never takes part of one.
 
-import ./clusters { Cluster, covers }
-import ./folding { fold, fold_char }
+import ./clusters { Cluster, covers, spell, start_of }
+import ./code_points
+import ./folding { fold, fold_char, ordinary_form }
 import ./pieces { Token }
 import ./shows { Show }
+import ./token_rules {
+  ends_with_suffix, is_whole_number, spells_link, spells_number, starts_with_hash, typed_between,
+}
+
+part proofs/tokens
 
 // A token, and the position after it. One that's drawn as a picture has that picture's width.
 pub data Match { token: Token, end: Size, picture_width: u8? = none }
 
 // A character that starts no token is one character of text.
 pub fn token_at(show: Show, text: Str, characters: [Cluster], at: Size) -> Match {
-  proved require covers(characters, text, text.size)
+  proved require spell(characters, text)
   require at < characters.size
   claim at < result.end <= characters.size and result.token is not :ellipsis
-  claim if result.token is :product(number) { show.has_product(number) }
+  claim if result.token is :product(number) {
+    show.has_product(number) and is_link(text, characters, at, result.end, number)
+  }
 
   found = match symbol_at(characters, at) {
     some('[') => emote_at(show, text, characters, at)
     some('@') => mention_at(show, text, characters, at)
     some('#' | '0'..='9') => product_at(show, characters, at)
     else => none
+  }
+
+  proof if found is some(link) and link.token is :product(number) {
+    link_is_as_typed(text, characters, at, link.end, number)
   }
 
   found else Match { token: :text, end: at + 1 }
@@ -77,28 +89,41 @@ fn product_at(show: Show, characters: [Cluster], at: Size) -> Match? {
     at < found.end <= characters.size
       and found.token is :product(number)
       and show.has_product(number)
+      and symbols_make_link(characters, at, found.end, number)
   }
 
   has_hash = is_symbol(characters, at, '#')
   if not has_hash and is_alphanumeric(characters, at - 1) { return none }
-  (number, end) = try number_at(characters, if has_hash { at + 1 } else { at })
+  start = if has_hash { at + 1 } else { at }
+  (number, end) = try number_at(characters, start)
   if not show.has_product(number) { return none }
 
   if has_link_suffix(characters, end) {
+    proof link_is_spelled(characters, at, start, end, end + link_suffix.size, number)
     return Match { token: :product(number), end: end + link_suffix.size }
   }
 
   if not has_hash or is_alphanumeric(characters, end) { return none }
+  proof link_is_spelled(characters, at, start, end, end, number)
   Match { token: :product(number), end }
 }
 
 // Returns a number and the position after it, or none if there are no digits or it's too large to
 // be any product's.
 fn number_at(characters: [Cluster], start: Size) -> (u64, Size)? {
-  claim if result is some((_, end)) { start < end <= characters.size }
+  proved require start <= characters.size
+  claim if result is some((number, end)) {
+    start < end <= characters.size
+      and are_bare(characters[start..end])
+      and spells_number(symbols(characters[start..end]), number)
+  }
 
   var number: u64 = 0, end = start
   while symbol_at(characters, end) is some(c) and c.to_digit(10) is some(digit) {
+    invariant start <= end <= characters.size and are_bare(characters[start..end])
+    invariant spells_number(symbols(characters[start..end]), number)
+
+    prove symbols(characters[start..end + 1]) == symbols(characters[start..end]) + [Int(c)]
     tens = try number.checked_mul(10)
     number = try tens.checked_add(u64(digit))
     end += 1
@@ -108,7 +133,11 @@ fn number_at(characters: [Cluster], start: Size) -> (u64, Size)? {
 }
 
 fn has_link_suffix(characters: [Cluster], at: Size) -> Bool {
-  claim if result { at + link_suffix.size <= characters.size }
+  claim if result {
+    at + 3 <= characters.size
+      and are_bare(characters[at..at + 3])
+      and ends_with_suffix(symbols(characters[at..at + 3]))
+  }
 
   for i, c in link_suffix {
     if not is_symbol(characters, at + i, c) { return false }

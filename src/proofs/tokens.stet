@@ -1,0 +1,100 @@
+part of tokens
+
+// What was typed for `characters[first..end]`, in ordinary forms.
+pub spec fn typed_as(text: Str, characters: [Cluster], first: Int, end: Int) -> [Int] {
+  if not 0 <= first <= end <= characters.size { return [] }
+  typed_between(text, start_of(characters, first), start_of(characters, end))
+}
+
+proof fn typed_parts_join(text: Str, characters: [Cluster], first: Size, middle: Size, end: Size) {
+  require spell(characters, text), first <= middle <= end <= characters.size
+  claim typed_as(text, characters, first, end)
+    == typed_as(text, characters, first, middle) + typed_as(text, characters, middle, end)
+
+  clusters.offsets_rise(characters, first, middle)
+  clusters.offsets_rise(characters, middle, end)
+  code_points.spans_join(
+    text,
+    start_of(characters, first),
+    start_of(characters, middle),
+    start_of(characters, end),
+  )
+}
+
+// The ordinary forms of characters that have nothing attached.
+spec fn symbols(characters: [Cluster]) -> [Int] {
+  characters.map(cluster => ordinary_form(cluster.base))
+}
+
+spec fn are_bare(characters: [Cluster]) -> Bool {
+  every cluster in characters { cluster.is_bare }
+}
+
+proof fn symbols_are_as_typed(text: Str, characters: [Cluster], first: Size, end: Size) {
+  require spell(characters, text), first <= end <= characters.size, are_bare(characters[first..end])
+  claim typed_as(text, characters, first, end) == symbols(characters[first..end])
+
+  if first == end {
+    typed_parts_join(text, characters, first, first, first)
+  } else {
+    symbols_are_as_typed(text, characters, first, end - 1)
+    typed_parts_join(text, characters, first, end - 1, end)
+  }
+}
+
+// `digits_start..digits_end` are the positions of the digits in the link at `start..end`.
+proof fn link_is_spelled(
+  characters: [Cluster],
+  start: Int,
+  digits_start: Int,
+  digits_end: Int,
+  end: Int,
+  number: Int,
+) {
+  require 0 <= start <= digits_start < digits_end <= end <= characters.size
+
+  spec before = symbols(characters[start..digits_start])
+  spec digits = symbols(characters[digits_start..digits_end])
+  spec after = symbols(characters[digits_end..end])
+  spec typed = symbols(characters[start..end])
+
+  require spells_number(digits, number), start < digits_start or digits_end < end
+  require before == [] or before == [Int('#')]
+  require after == [] or after == [Int('号'), Int('链'), Int('接')]
+
+  claim spells_link(typed, number)
+  claim starts_with_hash(typed) == (start < digits_start)
+    and ends_with_suffix(typed) == (digits_end < end)
+
+  prove typed == before + digits + after
+  prove typed[before.size] == digits[0]
+    and typed[typed.size - after.size - 1] == digits[digits.size - 1]
+  prove typed[before.size..typed.size - after.size] == digits
+  unfold spells_link(typed, number)
+}
+
+// What `product_at` can tell from the characters alone.
+spec fn symbols_make_link(characters: [Cluster], first: Size, end: Size, number: Int) -> Bool {
+  if not first < end <= characters.size { return false }
+
+  typed = symbols(characters[first..end])
+  are_bare(characters[first..end])
+    and spells_link(typed, number)
+    and (starts_with_hash(typed) or not is_alphanumeric(characters, first - 1))
+    and (ends_with_suffix(typed) or not is_alphanumeric(characters, end))
+}
+
+pub spec fn is_link(text: Str, characters: [Cluster], first: Int, end: Int, number: Int) -> Bool {
+  typed = typed_as(text, characters, first, end)
+  0 <= first < end <= characters.size
+    and spells_link(typed, number)
+    and is_whole_number(characters, typed, characters[first].start, characters[end - 1].end)
+}
+
+proof fn link_is_as_typed(text: Str, characters: [Cluster], first: Size, end: Size, number: Int) {
+  require spell(characters, text), symbols_make_link(characters, first, end, number)
+  claim is_link(text, characters, first, end, number)
+
+  symbols_are_as_typed(text, characters, first, end)
+  clusters.clusters_are_in_order(characters)
+}

@@ -1,0 +1,51 @@
+// States what has to have been typed for a piece to be a token. Only claims use it, and it reads
+// the comment's own text.
+
+import ./clusters { Cluster }
+import ./code_points { chars_between }
+import ./folding { ordinary_form, ordinary_forms }
+
+// The code points between two byte offsets, in their ordinary forms.
+pub spec fn typed_between(text: Str, start: Int, end: Int) -> [Int] {
+  ordinary_forms(chars_between(text, start, end))
+}
+
+// It's "#12", "12号链接" or "#12号链接", with this number's digits.
+pub spec fn spells_link(typed: [Int], number: Int) -> Bool {
+  opaque
+
+  start = if starts_with_hash(typed) { 1 } else { 0 }
+  end = typed.size - if ends_with_suffix(typed) { 3 } else { 0 }
+  (starts_with_hash(typed) or ends_with_suffix(typed))
+    and start < end
+    and spells_number(typed[start..end], number)
+}
+
+pub spec fn starts_with_hash(typed: [Int]) -> Bool { typed.first() == Int('#') }
+
+pub spec fn ends_with_suffix(typed: [Int]) -> Bool {
+  typed.size >= 3 and typed[typed.size - 3..] == [Int('号'), Int('链'), Int('接')]
+}
+
+pub spec fn spells_number(digits: [Int], number: Int) -> Bool {
+  (every digit in digits { Int('0') <= digit <= Int('9') }) and value_of(digits) == number
+}
+
+// A claim's arithmetic is exact, so this can't wrap around.
+pub spec fn value_of(digits: [Int]) -> Int {
+  last = digits.last() else return 0
+  10 * value_of(digits[..digits.size - 1]) + last - Int('0')
+}
+
+// No ASCII letter or digit, in either form, touches the number of the link between these byte
+// offsets. So "#123" is never a link to 12, and nor is "112号链接".
+pub spec fn is_whole_number(characters: [Cluster], typed: [Int], start: Int, end: Int) -> Bool {
+  opaque
+
+  every cluster in characters {
+    if ordinary_form(cluster.base) is 0x30..=0x39 | 0x41..=0x5a | 0x61..=0x7a {
+      (cluster.end != start or starts_with_hash(typed))
+        and (cluster.start != end or ends_with_suffix(typed))
+    }
+  }
+}
