@@ -72,6 +72,8 @@ These hold for any bytes, tables, show and width.
 - The pieces cover the cleaned comment in order, with nothing lost or repeated.
 - Every product link is to a product in this show. Its number is the one that was typed, in ordinary or
   full-width digits, and never part of a longer number or word.
+- An emote is the one that the host listed under the name that was typed, in either form, and is as wide
+  as its picture. A mention carries the name that was typed.
 - Text, a mention or a link, whole or cut, reports exactly the width that the tables give its characters.
 - The widths of a trimmed comment's pieces, with the ellipsis, add up to no more than the width that was
   asked for. A comment that fits isn't changed.
@@ -85,7 +87,7 @@ These hold for any bytes, tables, show and width.
 ## What's only tested
 - That src/break_rules.stet says what Unicode does. The library is compared with ICU and with a
   second implementation of Unicode's rules, and tried on every emoji sequence that ICU lists.
-- Recognizing tokens, an emote's width, and keeping as much as fits. Those are compared with a slow,
+- That no token is missed, and keeping as much as fits. Those are compared with a slow,
   plain version in tests/model.tests.
 - Which accents are kept in a comment that has a control or a pile, and that everyday writing has neither.
 - Checking emotes.

@@ -35,8 +35,9 @@ export fn tokenize(tables: Tables, show: Show, raw: [u8], max_width: Int) -> Com
   // The claim on `split` says exactly what these characters and their widths are.
   spec visible = clusters.split(tables, result.full.text)
 
-  // A link's number is the one that was typed, and all of it.
-  claim are_as_typed(result.full.text, visible, result.full.pieces)
+  // Each link, emote and mention is the one that was typed, and an emote is as wide as its picture.
+  // `is_cut_safely`, below, says that the trimmed line has the very same ones.
+  claim are_as_typed(show, result.full.text, visible, result.full.pieces)
 
   // Text, mentions and links, whole or cut, are exactly as wide as their visible characters.
   claim are_measured(visible, result.full.pieces) and are_measured(visible, result.trimmed.pieces)

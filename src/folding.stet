@@ -17,11 +17,11 @@ pub fn fold_char(c: Char) -> Char {
 }
 
 pub fn fold(text: Str) -> Text {
-  claim utf8_chars(result) == ordinary_forms(chars_of(text))
+  claim utf8_chars(result) == ordinary_text(text)
 
   var folded = ""
   for c in text.chars {
-    invariant utf8_chars(folded) + ordinary_forms(chars_of(_rest)) == ordinary_forms(chars_of(text))
+    invariant utf8_chars(folded) + ordinary_text(_rest) == ordinary_text(text)
 
     folded.push_char(fold_char(c))
   }
@@ -41,3 +41,5 @@ pub spec fn ordinary_form(c: Char) -> Int {
 }
 
 pub spec fn ordinary_forms(chars: [Char]) -> [Int] { chars.map(c => ordinary_form(c)) }
+
+pub spec fn ordinary_text(text: Str) -> [Int] { ordinary_forms(chars_of(text)) }

@@ -3,7 +3,7 @@
 import ./clusters { Cluster, is_edge, max_width_per_byte, spell, start_of, width_within }
 import ./pieces { Line, Piece, is_well_formed, tile, total_width }
 import ./shows { Show }
-import ./token_rules { is_whole_number, spells_link, typed_between }
+import ./token_rules { is_whole_number, spells_emote, spells_link, spells_mention, typed_between }
 import ./tokens { token_at }
 
 pub fn scan(show: Show, take text: Text, characters: [Cluster]) -> Line {
@@ -11,7 +11,7 @@ pub fn scan(show: Show, take text: Text, characters: [Cluster]) -> Line {
   claim result.text == old text and is_well_formed(result)
   claim links_only_to(show, result.pieces)
   claim end_at_edges(characters, result.pieces) and are_measured(characters, result.pieces)
-  claim are_as_typed(result.text, characters, result.pieces)
+  claim are_as_typed(show, result.text, characters, result.pieces)
 
   var found = List<Piece>(), width = 0, at: Size = 0
   while at < characters.size {
@@ -20,7 +20,7 @@ pub fn scan(show: Show, take text: Text, characters: [Cluster]) -> Line {
     invariant 0 <= width <= max_width_per_byte * start_of(characters, at)
     invariant links_only_to(show, found) and end_at_edges(characters, found)
     invariant are_measured(characters, found)
-    invariant are_as_typed(text, characters, found)
+    invariant are_as_typed(show, text, characters, found)
 
     next = token_at(show, text, characters, at)
     proof clusters.offsets_rise(characters, at, next.end)
@@ -45,14 +45,16 @@ pub spec fn links_only_to(show: Show, found: [Piece]) -> Bool {
   }
 }
 
-// Each token is the one that its piece of the text spells.
-pub spec fn are_as_typed(text: Str, characters: [Cluster], found: [Piece]) -> Bool {
+// Each token is the one that its piece of the text spells, and an emote is as wide as its picture.
+pub spec fn are_as_typed(show: Show, text: Str, characters: [Cluster], found: [Piece]) -> Bool {
   every piece in found {
     typed = typed_between(text, piece.start, piece.end)
     match piece.token {
       :product(number) =>
         spells_link(typed, number) and is_whole_number(characters, typed, piece.start, piece.end)
-      :text | :emote(_) | :mention(_) => true
+      :emote(id) => spells_emote(show, typed, id, piece.width)
+      :mention(name) => spells_mention(typed, name)
+      :text => true
       :ellipsis => false
     }
   }

@@ -3,7 +3,7 @@
 import ./char_tables { Tables }
 import ./cleaning { clean }
 import ./clusters
-import ./folding { fold }
+import ./folding { fold, ordinary_text }
 
 // An emote that's typed as its name in square brackets, and drawn as a picture `width` columns
 // wide.
@@ -15,6 +15,9 @@ pub type ShowError = bad_name(Size) | duplicate_name(Size) | no_width(Size)
 
 // A show's emotes and product numbers. It never changes once it's built, so threads can share it.
 pub type Show { emotes: Map<Text, Emote>, products: Set<u64> }
+  claim every name, emote in @emotes {
+    utf8_chars(name) == ordinary_text(emote.name) and emote.width > 0
+  }
 
 // Builds a show from its emotes and product numbers, in any order.
 export fn Show.new(tables: Tables, emotes: [Emote], products: [u64]) -> Show fails ShowError {
@@ -22,8 +25,12 @@ export fn Show.new(tables: Tables, emotes: [Emote], products: [u64]) -> Show fai
     every number: u64 { result.has_product(number) == products.has(number) }
   }
 
+  claim if succeeds { result.all_emotes() == emotes }
+
   var by_name = Map<Text, Emote>()
   for index, emote in emotes {
+    invariant by_name.values() == emotes[..index]
+
     name = fold(emote.name)
     if not can_be_typed(tables, name) { fail :bad_name(index) }
     if by_name.has(name) { fail :duplicate_name(index) }
@@ -48,4 +55,18 @@ fn can_be_typed(tables: Tables, name: Str) -> Bool {
 
 pub fn Show.has_product(self, number: u64) -> Bool { @products.has(number) }
 
-pub fn Show.emote(self, name: Str) -> read Emote? { @emotes.get(fold(name)) }
+pub fn Show.emote(self, name: Str) -> read Emote? {
+  claim match result {
+    some(found) => @all_emotes().has(found) and ordinary_text(found.name) == ordinary_text(name)
+    none => every emote in @all_emotes() { ordinary_text(emote.name) != ordinary_text(name) }
+  }
+
+  key = fold(name)
+  prove every other, _ in @emotes { other == key or utf8_chars(other) != utf8_chars(key) } by {
+    utf8_back(other, key)
+  }
+
+  @emotes.get(key)
+}
+
+pub spec fn Show.all_emotes(self) -> [Emote] { @emotes.values() }

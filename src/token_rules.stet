@@ -3,11 +3,29 @@
 
 import ./clusters { Cluster }
 import ./code_points { chars_between }
-import ./folding { ordinary_form, ordinary_forms }
+import ./folding { ordinary_form, ordinary_forms, ordinary_text }
+import ./shows { Show }
 
 // The code points between two byte offsets, in their ordinary forms.
 pub spec fn typed_between(text: Str, start: Int, end: Int) -> [Int] {
   ordinary_forms(chars_between(text, start, end))
+}
+
+// It's the name, in brackets, of an emote of this show that has this id and a picture this wide.
+pub spec fn spells_emote(show: Show, typed: [Int], id: Int, width: Int) -> Bool {
+  opaque
+
+  any emote in show.all_emotes() {
+    emote.id == id
+      and emote.width == width
+      and typed == [Int('[')] + ordinary_text(emote.name) + [Int(']')]
+  }
+}
+
+pub spec fn spells_mention(typed: [Int], name: Str) -> Bool {
+  opaque
+
+  typed == [Int('@')] + utf8_chars(name)
 }
 
 // It's "#12", "12号链接" or "#12号链接", with this number's digits.

@@ -1,13 +1,14 @@
 // Recognizes the token that starts at a given visible character. Positions here count clusters, so
 // a token never takes part of one.
 
-import ./clusters { Cluster, covers, spell, start_of }
+import ./clusters { Cluster, spell, start_of }
 import ./code_points
-import ./folding { fold, fold_char, ordinary_form }
+import ./folding { fold, fold_char, ordinary_form, ordinary_text }
 import ./pieces { Token }
 import ./shows { Show }
 import ./token_rules {
-  ends_with_suffix, is_whole_number, spells_link, spells_number, starts_with_hash, typed_between,
+  ends_with_suffix, is_whole_number, spells_emote, spells_link, spells_mention, spells_number,
+  starts_with_hash, typed_between,
 }
 
 part proofs/tokens
@@ -19,10 +20,8 @@ pub data Match { token: Token, end: Size, picture_width: u8? = none }
 pub fn token_at(show: Show, text: Str, characters: [Cluster], at: Size) -> Match {
   proved require spell(characters, text)
   require at < characters.size
-  claim at < result.end <= characters.size and result.token is not :ellipsis
-  claim if result.token is :product(number) {
-    show.has_product(number) and is_link(text, characters, at, result.end, number)
-  }
+  claim at < result.end <= characters.size
+  claim is_as_typed(show, text, characters, at, result)
 
   found = match symbol_at(characters, at) {
     some('[') => emote_at(show, text, characters, at)
@@ -40,9 +39,9 @@ pub fn token_at(show: Show, text: Str, characters: [Cluster], at: Size) -> Match
 
 // Matches "[name]".
 fn emote_at(show: Show, text: Str, characters: [Cluster], at: Size) -> Match? {
-  proved require covers(characters, text, text.size), at < characters.size
+  proved require spell(characters, text), is_symbol(characters, at, '[')
   claim if result is some(found) {
-    at < found.end <= characters.size and found.token is :emote(_)
+    found.token is :emote(_) and is_as_typed(show, text, characters, at, found)
   }
 
   for close in at + 1..characters.size {
@@ -50,6 +49,7 @@ fn emote_at(show: Show, text: Str, characters: [Cluster], at: Size) -> Match? {
     if is_symbol(characters, close, '[') { return none }
     if is_symbol(characters, close, ']') {
       emote = try show.emote(clusters.text_between(text, characters, at + 1, close))
+      proof name_is_as_typed(text, characters, at, close)
       return Match { token: :emote(emote.id), end: close + 1, picture_width: emote.width }
     }
   }
@@ -59,9 +59,9 @@ fn emote_at(show: Show, text: Str, characters: [Cluster], at: Size) -> Match? {
 
 // Matches "@name". Chinese has no spaces, so a name also ends where a product link begins.
 fn mention_at(show: Show, text: Str, characters: [Cluster], at: Size) -> Match? {
-  proved require covers(characters, text, text.size), at < characters.size
+  proved require spell(characters, text), is_symbol(characters, at, '@')
   claim if result is some(found) {
-    at < found.end <= characters.size and found.token is :mention(_)
+    found.token is :mention(_) and is_as_typed(show, text, characters, at, found)
   }
 
   var end = at + 1
@@ -71,6 +71,7 @@ fn mention_at(show: Show, text: Str, characters: [Cluster], at: Size) -> Match? 
     and is_symbol(characters, end, '.')
     and is_alphanumeric(characters, end + 1)
   if end == at + 1 or is_email_address { return none }
+  proof name_is_as_typed(text, characters, at, end)
   Match { token: :mention(fold(clusters.text_between(text, characters, at + 1, end))), end }
 }
 
@@ -88,6 +89,7 @@ fn product_at(show: Show, characters: [Cluster], at: Size) -> Match? {
   claim if result is some(found) {
     at < found.end <= characters.size
       and found.token is :product(number)
+      and found.picture_width is none
       and show.has_product(number)
       and symbols_make_link(characters, at, found.end, number)
   }

@@ -1,7 +1,22 @@
 part of tokens
 
+// The match is the token that was typed from position `at`. Only an emote has a picture.
+spec fn is_as_typed(show: Show, text: Str, characters: [Cluster], at: Size, found: Match) -> Bool {
+  if not at < found.end <= characters.size { return false }
+
+  typed = typed_as(text, characters, at, found.end)
+  match (found.token, found.picture_width) {
+    (:text, none) => true
+    (:emote(id), some(width)) => spells_emote(show, typed, id, width)
+    (:mention(name), none) => spells_mention(typed, name)
+    (:product(number), none) =>
+      show.has_product(number) and is_link(text, characters, at, found.end, number)
+    else => false
+  }
+}
+
 // What was typed for `characters[first..end]`, in ordinary forms.
-pub spec fn typed_as(text: Str, characters: [Cluster], first: Int, end: Int) -> [Int] {
+spec fn typed_as(text: Str, characters: [Cluster], first: Int, end: Int) -> [Int] {
   if not 0 <= first <= end <= characters.size { return [] }
   typed_between(text, start_of(characters, first), start_of(characters, end))
 }
@@ -40,6 +55,24 @@ proof fn symbols_are_as_typed(text: Str, characters: [Cluster], first: Size, end
     symbols_are_as_typed(text, characters, first, end - 1)
     typed_parts_join(text, characters, first, end - 1, end)
   }
+}
+
+// A name comes after the symbol at `at`, and runs up to position `end`, where there may be another.
+proof fn name_is_as_typed(text: Str, characters: [Cluster], at: Size, end: Size) {
+  require spell(characters, text), at < end <= characters.size, characters[at].is_bare
+
+  spec name = ordinary_text(clusters.text_between(text, characters, at + 1, end))
+  spec typed = typed_as(text, characters, at, end)
+
+  claim typed == [ordinary_form(characters[at].base)] + name
+  claim if characters.get(end) is some(close) and close.is_bare {
+    typed_as(text, characters, at, end + 1) == typed + [ordinary_form(close.base)]
+  }
+
+  typed_parts_join(text, characters, at, at + 1, end)
+  clusters.offsets_rise(characters, at + 1, end)
+  unfold code_points.chars_between(text, start_of(characters, at + 1), start_of(characters, end))
+  if end < characters.size { typed_parts_join(text, characters, at, end, end + 1) }
 }
 
 // `digits_start..digits_end` are the positions of the digits in the link at `start..end`.
@@ -84,7 +117,7 @@ spec fn symbols_make_link(characters: [Cluster], first: Size, end: Size, number:
     and (ends_with_suffix(typed) or not is_alphanumeric(characters, end))
 }
 
-pub spec fn is_link(text: Str, characters: [Cluster], first: Int, end: Int, number: Int) -> Bool {
+spec fn is_link(text: Str, characters: [Cluster], first: Int, end: Int, number: Int) -> Bool {
   typed = typed_as(text, characters, first, end)
   0 <= first < end <= characters.size
     and spells_link(typed, number)
