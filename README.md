@@ -80,6 +80,7 @@ These hold for any bytes, tables, show and width.
 - One that doesn't fit becomes its own start and an ellipsis, or nothing if the ellipsis doesn't fit. The
   cut is never inside an emote, a product link or a visible character, as Unicode's rules (UAX #29,
   written out in src/break_rules.stet) find them from the tables' categories.
+- Trimming stops only at a character, an emote or a link that wouldn't fit.
 - Stated apart from those rules: a flag or a joined emoji is shown whole or not at all.
 - The tables hold just what the host listed, and are refused only for a bad range.
 - Tokenizing always ends, and never panics. It can still run out of memory.
@@ -87,8 +88,7 @@ These hold for any bytes, tables, show and width.
 ## What's only tested
 - That src/break_rules.stet says what Unicode does. The library is compared with ICU and with a
   second implementation of Unicode's rules, and tried on every emoji sequence that ICU lists.
-- That no token is missed, and keeping as much as fits. Those are compared with a slow,
-  plain version in tests/model.tests.
+- That no token is missed. That's compared with a slow, plain version in tests/model.tests.
 - Which accents are kept in a comment that has a control or a pile, and that everyday writing has neither.
 - Checking emotes.
 - All of the C++ in hosts/cpp, and calls from several threads. test/hosts.sh builds and runs it.

@@ -11,7 +11,7 @@ import ./src/code_points { chars_between, chars_of }
 import ./src/pieces { Line, is_well_formed }
 import ./src/scanning { are_as_typed, are_measured, links_only_to, scan }
 import ./src/shows { Show }
-import ./src/trimming { ellipsis, is_cut_safely, trim }
+import ./src/trimming { ellipsis, is_cut_safely, keeps_all_that_fits, trim }
 
 part src/proofs/comments
 
@@ -51,6 +51,11 @@ export fn tokenize(tables: Tables, show: Show, raw: [u8], max_width: Int) -> Com
   claim if max_width < min(result.full.width, ellipsis_width) { result.trimmed.text.is_empty() }
   claim if ellipsis_width <= max_width < result.full.width {
     is_cut_safely(result.full, result.trimmed, visible, ellipsis_width)
+  }
+
+  // Nor does it leave out more than it has to.
+  claim if ellipsis_width <= max_width < result.full.width {
+    keeps_all_that_fits(result.full, result.trimmed, visible, max_width)
   }
 
   // Each piece, and so the cut, ends where Unicode's rules allow a break.

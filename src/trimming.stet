@@ -17,6 +17,7 @@ pub fn trim(line: Line, characters: [Cluster], max_width: Int, ellipsis_width: u
   claim if max_width < min(line.width, ellipsis_width) { result.text.is_empty() }
   claim if ellipsis_width <= max_width < line.width {
     is_cut_safely(line, result, characters, ellipsis_width)
+      and keeps_all_that_fits(line, result, characters, max_width)
   }
 
   if line.width <= max_width { return line }
@@ -52,6 +53,32 @@ pub spec fn is_cut_safely(
     }
 }
 
+// What comes just after the cut wouldn't have fitted.
+pub spec fn keeps_all_that_fits(
+  full: Line,
+  trimmed: Line,
+  characters: [Cluster],
+  max_width: Int,
+) -> Bool {
+  last = trimmed.pieces.last() else return false
+  next_is_too_wide(full.pieces, characters, last.start, max_width - trimmed.width)
+}
+
+spec fn next_is_too_wide(all: [Piece], characters: [Cluster], cut: Int, room: Int) -> Bool {
+  any piece in all {
+    piece.start <= cut < piece.end
+      and if piece.token is :text | :mention(_) {
+        is_too_wide_at(characters, cut, room)
+      } else {
+        piece.width > room
+      }
+  }
+}
+
+spec fn is_too_wide_at(characters: [Cluster], offset: Int, room: Int) -> Bool {
+  any cluster in characters { cluster.start == offset and cluster.width > room }
+}
+
 // Each kept piece is the original one, or a shorter part of text or of a mention.
 spec fn is_start_of(all: [Piece], kept: [Piece]) -> Bool {
   kept.size <= all.size and every i, piece in kept {
@@ -67,6 +94,8 @@ fn pieces_that_fit(all: [Piece], characters: [Cluster], room: Size) -> List<Piec
   proved require tile(all, end_of(all, all.size)), end_at_edges(characters, all)
   proved require are_adjacent(characters), are_measured(characters, all)
   claim are_measured(characters, result)
+  claim result == all
+    or next_is_too_wide(all, characters, end_of(result, result.size), room - total_width(result))
   claim is_start_of(all, result) and total_width(result) <= room
   claim tile(result, end_of(result, result.size)) and end_at_edges(characters, result)
 
@@ -96,17 +125,21 @@ table may_be_cut(token: Token) -> Bool {
 // doesn't.
 fn shortened(piece: Piece, characters: [Cluster], room: Size) -> Piece? {
   proved require are_adjacent(characters), piece.start == 0 or is_edge(characters, piece.start)
+  proved require piece.start < piece.end, is_edge(characters, piece.end)
+  proved require room < width_within(characters, piece.start, piece.end)
+  claim if result is none { is_too_wide_at(characters, piece.start, room) }
   claim if result is some(part) {
     part.token == piece.token
       and piece.start == part.start < part.end < piece.end
       and part.width == width_within(characters, part.start, part.end)
       and part.width <= room
       and is_edge(characters, part.end)
+      and is_too_wide_at(characters, part.end, room - part.width)
   }
 
   var end = piece.start, width = 0
   for i, cluster in characters {
-    invariant end == max(piece.start, start_of(characters, i))
+    invariant end == max(piece.start, start_of(characters, i)) and end < piece.end
     invariant width == width_within(characters, piece.start, end)
 
     proof clusters.clusters_are_in_order(characters)
