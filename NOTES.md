@@ -32,6 +32,7 @@
   link begins, so `@主播3号链接` is a mention and a link. An email address isn't a mention.
 - An emote is as wide as its picture, and an emoji sequence that the tables list is two columns. Any
   other character, even a made-up flag or joined emoji, is as wide as its code points together.
+  A sequence has at least two code points, so listing a lone one doesn't change its width.
 - Trimming stops at the first thing that doesn't fit, even if something after it would.
 - A negative width is the same as no room.
 - Accents at the very start are removed. Any other visible code point of no width counts as an accent.

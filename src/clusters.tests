@@ -33,6 +33,10 @@ test "an emoji that the font knows takes two columns" {
   expect widths("🇨🇳👍🏽{family}{keycap_one}{scotland}") == [2, 2, 2, 2, 2]
 }
 
+test "a lone code point keeps its own width, even if it's listed as a sequence" {
+  expect split(Tables.new([], ["❤"]), "❤")[0].width == 1
+}
+
 test "a made-up emoji is as wide as its parts" {
   expect widths("👨\u{200d}".repeat(49) + "👨") == [100]
   expect widths("🇳🇨") == [4]

@@ -8,20 +8,20 @@ pub const family = "👨\u{200d}👩\u{200d}👧"
 pub const keycap_one = "1\u{fe0f}\u{20e3}"
 pub const scotland = "🏴\u{e0067}\u{e0062}\u{e0073}\u{e0063}\u{e0074}\u{e007f}"
 
+pub const sample_emoji: List<Text> = ["🇨🇳", "🇸🇬", "👍🏽", family, keycap_one, scotland]
 pub const tables: Tables = sample_tables()
 
+pub const sample_emotes: List<Emote> = [
+  Emote { id: 1, name: "doge", width: 3 },
+  Emote { id: 2, name: "比心", width: 2 },
+  Emote { id: 3, name: "ＯＫ 👍🏽", width: 20 },
+]
+
+pub const sample_products: List<u64> = [1, 3, 12, 18_446_744_073_709_551_615]
 pub const sample_show: Show = make_show()
 
 fn make_show() -> Show {
-  emotes = [
-    Emote { id: 1, name: "doge", width: 3 },
-    Emote { id: 2, name: "比心", width: 2 },
-    Emote { id: 3, name: "ＯＫ 👍🏽", width: 20 },
-  ]
-
-  Show.new(tables, emotes, [1, 3, 12, 18_446_744_073_709_551_615]) catch _ {
-    panic("the sample emotes are valid")
-  }
+  Show.new(tables, sample_emotes, sample_products) catch _ { panic("the sample emotes are valid") }
 }
 
 fn sample_tables() -> Tables {
@@ -60,8 +60,7 @@ fn sample_tables() -> Tables {
     range(0xe_0020, 0xe_007f, :extend, 0),
   ]
 
-  emoji: List<Text> = ["🇨🇳", "🇸🇬", "👍🏽", family, keycap_one, scotland]
-  Tables.new(ranges, emoji) catch _ { panic("the sample ranges are in order") }
+  Tables.new(ranges, sample_emoji) catch _ { panic("the sample ranges are in order") }
 }
 
 fn range(first: u32, last: u32, category: Category, width: u8) -> CharRange {

@@ -1,12 +1,14 @@
-// Compares the library with a slow, plain version on generated comments. The plain version shares
-// only the sample tables with the library, and takes its visible characters from `unicode`.
+// Compares the library with a slow, plain version on generated comments, tables and shows. The
+// plain version reads the host's data for itself, and takes its visible characters from `unicode`.
 
 import unicode
 
 import /comments { tokenize }
+import /src/char_tables { Category, CharRange, Tables, Traits }
 import /src/cleaning { clean }
 import /src/pieces { Line, Piece, Token }
-import /src/samples { family, sample_show, tables }
+import /src/samples { family, sample_emoji, sample_emotes, sample_products, sample_show }
+import /src/shows { Emote, Show }
 
 // What comments are made from, with a | between one fragment and the next.
 const links = "#|＃|1|2|３|0|号链接|号|#12|3号链接"
@@ -20,102 +22,169 @@ fn parts(text: Str) -> List<Text> { text.split('|').map(part => copy part) }
 
 type Fragment = Int where 0 <= it < fragments.size
 
-fn plain_clean(raw: Str) -> Text {
+// What the host passes in. `changed` has the code points whose traits differ from the samples'.
+data Host {
+  changed: Map<Char, Traits>,
+  emoji: List<Text>,
+  emotes: List<Emote>,
+  products: List<u64>,
+}
+
+const sample_host = Host {
+  changed: Map(),
+  emoji: sample_emoji,
+  emotes: sample_emotes,
+  products: sample_products,
+}
+
+fn Host.traits(self, c: Char) -> Traits { @changed.get(c) else samples.tables.traits(c) }
+
+fn Host.is_sequence(self, text: Text) -> Bool { text.char_count() > 1 and @emoji.has(text) }
+
+fn plain_clean(host: Host, raw: Str) -> Text {
   var kept = "", accents = 4
-  for c in raw.replace("\n", " ").replace("\u{202e}", "").replace("\u{200b}", "").chars {
-    is_accent = c is '\u{301}' | '\u{20e3}' | '\u{1161}'
+  for c in raw.replace("\n", " ").replace("\u{202e}", "").chars {
+    Traits { category, width, .. } = host.traits(c)
+    if category is :control { continue }
+    is_invisible = category is :extend | :joiner
+    is_accent = category is :accent | :linker or (width == 0 and not is_invisible)
     if is_accent { accents += 1 }
-    if not is_accent and c is not '\u{200d}' | '\u{fe0f}' | '\u{93e}' | '🏽' { accents = 0 }
+    if not is_accent and not is_invisible and category is not :spacing_mark { accents = 0 }
     if not is_accent or accents <= 4 { kept.push_char(c) }
   }
 
   kept
 }
 
-fn plain_width(character: Str) -> Int {
-  if tables.has_emoji(character) { return 2 }
-  character.char_list().sum(c => tables.traits(c).width)
+// A code point that really has this category.
+table stand_in(category: Category) -> Char {
+  :other              => 'a'
+  :control            => '\u{200b}'
+  :accent             => '\u{301}'
+  :linker             => '\u{94d}'
+  :extend             => '\u{fe0f}'
+  :joiner             => '\u{200d}'
+  :spacing_mark       => '\u{93e}'
+  :prepend            => '\u{600}'
+  :regional_indicator => '🇨'
+  :pictograph         => '👨'
+  :consonant          => 'क'
+  :hangul_l           => '\u{1100}'
+  :hangul_v           => '\u{1161}'
+  :hangul_t           => '\u{11a8}'
+  :hangul_lv          => '\u{ac00}'
+  :hangul_lvt         => '\u{ac01}'
 }
 
-fn ordinary(character: Str) -> Text {
-  pairs = [("＃", "#"), ("３", "3"), ("＠", "@"), ("Ｂ", "B"), ("【", "["), ("】", "]")]
-  var text = copy character
-  for (typed, meant) in pairs { text = text.replace(typed, meant) }
-  text
+// `unicode` has its own tables, so it's given stand-ins to group.
+fn plain_characters(host: Host, text: Str) -> List<Text> {
+  chars = text.char_list()
+  stand_ins = Text.from_chars(chars.map(c => stand_in(host.traits(c).category)))
+  var characters = List<Text>(), start = 0
+  for group in unicode.graphemes(stand_ins) {
+    end = start + group.char_count()
+    characters.push(Text.from_chars(chars[start..end]))
+    start = end
+  }
+
+  characters
 }
 
-fn starts_alphanumeric(text: Str) -> Bool {
-  text.get(0) is some(byte) and (byte.is_letter() or byte.is_digit())
+fn plain_width(host: Host, character: Text) -> Int {
+  if host.is_sequence(character) { return 2 }
+  character.char_list().sum(c => Int(host.traits(c).width))
 }
 
-// `before` is the character before a stretch of the comment, and `after` is the one after it.
-fn plain_product(before: Str, typed: Str, after: Str) -> Token? {
+fn ordinary(text: Str) -> Text {
+  narrow =
+    text.chars.map(c => if c is '！'..='～' | '\u{3000}' { unicode.nfkc("{c}") } else { "{c}" })
+  narrow.join("").replace("【", "[").replace("】", "]")
+}
+
+// A visible character, in ordinary forms.
+data Character { text: Text = "", base: Text = "", is_letter: Bool = false }
+
+fn plain_character(host: Host, typed: Text) -> Character {
+  chars = typed.char_list()
+  base = chars.first_where(c => host.traits(c).category is not :prepend) else chars[chars.size - 1]
+  is_letter = host.traits(base).is_letter and not host.is_sequence(typed)
+  Character { text: ordinary(typed), base: ordinary("{base}"), is_letter }
+}
+
+fn Character.is_alphanumeric(self) -> Bool {
+  @base.get(0) is some(byte) and (byte.is_letter() or byte.is_digit())
+}
+
+fn at(characters: [Character], index: Int) -> Character { characters.get(index) else Character {} }
+
+fn text_of(characters: [Character]) -> Text { characters.map(character => character.text).join("") }
+
+fn plain_product(host: Host, characters: [Character], start: Int, end: Int) -> Token? {
+  typed = text_of(characters[start..end])
   digits = typed.trim_prefix("#").trim_suffix("号链接")
   number = try digits.to_u64()
-  if digits == typed or number is not 1 | 3 | 12 { return none }
-  if not typed.starts_with("#") and starts_alphanumeric(before) { return none }
-  if not typed.ends_with("号链接") and starts_alphanumeric(after) { return none }
-  :product(number)
+  if digits == typed or typed.char_count() != end - start { return none }
+  if not typed.starts_with("#") and at(characters, start - 1).is_alphanumeric() { return none }
+  if not typed.ends_with("号链接") and at(characters, end).is_alphanumeric() { return none }
+  if host.products.has(number) { :product(number) } else { none }
+}
+
+fn plain_emote(host: Host, characters: [Character]) -> Token? {
+  [open, .., close] = characters else return none
+  if open.text != "[" or close.text != "]" { return none }
+  found = try host.emotes.first_where(emote => "[{ordinary(emote.name)}]" == text_of(characters))
+  :emote(found.id)
 }
 
 // Returns the longest emote or link that starts at a character, and where it ends.
-fn plain_emote_or_link(characters: [Text], start: Int) -> (Token, Int)? {
+fn plain_emote_or_link(host: Host, characters: [Character], start: Int) -> (Token, Int)? {
   for end in reverse start + 1..characters.size + 1 {
-    typed = characters[start..end].join("")
-    if typed == "[doge]" { return (:emote(1), end) }
-    if typed == "[比心]" { return (:emote(2), end) }
-    if plain_product(at(characters, start - 1), typed, at(characters, end)) is some(token) {
-      return (token, end)
-    }
+    found =
+      plain_emote(host, characters[start..end]) else plain_product(host, characters, start, end)
+    if found is some(token) { return (token, end) }
   }
 
   none
 }
 
-fn at(characters: [Text], index: Int) -> Text { characters.get(index) else "" }
-
-fn plain_mention(characters: [Text], start: Int) -> (Token, Int)? {
-  if characters[start] != "@" { return none }
+fn plain_mention(host: Host, characters: [Character], start: Int) -> (Token, Int)? {
+  if characters[start].text != "@" { return none }
 
   var end = start + 1
-  while end < characters.size and plain_emote_or_link(characters, end) is none {
-    first = characters[end].char_list()[0]
-    if not (tables.traits(first).is_letter or first == '_') or tables.has_emoji(characters[end]) {
-      break
-    }
-
+  while end < characters.size
+      and plain_emote_or_link(host, characters, end) is not some((:product(_), _)) {
+    if not (characters[end].is_letter or characters[end].base is "_" | "-" | "·") { break }
     end += 1
   }
 
-  is_email = starts_alphanumeric(at(characters, start - 1))
-    and at(characters, end) == "."
-    and starts_alphanumeric(at(characters, end + 1))
+  is_email = at(characters, start - 1).is_alphanumeric()
+    and at(characters, end).text == "."
+    and at(characters, end + 1).is_alphanumeric()
   if end == start + 1 or is_email { return none }
-  (:mention(characters[start + 1..end].join("")), end)
+  (:mention(text_of(characters[start + 1..end])), end)
 }
 
 // The least that trimming can keep or drop.
 data Unit { token: Token, text: Text, width: Size, starts_token: Bool }
 
-fn plain_units(cleaned: Str) -> List<Unit> {
-  typed = unicode.graphemes(cleaned).map(character => copy character)
-  characters = typed.map(character => ordinary(character))
+fn plain_units(host: Host, cleaned: Str) -> List<Unit> {
+  typed = plain_characters(host, cleaned)
+  characters = typed.map(character => plain_character(host, character))
   var units = List<Unit>(), start = 0
   while start < typed.size {
-    (token, end) = plain_emote_or_link(characters, start)
-      else plain_mention(characters, start)
+    (token, end) = plain_emote_or_link(host, characters, start)
+      else plain_mention(host, characters, start)
       else (Token.text, start + 1)
     whole = typed[start..end]
     if token is :text | :mention(_) {
       for i, text in whole {
         starts_token = i == 0 and token is not :text
-        units.push(Unit { token, text, width: plain_width(text), starts_token })
+        units.push(Unit { token, text, width: plain_width(host, text), starts_token })
       }
     } else {
       width = match token {
-        :emote(1) => 3
-        :emote(_) => 2
-        else => whole.sum(text => plain_width(text))
+        :emote(id) => Int(host.emotes.filter(emote => emote.id == id)[0].width)
+        else => whole.sum(text => plain_width(host, text))
       }
 
       units.push(Unit { token, text: whole.join(""), width, starts_token: true })
@@ -145,10 +214,10 @@ fn plain_line(units: [Unit]) -> Line {
   line
 }
 
-fn plain_trimmed(units: [Unit], max_width: Int) -> Line {
+fn plain_trimmed(host: Host, units: [Unit], max_width: Int) -> Line {
   if plain_line(units).width <= max_width { return plain_line(units) }
 
-  ellipsis = Unit { token: :ellipsis, text: "…", width: 2, starts_token: true }
+  ellipsis = Unit { token: :ellipsis, text: "…", width: plain_width(host, "…"), starts_token: true }
   for count in reverse 0..units.size {
     line = plain_line((copy units[..count]) + [ellipsis])
     if line.width <= max_width { return line }
@@ -158,19 +227,18 @@ fn plain_trimmed(units: [Unit], max_width: Int) -> Line {
 }
 
 fn check_at_every_width(raw: Str) {
-  units = plain_units(plain_clean(raw))
-  full = plain_line(units)
-  for max_width in 0..=full.width {
-    comment = tokenize(tables, sample_show, raw, max_width)
-    expect comment.full == full
-    expect comment.trimmed == plain_trimmed(units, max_width)
+  units = plain_units(sample_host, plain_clean(sample_host, raw))
+  for max_width in 0..=plain_line(units).width {
+    comment = tokenize(samples.tables, sample_show, raw, max_width)
+    expect comment.full == plain_line(units)
+    expect comment.trimmed == plain_trimmed(sample_host, units, max_width)
   }
 }
 
 type Fragments = List<Fragment> where it.size <= 16
 
 test "generated comments agree with the plain version" (typed: Fragments) {
-  check_at_every_width(typed.map(i => fragments[i]).join(""))
+  check_at_every_width(words(typed))
 }
 
 test "every three fragments in a row agree with the plain version" {
@@ -182,8 +250,138 @@ test "every three fragments in a row agree with the plain version" {
   }
 }
 
+test "every ASCII character, in either form, agrees with the plain version around each token" {
+  for code in 0x21..=0x7e {
+    for form in [code, code + 0xfee0] {
+      c = Char.of(u32(form)) else panic("it's a character")
+      for raw in [
+        "#1{c}",
+        "{c}3号链接",
+        "@a{c}b",
+        "{c}@a.b",
+        "a@b{c}c",
+        "a@b.{c}",
+        "{c}doge]",
+        "[doge{c}",
+      ] {
+        check_at_every_width(raw)
+      }
+    }
+  }
+}
+
+type Phrase = List<Fragment> where 1 <= it.size <= 3
+
+// A part of a comment. The host is told of some parts, so that its data and the comment often meet.
+type Part =
+  | plain(Phrase)
+  | emote(Phrase, u8)
+  | link(u64, LinkForm)
+  | emoji(Phrase)
+  // The fragment's first code point gets these traits.
+  | changed(Fragment, Traits)
+  | pile(Fragment, Traits)
+
+table LinkForm | before: Str | after: Str {
+  hash         | "#"         | ""
+  suffix       | ""          | "号链接"
+  both         | "＃"        | "号链接"
+}
+
+type Parts = List<Part> where it.size <= 8
+
+fn words(phrase: [Fragment]) -> Text { phrase.map(i => fragments[i]).join("") }
+
+// Adds a part to the host's data, and returns its text.
+fn Host.add(edit self, part: Part) -> Text {
+  match part {
+    :plain(phrase) => words(phrase)
+    :emote(phrase, width) => {
+      @emotes.push(Emote { id: u64(@emotes.size + 1), name: words(phrase), width })
+      "【{words(phrase)}]"
+    }
+    :link(number, form) => {
+      @products.push(number)
+      "{form.before}{number}{form.after}"
+    }
+    :emoji(phrase) => {
+      @emoji.push(words(phrase))
+      words(phrase)
+    }
+    :changed(i, traits) | :pile(i, traits) => {
+      @changed[fragments[i].char_list()[0]] = traits
+      fragments[i].repeat(if part is :pile(_, _) { 6 } else { 1 })
+    }
+  }
+}
+
+// Builds tables that list the code points of this text.
+fn Host.tables_for(self, text: Str) -> Tables {
+  chars = Set.of(text.char_list()).keys().sorted()
+  Tables.new(chars.map(c => CharRange { first: u32(c), last: u32(c), traits: @traits(c) }), @emoji)
+}
+
+// An emote can be used if it has a width, and typing its name gives that emote and nothing else.
+fn Host.can_use(self, emote: Emote) -> Bool {
+  name = ordinary(emote.name)
+  if emote.width == 0 or name.is_empty() or name.has('[') or name.has(']') { return false }
+  [unit] = plain_units(self, plain_clean(self, "[{name}]")) else return false
+  unit.token == :emote(emote.id)
+}
+
+// Builds the show, dropping each emote that can't be used once the library has refused it too.
+fn Host.make_show(edit self, tables: Tables) -> Show {
+  for emote in replace(edit @emotes, []) {
+    @emotes.push(emote)
+    if not @can_use(emote) {
+      expect Show.new(tables, @emotes, @products) fails _
+      _ = @emotes.pop()
+    }
+  }
+
+  Show.new(tables, @emotes, @products)
+}
+
+fn check_with_own_host(typed: [Part], ellipsis: Traits) {
+  var host = copy sample_host, raw = ""
+  host.changed['…'] = ellipsis
+  for part in typed { raw.add(host.add(part)) }
+  all_text = raw + host.emotes.map(emote => emote.name).join("") + "[]…"
+  tables = host.tables_for(all_text + ordinary(all_text))
+  show = host.make_show(tables)
+  units = plain_units(host, plain_clean(host, raw))
+
+  // These comments can be thousands of columns wide, so this tries the widths where the answer
+  // changes.
+  for count in 0..=units.size {
+    width = plain_line(units[..count]).width
+    for max_width in [width - 1, width, width + ellipsis.width - 1, width + ellipsis.width] {
+      comment = tokenize(tables, show, raw, max_width)
+      expect comment.full == plain_line(units)
+      expect comment.trimmed == plain_trimmed(host, units, max_width)
+    }
+  }
+}
+
+test "generated tables and shows agree with the plain version" (typed: Parts, ellipsis: Traits) {
+  check_with_own_host(typed, ellipsis)
+}
+
+test "any fragment may have any category, with or without a width" {
+  set_time_limit(120s)
+  mention = fragments.find("@") else panic("it's a fragment")
+  for i in 0..fragments.size {
+    for category in Category.all {
+      for (width, is_letter) in [(0, false), (1, true), (255, false)] {
+        traits = Traits { category, width: u8(width), is_letter }
+        check_with_own_host([:plain([mention]), :pile(i, traits), :link(7, :hash)], traits)
+      }
+    }
+  }
+}
+
 test "any bytes are cleaned once and for all, and trimmed to fit" (raw: List<u8>, max_width: u8) {
-  comment = tokenize(tables, sample_show, raw, max_width)
-  expect clean(tables, comment.full.text) == comment.full.text
+  comment = tokenize(samples.tables, sample_show, raw, max_width)
+  expect clean(samples.tables, comment.full.text) == comment.full.text
   expect comment.trimmed.width <= max_width
 }
