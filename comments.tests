@@ -130,6 +130,13 @@ test "an @ with no name, or in an email address, is text" {
   expect pieces_of(typed) == [typed]
 }
 
+test "a token may be of any length" {
+  name = "好".repeat(5000)
+  show = Show.new(tables, [Emote { id: 7, name, width: 2 }], [12])
+  line = tokenize(tables, show, "[{name}]@{name}#{"0".repeat(5000)}12", 0).full
+  expect line.pieces.map(piece => piece.token) == [:emote(7), :mention(name), :product(12)]
+}
+
 test "a comment that fits exactly isn't trimmed" {
   expect trimmed("主播好", each(6, 7, Int.max_value())) == full("主播好")
 }

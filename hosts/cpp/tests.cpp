@@ -84,6 +84,11 @@ static void every_code_point_is_cleaned_and_cut_as_icu_says() {
     if (u_getCombiningClass(c) != 0 && u_charType(c) == U_NON_SPACING_MARK) {
       EXPECT(cleaned == "好" + repeat(one, 4), raw);
     }
+    // Many marks that stack, such as Thai vowels and enclosing circles, have no combining class.
+    bool is_mark = u_charType(c) == U_NON_SPACING_MARK || u_charType(c) == U_ENCLOSING_MARK;
+    if (is_mark && !u_hasBinaryProperty(c, UCHAR_DEFAULT_IGNORABLE_CODE_POINT)) {
+      EXPECT(cleaned == "好" + repeat(one, 4), raw);
+    }
     if (u_charType(c) != U_UNASSIGNED && u_charType(c) != U_PRIVATE_USE_CHAR) {
       expect_cuts_like_icu("a" + one + one);
     }
@@ -95,6 +100,21 @@ static void everyday_writing_is_left_alone() {
                           "ကျွန်ုပ်", "\u1112\u1161\u11ab글", "(๑•̀ㅂ•́)و✧", "ｶﾞｷﾞ"}) {
     EXPECT(comments::clean(tables, raw) == raw, raw);
   }
+}
+
+// The proofs take the tables' widths on trust, and so does the comparison with ICU.
+static void the_tables_give_the_usual_widths() {
+  std::pair<std::string, int64_t> cases[] = {
+      {"a", 1}, {"ｶ", 1}, {"e\u0301", 1}, {"a\u200d\ufe0f", 1}, {"好", 2}, {"Ａ", 2}, {"…", 2}, {"❤", 2},
+      {"🇨", 2}, {"\u1112\u1161\u11ab", 2}, {"a🏽", 3}, {"⸺", 4}, {"⸻", 6}, {"\ufdfd", 20}};
+  for (const auto &[raw, width] : cases) EXPECT(Comment(tables, show, raw, 0).full().width == width, raw);
+}
+
+// ICU's rule for conjuncts depends on its version, so this one is written out.
+static void a_conjunct_is_kept_whole() {
+  std::string raw = "क्षि好好";
+  EXPECT(view(Comment(tables, show, raw, 4).trimmed().text) == "…", raw);
+  EXPECT(view(Comment(tables, show, raw, 5).trimmed().text) == "क्षि…", raw);
 }
 
 static void mixed_comments_are_cut_as_icu_says() {
@@ -172,6 +192,8 @@ int main() {
   every_emoji_is_kept_whole();
   every_code_point_is_cleaned_and_cut_as_icu_says();
   everyday_writing_is_left_alone();
+  the_tables_give_the_usual_widths();
+  a_conjunct_is_kept_whole();
   mixed_comments_are_cut_as_icu_says();
   bad_tables_and_emotes_throw();
   empty_arguments_are_accepted();
