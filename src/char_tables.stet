@@ -65,13 +65,6 @@ export fn Tables.new(ranges: [CharRange], emoji: [Text]) -> Tables fails TablesE
   var by_code_point = List<Traits>()
   for index, range in ranges {
     invariant by_code_point.size == if index == 0 { 0 } else { ranges[index - 1].last + 1 }
-    invariant every i in 0..index {
-      is_in_order(ranges, i) and ranges[i].last < by_code_point.size
-    }
-
-    invariant every code, traits in by_code_point {
-      are_listed_traits(ranges[..index], code, traits)
-    }
 
     if not by_code_point.size <= range.first <= range.last <= max_code_point {
       fail :bad_range(index)

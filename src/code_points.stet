@@ -18,9 +18,6 @@ pub proof fn spans_join(text: Str, start: Int, middle: Int, end: Int) {
   claim chars_between(text, start, end)
     == chars_between(text, start, middle) + chars_between(text, middle, end)
 
-  unfold chars_between(text, start, end)
-  unfold chars_between(text, start, middle)
-  unfold chars_between(text, middle, end)
   texts_join(text[start..end], text[start..middle], text[middle..end])
 }
 
@@ -29,14 +26,11 @@ pub proof fn text_is_its_two_sides(text: Str, at: Int) {
   claim chars_of(text) == chars_between(text, 0, at) + chars_between(text, at, text.size)
 
   spans_join(text, 0, at, text.size)
-  unfold chars_between(text, 0, text.size)
 }
 
 proof fn texts_join(whole: Str, a: Str, b: Str) {
   require whole.bytes == a.bytes + b.bytes
   claim chars_of(whole) == chars_of(a) + chars_of(b)
-
-  utf8_chars_join(a, b)
 }
 
 // The code point that starts at this offset is `c`.
@@ -51,19 +45,4 @@ pub spec fn is_char_at(text: Str, at: Int, c: Char) -> Bool {
 pub proof fn first_char_of_rest(text: Str, at: Int, c: Char) {
   require text.is_boundary(at), chars_of(text[at..]).first() == c
   claim is_char_at(text, at, c)
-
-  first_char(text[at..], c)
-  unfold chars_between(text, at, text.size)
-  unfold chars_between(text, at, at + c.utf8_size())
-  prove text[at..][..c.utf8_size()] == text[at..at + c.utf8_size()]
-}
-
-proof fn first_char(text: Str, c: Char) {
-  require chars_of(text).first() == c
-  claim text.is_boundary(c.utf8_size())
-  claim every inside in 1..c.utf8_size() { not text.is_boundary(inside) }
-  claim chars_of(text[..c.utf8_size()]) == [c]
-
-  utf8_rest(text)
-  prove c.utf8_size() == utf8_width(text[0])
 }

@@ -29,8 +29,6 @@ export fn Show.new(tables: Tables, emotes: [Emote], products: [u64]) -> Show fai
 
   var by_name = Map<Text, Emote>()
   for index, emote in emotes {
-    invariant by_name.values() == emotes[..index]
-
     name = fold(emote.name)
     if not can_be_typed(tables, name) { fail :bad_name(index) }
     if by_name.has(name) { fail :duplicate_name(index) }

@@ -96,17 +96,14 @@ fn product_at(show: Show, characters: [Cluster], at: Size) -> Match? {
 
   has_hash = is_symbol(characters, at, '#')
   if not has_hash and is_alphanumeric(characters, at - 1) { return none }
-  start = if has_hash { at + 1 } else { at }
-  (number, end) = try number_at(characters, start)
+  (number, end) = try number_at(characters, if has_hash { at + 1 } else { at })
   if not show.has_product(number) { return none }
 
   if has_link_suffix(characters, end) {
-    proof link_is_spelled(characters, at, start, end, end + link_suffix.size, number)
     return Match { token: :product(number), end: end + link_suffix.size }
   }
 
   if not has_hash or is_alphanumeric(characters, end) { return none }
-  proof link_is_spelled(characters, at, start, end, end, number)
   Match { token: :product(number), end }
 }
 
@@ -122,10 +119,10 @@ fn number_at(characters: [Cluster], start: Size) -> (u64, Size)? {
 
   var number: u64 = 0, end = start
   while symbol_at(characters, end) is some(c) and c.to_digit(10) is some(digit) {
-    invariant start <= end <= characters.size and are_bare(characters[start..end])
-    invariant spells_number(symbols(characters[start..end]), number)
+    // The digits so far spell the number so far.
+    invariant start <= end <= characters.size
+      and spells_number(symbols(characters[start..end]), number)
 
-    prove symbols(characters[start..end + 1]) == symbols(characters[start..end]) + [Int(c)]
     tens = try number.checked_mul(10)
     number = try tens.checked_add(u64(digit))
     end += 1

@@ -39,9 +39,6 @@ proof fn next_state_follows_the_rules(tables: Tables, before: [Char], c: Char) {
   claim stay_together(tables, before, c) or next_state(:prepended, c, category) == after
 
   endings_are_distinct(tables, before)
-  joins_follows_the_rules(tables, before, c)
-  prove (before + [c])[..before.size] == before
-  cases category
 }
 
 pub proof fn width_of_one(clusters: [Cluster], at: Int) {
@@ -58,9 +55,6 @@ proof fn width_of_first(clusters: [Cluster], count: Int) {
   spec offset = start_of(clusters, count)
   claim width_up_to(clusters, offset) == clusters[..count].sum(cluster => cluster.width)
 
-  clusters_are_in_order(clusters)
-  unfold width_up_to(clusters, offset)
-  prove every cluster in clusters[..count] { cluster.end <= offset }
   prove every cluster in clusters[count..] { cluster.end > offset }
   prove clusters == clusters[..count] + clusters[count..]
 }

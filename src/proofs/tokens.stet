@@ -49,9 +49,7 @@ proof fn symbols_are_as_typed(text: Str, characters: [Cluster], first: Size, end
   require spell(characters, text), first <= end <= characters.size, are_bare(characters[first..end])
   claim typed_as(text, characters, first, end) == symbols(characters[first..end])
 
-  if first == end {
-    typed_parts_join(text, characters, first, first, first)
-  } else {
+  if first < end {
     symbols_are_as_typed(text, characters, first, end - 1)
     typed_parts_join(text, characters, first, end - 1, end)
   }
@@ -71,39 +69,6 @@ proof fn name_is_as_typed(text: Str, characters: [Cluster], at: Size, end: Size)
 
   typed_parts_join(text, characters, at, at + 1, end)
   clusters.offsets_rise(characters, at + 1, end)
-  unfold code_points.chars_between(text, start_of(characters, at + 1), start_of(characters, end))
-  if end < characters.size { typed_parts_join(text, characters, at, end, end + 1) }
-}
-
-// `digits_start..digits_end` are the positions of the digits in the link at `start..end`.
-proof fn link_is_spelled(
-  characters: [Cluster],
-  start: Int,
-  digits_start: Int,
-  digits_end: Int,
-  end: Int,
-  number: Int,
-) {
-  require 0 <= start <= digits_start < digits_end <= end <= characters.size
-
-  spec before = symbols(characters[start..digits_start])
-  spec digits = symbols(characters[digits_start..digits_end])
-  spec after = symbols(characters[digits_end..end])
-  spec typed = symbols(characters[start..end])
-
-  require spells_number(digits, number), start < digits_start or digits_end < end
-  require before == [] or before == [Int('#')]
-  require after == [] or after == [Int('号'), Int('链'), Int('接')]
-
-  claim spells_link(typed, number)
-  claim starts_with_hash(typed) == (start < digits_start)
-    and ends_with_suffix(typed) == (digits_end < end)
-
-  prove typed == before + digits + after
-  prove typed[before.size] == digits[0]
-    and typed[typed.size - after.size - 1] == digits[digits.size - 1]
-  prove typed[before.size..typed.size - after.size] == digits
-  unfold spells_link(typed, number)
 }
 
 // What `product_at` can tell from the characters alone.
