@@ -14,7 +14,8 @@
 1. A trimmed comment is never wider than the room it was given, counting its ellipsis.
 2. Trimming never splits a flag, a joined emoji, any other visible character, an emote or a product
    link.
-3. A product number becomes a link only if it's in this show.
+3. A product number becomes a link only if it's in this show, and the link is to the number that was
+   typed.
 4. Cleaning an already cleaned comment changes nothing.
 5. No comment can smear the overlay: what's shown is valid UTF-8 with no direction controls, line
    breaks or piles of accents.

@@ -64,31 +64,50 @@ int main() {
 
 ## What's proved
 These hold for any bytes, tables, show and width.
+
+**Cleaning**
 - Cleaning an already cleaned comment changes nothing.
-- A cleaned comment is valid UTF-8, with no direction controls, line breaks or C0 or C1 controls. No
-  character keeps more than four accents, whatever widths the tables give them, and no accent comes
-  before the first character.
-- Cleaning removes only controls and accents, and leaves a comment alone if it has no control or pile.
+- A cleaned comment is valid UTF-8, with no direction controls, line breaks or C0 or C1 controls.
+- No letter or symbol keeps more than four accents, whatever widths the tables give the accents, and no
+  accent comes before the first character.
+- Apart from replacing tabs, line breaks and malformed bytes, cleaning only removes controls and accents.
+  Valid text with no control, pile or leading accent is left alone.
+
+**Pieces**
 - The pieces cover the cleaned comment in order, with nothing lost or repeated.
 - Every product link is to a product in this show. Its number is the one that was typed, in ordinary or
-  full-width digits, and never part of a longer number or word.
-- An emote is the one that the host listed under the name that was typed, in either form, and is as wide
-  as its picture. A mention carries the name that was typed.
-- Text, a mention or a link, whole or cut, reports exactly the width that the tables give its characters.
-- The widths of a trimmed comment's pieces, with the ellipsis, add up to no more than the width that was
-  asked for. A comment that fits isn't changed.
+  full-width digits, and touches no other ASCII letter or digit of either form.
+- An emote is the one that the host listed under the name that was typed, in either form. A mention
+  carries the name that was typed.
+- An emote is exactly as wide as its picture. Any other piece, whole or cut, is exactly as wide as the
+  tables make its visible characters.
+
+**Trimming**
+- A trimmed comment's pieces, with the ellipsis, are no wider than the width that was asked for. A comment
+  that fits isn't changed.
 - One that doesn't fit becomes its own start and an ellipsis, or nothing if the ellipsis doesn't fit. The
-  cut is never inside an emote, a product link or a visible character, as Unicode's rules (UAX #29,
-  written out in src/break_rules.stet) find them from the tables' categories.
-- Trimming stops only at a character, an emote or a link that wouldn't fit.
-- Stated apart from those rules: a flag or a joined emoji is shown whole or not at all.
-- The tables hold just what the host listed, and are refused only for a bad range.
+  cut is just before a character, an emote or a link that wouldn't have fitted.
+- The cut is never inside an emote, a product link or a visible character. Visible characters are those of
+  Unicode's rules (UAX #29), as src/break_rules.stet writes them out.
+- A flag or a joined emoji is shown whole or not at all. That's stated apart from those rules.
+
+**The library**
+- The tables and a show hold just what the host listed. Tables are refused only for a bad range.
 - Tokenizing always ends, and never panics. It can still run out of memory.
 
+## Where the proofs stop
+- They take the host's word for each code point's category and width. Tables that don't mark flag letters
+  or joiners let a flag or an emoji be split, and tables that understate a width let a line overflow.
+- They say that each token that's found is right, but not that each one that's typed is found.
+- They end at the values that the library returns, and don't cover the C++ or the drawing.
+
 ## What's only tested
-- That src/break_rules.stet says what Unicode does. The library is compared with ICU and with a
-  second implementation of Unicode's rules, and tried on every emoji sequence that ICU lists.
-- That no token is missed. That's compared with a slow, plain version in tests/model.tests.
-- Which accents are kept in a comment that has a control or a pile, and that everyday writing has neither.
-- Checking emotes.
-- All of the C++ in hosts/cpp, and calls from several threads. test/hosts.sh builds and runs it.
+- That no token is missed, where a mention's name ends, which accents are kept in a comment that needs
+  cleaning, and which emotes a show refuses. Those are compared with a slow, plain version in
+  tests/model.tests, on generated comments, tables and shows.
+- That src/break_rules.stet says what Unicode does. The library is compared with ICU and with a second
+  implementation of Unicode's rules, and tried on every emoji sequence that ICU lists.
+- All of the C++ in hosts/cpp, including the tables from ICU, and calls from several threads.
+  test/hosts.sh builds and runs it.
+
+Bad UTF-8 or an unknown category in the host's tables or emotes is checked at run time, and throws.
