@@ -59,7 +59,7 @@ int main() {
   since `#123456` may have been cut to `#12…`.
 - **Threads may share** a `Tables` and a `Show`. When the products change, build a new `Show`.
 - **Limit a comment's size in the server.** The library sets no limit. A typical comment takes about
-  half a microsecond. Time and memory grow in proportion to size, and a comment that's all tokens can
+  a microsecond. Time and memory grow in proportion to size, and a comment that's all tokens can
   take about 100 times its size in memory.
 
 ## What's proved
