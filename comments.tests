@@ -63,6 +63,17 @@ test "part of a longer number or word isn't a link" {
   expect pieces_of(typed) == [typed]
 }
 
+test "a character of no width doesn't divide a number or a word" {
+  filler = "\u{1160}".repeat(each(1, 4))
+  typed = each("#1{filler}2", "1{filler}3号链接", "#1{filler}st", "A{filler}12号链接")
+  expect pieces_of(typed) == [typed]
+}
+
+test "a character of no width doesn't hide a link that stands alone" {
+  expect pieces_of("\u{fe0f}3号链接") == ["\u{fe0f}", "product 3: 3号链接"]
+  expect pieces_of("#1\u{1160} 2") == ["product 1: #1", "\u{1160} 2"]
+}
+
 test "a number that's too large doesn't wrap around to a product's" {
   expect pieces_of("#18446744073709551615")
     == ["product 18446744073709551615: #18446744073709551615"]
@@ -117,6 +128,11 @@ test "a name may have any letters, accents, hyphens and middle dots" {
 test "a name ends at a space, punctuation or an emoji" {
   rest = each(" 好", "\u{3000}好", "，好", ".com", "🇨🇳", keycap_one)
   expect pieces_of("@主播{rest}") == ["mention 主播: @主播", rest]
+}
+
+test "a character of no width doesn't end a name, or begin one" {
+  expect pieces_of("@小美\u{1160}美") == ["mention 小美\u{1160}美: @小美\u{1160}美"]
+  expect pieces_of("@\u{1160}") == ["@\u{1160}"]
 }
 
 test "a name ends at another token" {
