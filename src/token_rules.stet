@@ -55,15 +55,23 @@ pub spec fn value_of(digits: [Int]) -> Int {
   10 * value_of(digits[..digits.size - 1]) + last - Int('0')
 }
 
-// No ASCII letter or digit, in either form, touches the number of the link between these byte
-// offsets. So "#123" is never a link to 12, and nor is "112号链接".
+// No ASCII letter or digit, in either form, is drawn right up against the number of the link
+// between these byte offsets. So what reads as "#123" is never a link to 12, and nor is
+// "112号链接".
 pub spec fn is_whole_number(characters: [Cluster], typed: [Int], start: Int, end: Int) -> Bool {
   opaque
 
   every cluster in characters {
     if ordinary_form(cluster.base) is 0x30..=0x39 | 0x41..=0x5a | 0x61..=0x7a {
-      (cluster.end != start or starts_with_hash(typed))
-        and (cluster.start != end or ends_with_suffix(typed))
+      (starts_with_hash(typed) or not are_drawn_together(characters, cluster.end, start))
+        and (ends_with_suffix(typed) or not are_drawn_together(characters, end, cluster.start))
     }
+  }
+}
+
+// One byte offset leads to another with nothing between them that takes any room.
+pub spec fn are_drawn_together(characters: [Cluster], left: Int, right: Int) -> Bool {
+  left <= right and every cluster in characters {
+    if left <= cluster.start and cluster.end <= right { cluster.width == 0 }
   }
 }

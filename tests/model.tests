@@ -102,13 +102,19 @@ fn ordinary(text: Str) -> Text {
 }
 
 // A visible character, in ordinary forms.
-data Character { text: Text = "", base: Text = "", is_letter: Bool = false }
+data Character {
+  text: Text = "",
+  base: Text = "",
+  is_letter: Bool = false,
+  has_width: Bool = false,
+}
 
 fn plain_character(host: Host, typed: Text) -> Character {
   chars = typed.char_list()
   base = chars.first_where(c => host.traits(c).category is not :prepend) else chars[chars.size - 1]
   is_letter = host.traits(base).is_letter and not host.is_sequence(typed)
-  Character { text: ordinary(typed), base: ordinary("{base}"), is_letter }
+  has_width = plain_width(host, typed) > 0
+  Character { text: ordinary(typed), base: ordinary("{base}"), is_letter, has_width }
 }
 
 fn Character.is_alphanumeric(self) -> Bool {
@@ -117,6 +123,12 @@ fn Character.is_alphanumeric(self) -> Bool {
 
 fn at(characters: [Character], index: Int) -> Character { characters.get(index) else Character {} }
 
+// What a viewer sees beside a number is the nearest character that takes any room.
+fn touches_alphanumeric(outward: [Character]) -> Bool {
+  outward.first_where(next => next.has_width or next.is_alphanumeric()) is some(nearest)
+    and nearest.is_alphanumeric()
+}
+
 fn text_of(characters: [Character]) -> Text { characters.map(character => character.text).join("") }
 
 fn plain_product(host: Host, characters: [Character], start: Int, end: Int) -> Token? {
@@ -124,8 +136,11 @@ fn plain_product(host: Host, characters: [Character], start: Int, end: Int) -> T
   digits = typed.trim_prefix("#").trim_suffix("号链接")
   number = try digits.to_u64()
   if digits == typed or typed.char_count() != end - start { return none }
-  if not typed.starts_with("#") and at(characters, start - 1).is_alphanumeric() { return none }
-  if not typed.ends_with("号链接") and at(characters, end).is_alphanumeric() { return none }
+  if not typed.starts_with("#") and touches_alphanumeric(characters[..start].reversed()) {
+    return none
+  }
+
+  if not typed.ends_with("号链接") and touches_alphanumeric(characters[end..]) { return none }
   if host.products.has(number) { :product(number) } else { none }
 }
 
@@ -153,7 +168,9 @@ fn plain_mention(host: Host, characters: [Character], start: Int) -> (Token, Int
   var end = start + 1
   while end < characters.size
       and plain_emote_or_link(host, characters, end) is not some((:product(_), _)) {
-    if not (characters[end].is_letter or characters[end].base is "_" | "-" | "·") { break }
+    next = characters[end]
+    is_accent = end > start + 1 and not next.has_width
+    if not (next.is_letter or is_accent or next.base is "_" | "-" | "·") { break }
     end += 1
   }
 
