@@ -28,9 +28,10 @@
 - A show is refused if an emote has no width, a name that no comment could match, or another's name.
 - A token is made of whole visible characters, so `#1️⃣`, or `#12` with an accent on the 2, is text.
 - A product number may have leading zeros. It's text if it touches an ASCII letter or digit of either
-  form, as in `#1st` or `A12号链接`. `#12号链接` is one link.
-- A mention's name is letters, digits, `_`, `-` and `·`. It ends at anything else, or where a product
-  link begins, so `@主播3号链接` is a mention and a link. An email address isn't a mention.
+  form, as in `#1st` or `A12号链接`, even across a character of no width. `#12号链接` is one link.
+- A mention's name is letters, digits, `_`, `-` and `·`, with their accents and whatever else takes no
+  room. It ends at anything else, or where a product link begins, so `@主播3号链接` is a mention and a link.
+- An email address isn't a mention.
 - An emote is as wide as its picture, and an emoji sequence that the tables list is two columns. Any
   other character, even a made-up flag or joined emoji, is as wide as its code points together.
   A sequence has at least two code points, so listing a lone one doesn't change its width.

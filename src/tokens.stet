@@ -65,7 +65,9 @@ fn mention_at(show: Show, text: Str, characters: [Cluster], at: Size) -> Match? 
   }
 
   var end = at + 1
-  while is_in_name(characters, end) and product_at(show, characters, end) is none { end += 1 }
+  while is_in_name(characters, at + 1, end) and product_at(show, characters, end) is none {
+    end += 1
+  }
 
   is_email_address = is_alphanumeric(characters, at - 1)
     and is_symbol(characters, end, '.')
@@ -75,9 +77,12 @@ fn mention_at(show: Show, text: Str, characters: [Cluster], at: Size) -> Match? 
   Match { token: :mention(fold(clusters.text_between(text, characters, at + 1, end))), end }
 }
 
-fn is_in_name(characters: [Cluster], at: Size) -> Bool {
-  characters.get(at) is some(cluster)
-    and (cluster.is_letter or fold_char(cluster.base) is '_' | '-' | '·')
+// A character of no width stays with the one before it, as an accent does.
+fn is_in_name(characters: [Cluster], start: Size, at: Size) -> Bool {
+  cluster = characters.get(at) else return false
+  cluster.is_letter
+    or fold_char(cluster.base) is '_' | '-' | '·'
+    or (cluster.width == 0 and at > start)
 }
 
 const link_suffix = ['号', '链', '接']
@@ -95,7 +100,7 @@ fn product_at(show: Show, characters: [Cluster], at: Size) -> Match? {
   }
 
   has_hash = is_symbol(characters, at, '#')
-  if not has_hash and is_alphanumeric(characters, at - 1) { return none }
+  if not has_hash and follows_alphanumeric(characters, at) { return none }
   (number, end) = try number_at(characters, if has_hash { at + 1 } else { at })
   if not show.has_product(number) { return none }
 
@@ -103,7 +108,7 @@ fn product_at(show: Show, characters: [Cluster], at: Size) -> Match? {
     return Match { token: :product(number), end: end + link_suffix.size }
   }
 
-  if not has_hash or is_alphanumeric(characters, end) { return none }
+  if not has_hash or precedes_alphanumeric(characters, end) { return none }
   Match { token: :product(number), end }
 }
 
@@ -154,6 +159,32 @@ fn symbol_at(characters: [Cluster], at: Int) -> Char? {
 
 fn is_symbol(characters: [Cluster], at: Int, symbol: Char) -> Bool {
   symbol_at(characters, at) == symbol
+}
+
+// Whether a letter or a digit is drawn just before a position. This looks past characters of no
+// width, and cleaning leaves only a few of those in a row.
+fn follows_alphanumeric(characters: [Cluster], at: Size) -> Bool {
+  require at <= characters.size
+  claim result or is_apart_before(characters, at)
+
+  for i in reverse 0..at {
+    if is_alphanumeric(characters, i) { return true }
+    if characters[i].width > 0 { break }
+  }
+
+  false
+}
+
+// Whether one is drawn just after it.
+fn precedes_alphanumeric(characters: [Cluster], at: Size) -> Bool {
+  claim result or is_apart_after(characters, at)
+
+  for i in at..characters.size {
+    if is_alphanumeric(characters, i) { return true }
+    if characters[i].width > 0 { break }
+  }
+
+  false
 }
 
 // True of an ASCII letter or digit in either form, whatever is attached to it.

@@ -78,8 +78,25 @@ spec fn symbols_make_link(characters: [Cluster], first: Size, end: Size, number:
   typed = symbols(characters[first..end])
   are_bare(characters[first..end])
     and spells_link(typed, number)
-    and (starts_with_hash(typed) or not is_alphanumeric(characters, first - 1))
-    and (ends_with_suffix(typed) or not is_alphanumeric(characters, end))
+    and (starts_with_hash(typed) or is_apart_before(characters, first))
+    and (ends_with_suffix(typed) or is_apart_after(characters, end))
+}
+
+// Something that takes room comes between this position and each letter or digit before it.
+spec fn is_apart_before(characters: [Cluster], at: Int) -> Bool {
+  every i in 0..at {
+    if is_alphanumeric(characters, i) { takes_room(characters, i + 1, at) }
+  }
+}
+
+spec fn is_apart_after(characters: [Cluster], at: Int) -> Bool {
+  every i in at..characters.size {
+    if is_alphanumeric(characters, i) { takes_room(characters, at, i) }
+  }
+}
+
+spec fn takes_room(characters: [Cluster], first: Int, end: Int) -> Bool {
+  any i, cluster in characters { first <= i < end and cluster.width > 0 }
 }
 
 spec fn is_link(text: Str, characters: [Cluster], first: Int, end: Int, number: Int) -> Bool {
