@@ -102,6 +102,16 @@ static void everyday_writing_is_left_alone() {
   }
 }
 
+static void expect_one_mention(const std::string &name) {
+  Comment comment(tables, show, "@" + name + " 好", 0);
+  const comments::Piece &first = comments::pieces(comment.full()).front();
+  EXPECT(first.token.kind == comments_Token_mention && first.end == int64_t(1 + name.size()), name);
+}
+
+static void everyday_names_are_mentioned_whole() {
+  for (std::string name : {"二〇二四", "亨利Ⅷ", "မောင်မောင်", "ᨲᩣ", "佐々木", "प्रिया", "น้ำ"}) expect_one_mention(name);
+}
+
 // The proofs take the tables' widths on trust, and so does the comparison with ICU.
 static void the_tables_give_the_usual_widths() {
   std::pair<std::string, int64_t> cases[] = {
@@ -192,6 +202,7 @@ int main() {
   every_emoji_is_kept_whole();
   every_code_point_is_cleaned_and_cut_as_icu_says();
   everyday_writing_is_left_alone();
+  everyday_names_are_mentioned_whole();
   the_tables_give_the_usual_widths();
   a_conjunct_is_kept_whole();
   mixed_comments_are_cut_as_icu_says();
