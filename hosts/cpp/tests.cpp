@@ -112,6 +112,20 @@ static void everyday_names_are_mentioned_whole() {
   for (std::string name : {"二〇二四", "亨利Ⅷ", "မောင်မောင်", "ᨲᩣ", "佐々木", "प्रिया", "น้ำ"}) expect_one_mention(name);
 }
 
+// Unicode's list of what identifiers may hold says what's part of a word. It has a little punctuation
+// and a few symbols too, which a name needn't.
+static void a_name_holds_every_part_of_a_word_and_ends_at_a_space_or_sign() {
+  UErrorCode status = U_ZERO_ERROR;
+  icu::UnicodeSet word(u"[[:ID_Continue:]-[:P:]-[:S:]-[:No:]-[:DI:]]", status);
+  icu::UnicodeSet ends(u"[[:Z:][:P:][:S:]-[:Emoji_Modifier:]-[_＿\\-－·]]", status);
+  EXPECT(U_SUCCESS(status) && !word.isEmpty() && !ends.isEmpty(), "ICU's sets");
+  for (icu::UnicodeSetIterator each(word); each.next();) expect_one_mention("a" + utf8(each.getCodepoint()) + "b");
+  for (icu::UnicodeSetIterator each(ends); each.next();) {
+    std::string raw = "@a" + utf8(each.getCodepoint()) + "b";
+    EXPECT(comments::pieces(Comment(tables, show, raw, 0).full()).front().end == 2, raw);
+  }
+}
+
 // The proofs take the tables' widths on trust, and so does the comparison with ICU.
 static void the_tables_give_the_usual_widths() {
   std::pair<std::string, int64_t> cases[] = {
@@ -202,6 +216,7 @@ int main() {
   every_emoji_is_kept_whole();
   every_code_point_is_cleaned_and_cut_as_icu_says();
   everyday_writing_is_left_alone();
+  a_name_holds_every_part_of_a_word_and_ends_at_a_space_or_sign();
   everyday_names_are_mentioned_whole();
   the_tables_give_the_usual_widths();
   a_conjunct_is_kept_whole();
