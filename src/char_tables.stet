@@ -32,7 +32,8 @@ pub data Traits {
   category: Category,
   // The columns that it takes on the overlay.
   width: u8,
-  // Whether it's a letter or a digit, in any script.
+  // Whether it's a letter, a vowel sign or a digit, in any script. A mention's name is made of
+  // these.
   is_letter: Bool,
 }
 

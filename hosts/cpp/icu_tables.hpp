@@ -24,6 +24,11 @@ inline bool is_mark(UChar32 c) { return U_GET_GC_MASK(c) & (U_GC_MN_MASK | U_GC_
 
 inline bool is_invisible(UChar32 c) { return u_hasBinaryProperty(c, UCHAR_DEFAULT_IGNORABLE_CODE_POINT); }
 
+// u_isalnum would leave out numerals such as 〇, and vowel signs that stand alone, as in Burmese.
+inline bool is_letter(UChar32 c) {
+  return (U_GET_GC_MASK(c) & (U_GC_L_MASK | U_GC_ND_MASK | U_GC_NL_MASK | U_GC_MC_MASK)) && !is_invisible(c);
+}
+
 inline comments_Category category_of(UChar32 c) {
   int syllabic = has_conjuncts(c) ? u_getIntPropertyValue(c, UCHAR_INDIC_SYLLABIC_CATEGORY) : U_INSC_OTHER;
   switch (u_getIntPropertyValue(c, UCHAR_GRAPHEME_CLUSTER_BREAK)) {
@@ -82,7 +87,7 @@ inline std::vector<CharRange> icu_ranges() {
     comments_Category category = detail::category_of(c);
     comments_Traits traits = {.category = category,
                               .width = detail::width_of(c, category),
-                              .is_letter = u_isalnum(c) && !detail::is_invisible(c)};
+                              .is_letter = detail::is_letter(c)};
     const comments_Traits *last = ranges.empty() ? nullptr : &ranges.back().traits;
     if (last && last->category == category && last->width == traits.width && last->is_letter == traits.is_letter) {
       ranges.back().last = c;
