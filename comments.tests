@@ -146,6 +146,11 @@ test "an @ with no name, or in an email address, is text" {
   expect pieces_of(typed) == [typed]
 }
 
+test "an email address is text even if a sign comes just before its @" {
+  typed = each("li_@example.com", "li-@163.com", "li+@gmail.com", "ｌｉ＿＠１６３．ｃｏｍ")
+  expect pieces_of(typed) == [typed]
+}
+
 test "a token may be of any length" {
   name = "好".repeat(5000)
   show = Show.new(tables, [Emote { id: 7, name, width: 2 }], [12])
