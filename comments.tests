@@ -151,6 +151,30 @@ test "an email address is text even if a sign comes just before its @" {
   expect pieces_of(typed) == [typed]
 }
 
+table AddressPart | text: Str {
+  letter          | "li"
+  capital         | "Z"
+  digit           | "8"
+  full_width      | "ｑ"
+  underscore      | "_"
+  hyphen          | "-"
+  plus            | "+"
+  dotted          | "a.b"
+}
+
+type Mailbox = List<AddressPart> where it.size > 0
+
+test "no ordinary email address has a mention" (mailbox: Mailbox) {
+  domain = each("qq.com", "163.com", "vip.163.com", "my-shop.com.cn", "例子.cn")
+  typed = "邮箱{mailbox.map(part => part.text).join("")}{each("@", "＠")}{domain}谢谢"
+  expect pieces_of(typed) == [typed]
+}
+
+test "a sign before an @ doesn't hide a mention" {
+  before = each("^_^", "-_-", "1+", "li_")
+  expect pieces_of("{before}@小美 好") == [copy before, "mention 小美: @小美", " 好"]
+}
+
 test "a token may be of any length" {
   name = "好".repeat(5000)
   show = Show.new(tables, [Emote { id: 7, name, width: 2 }], [12])
