@@ -31,7 +31,8 @@
   form, as in `#1st` or `A12号链接`, even across a character of no width. `#12号链接` is one link.
 - A mention's name is letters, digits, `_`, `-` and `·`, with their accents and whatever else takes no
   room. It ends at anything else, or where a product link begins, so `@主播3号链接` is a mention and a link.
-- An email address isn't a mention.
+- An email address isn't a mention. That's an `@` with an ASCII letter, a digit, `_`, `-` or `+` before
+  it, whose name is followed by a dot and an ASCII letter or digit.
 - An emote is as wide as its picture, and an emoji sequence that the tables list is two columns. Any
   other character, even a made-up flag or joined emoji, is as wide as its code points together.
   A sequence has at least two code points, so listing a lone one doesn't change its width.

@@ -69,7 +69,7 @@ fn mention_at(show: Show, text: Str, characters: [Cluster], at: Size) -> Match? 
     end += 1
   }
 
-  is_email_address = is_alphanumeric(characters, at - 1)
+  is_email_address = can_end_mailbox(characters, at - 1)
     and is_symbol(characters, end, '.')
     and is_alphanumeric(characters, end + 1)
   if end == at + 1 or is_email_address { return none }
@@ -83,6 +83,10 @@ fn is_in_name(characters: [Cluster], start: Size, at: Size) -> Bool {
   cluster.is_letter
     or fold_char(cluster.base) is '_' | '-' | '·'
     or (cluster.width == 0 and at > start)
+}
+
+fn can_end_mailbox(characters: [Cluster], at: Int) -> Bool {
+  is_alphanumeric(characters, at) or symbol_at(characters, at) is some('_' | '-' | '+')
 }
 
 const link_suffix = ['号', '链', '接']

@@ -174,7 +174,8 @@ fn plain_mention(host: Host, characters: [Character], start: Int) -> (Token, Int
     end += 1
   }
 
-  is_email = at(characters, start - 1).is_alphanumeric()
+  before = at(characters, start - 1)
+  is_email = (before.is_alphanumeric() or before.text is "_" | "-" | "+")
     and at(characters, end).text == "."
     and at(characters, end + 1).is_alphanumeric()
   if end == start + 1 or is_email { return none }
