@@ -103,6 +103,12 @@ test "an emote's name may have the first and last full-width forms" {
   expect describe(tokenize(tables, show, typed, 0).full) == ["emote 7: {typed}"]
 }
 
+test "an emote's name may have a yuan sign, in either form" {
+  (name, typed) = each(("¥100", "［￥１００］"), ("￥券", "[¥券]"))
+  show = Show.new(tables, [Emote { id: 7, name, width: 2 }], [])
+  expect describe(tokenize(tables, show, typed, 0).full) == ["emote 7: {typed}"]
+}
+
 test "anything else in brackets is text" {
   typed = each("[cat]", "[]", "[doge", "doge]", "[Doge]", "[ doge]", "[doge]\u{301}")
   expect pieces_of(typed) == [typed]
