@@ -1,6 +1,7 @@
 // Tests the built library from C++, with the real Unicode tables. ICU's own BreakIterator says where
 // visible characters end.
 #include <unicode/brkiter.h>
+#include <unicode/normalizer2.h>
 
 #include <iostream>
 #include <memory>
@@ -126,6 +127,23 @@ static void a_name_holds_every_part_of_a_word_and_ends_at_a_space_or_sign() {
   }
 }
 
+// The proofs have their own list of the full-width forms, so this asks ICU for Unicode's.
+static void every_full_width_form_matches_its_ordinary_one() {
+  UErrorCode status = U_ZERO_ERROR;
+  const icu::Normalizer2 *nfkc = icu::Normalizer2::getNFKCInstance(status);
+  icu::UnicodeSet forms(u"[[:Decomposition_Type=Wide:]-[［］]]", status);  // No name has a bracket.
+  EXPECT(U_SUCCESS(status) && !forms.isEmpty(), "ICU's full-width forms");
+  for (icu::UnicodeSetIterator each(forms); each.next();) {
+    icu::UnicodeString decomposed;
+    nfkc->getRawDecomposition(each.getCodepoint(), decomposed);
+    std::string wide = utf8(each.getCodepoint()), ordinary = utf8(decomposed.char32At(0));
+    for (const auto &[name, typed] : {std::pair(wide, ordinary), std::pair(ordinary, wide)}) {
+      Comment comment(tables, comments::Show(tables, {{1, name, 2}}, {}), "[" + typed + "]", 0);
+      EXPECT(comments::pieces(comment.full()).front().token.kind == comments_Token_emote, wide);
+    }
+  }
+}
+
 // The proofs take the tables' widths on trust, and so does the comparison with ICU.
 static void the_tables_give_the_usual_widths() {
   std::pair<std::string, int64_t> cases[] = {
@@ -218,6 +236,7 @@ int main() {
   everyday_writing_is_left_alone();
   a_name_holds_every_part_of_a_word_and_ends_at_a_space_or_sign();
   everyday_names_are_mentioned_whole();
+  every_full_width_form_matches_its_ordinary_one();
   the_tables_give_the_usual_widths();
   a_conjunct_is_kept_whole();
   mixed_comments_are_cut_as_icu_says();
