@@ -9,6 +9,15 @@ pub fn fold_char(c: Char) -> Char {
 
   match c {
     '！'..='～' => Char(u8(Int(c) - Int('！') + Int('!')))
+    '｟' => '⦅'
+    '｠' => '⦆'
+    '￠' => '¢'
+    '￡' => '£'
+    '￢' => '¬'
+    '￣' => '¯'
+    '￤' => '¦'
+    '￥' => '¥'
+    '￦' => '₩'
     '\u{3000}' => ' '
     '【' => '['
     '】' => ']'

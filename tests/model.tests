@@ -96,8 +96,11 @@ fn plain_width(host: Host, character: Text) -> Int {
 }
 
 fn ordinary(text: Str) -> Text {
-  narrow =
-    text.chars.map(c => if c is '！'..='～' | '\u{3000}' { unicode.nfkc("{c}") } else { "{c}" })
+  // NFKC would go on to take the ordinary macron apart.
+  narrow = text.replace("￣", "¯").char_list().map(c => {
+    if c is '！'..='｠' | '￠'..='￦' | '\u{3000}' { unicode.nfkc("{c}") } else { "{c}" }
+  })
+
   narrow.join("").replace("【", "[").replace("】", "]")
 }
 
