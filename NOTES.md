@@ -37,7 +37,7 @@
   other character, even a made-up flag or joined emoji, is as wide as its code points together.
   A sequence has at least two code points, so listing a lone one doesn't change its width.
 - Trimming stops at the first thing that doesn't fit, even if something after it would.
-- A negative width is the same as no room.
+- A negative width gives an empty line.
 - Accents at the very start are removed. Any other visible code point of no width counts as an accent.
 - Joiners, variation selectors and tags are kept, however many there are, since they draw nothing.
 - Spaces aren't collapsed or stripped, so CR LF becomes two.

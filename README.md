@@ -57,10 +57,12 @@ int main() {
   width is only as true as the tables.
 - **Draw from the pieces,** and escape their text if you draw HTML. Don't tokenize trimmed text again,
   since `#123456` may have been cut to `#12…`.
+- **Draw each comment on its own,** apart from the sender's name. Otherwise right-to-left letters can
+  reorder the line around them, and a skin tone or a vowel sign at the start can attach to the name.
 - **Threads may share** a `Tables` and a `Show`. When the products change, build a new `Show`.
 - **Limit a comment's size in the server.** The library sets no limit. A typical comment takes about
   a microsecond. Time and memory grow in proportion to size, and a comment that's all tokens can
-  take about 100 times its size in memory.
+  take about 130 times its size in memory.
 
 ## What's proved
 These hold for any bytes, tables, show and width.
@@ -70,8 +72,8 @@ These hold for any bytes, tables, show and width.
 - A cleaned comment is valid UTF-8, with no direction controls, line breaks or C0 or C1 controls.
 - No letter or symbol keeps more than four accents, whatever widths the tables give the accents, and no
   accent comes before the first character.
-- Apart from replacing tabs, line breaks and malformed bytes, cleaning only removes controls and accents.
-  Valid text with no control, pile or leading accent is left alone.
+- Cleaning replaces tabs, line breaks and malformed bytes, and keeps everything else in order, apart from
+  controls and accents. Valid text with no control, pile or leading accent is left alone.
 
 **Pieces**
 - The pieces cover the cleaned comment in order, with nothing lost or repeated.
@@ -98,15 +100,17 @@ These hold for any bytes, tables, show and width.
 ## Where the proofs stop
 - They take the host's word for each code point's category and width. Tables that don't mark flag letters
   or joiners let a flag or an emoji be split, and tables that understate a width let a line overflow.
-- They say that each token that's found is right, but not that each one that's typed is found.
+- They say that each token that's found is spelled as it was typed, but not that each one that's typed is
+  found, or that a mention has the whole name and isn't part of an email address.
 - They end at the values that the library returns, and don't cover the C++ or the drawing.
 
 ## What's only tested
-- That no token is missed, where a mention's name ends, which accents are kept in a comment that needs
-  cleaning, and which emotes a show refuses. Those are compared with a slow, plain version in
-  tests/model.tests, on generated comments, tables and shows.
+- That no token is missed, where a mention's name ends, what's an email address, where the accents end up
+  in a comment that needs cleaning, and which emotes a show refuses. Those are compared with a slow, plain
+  version in tests/model.tests, on generated comments, tables and shows.
 - That src/break_rules.stet says what Unicode does. The library is compared with ICU and with a second
   implementation of Unicode's rules, and tried on every emoji sequence that ICU lists.
+- That the full-width forms are the ones that Unicode lists. Each one that ICU has is tried.
 - All of the C++ in hosts/cpp, including the tables from ICU, and calls from several threads.
   test/hosts.sh builds and runs it.
 

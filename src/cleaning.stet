@@ -15,7 +15,7 @@ export fn clean(tables: Tables, raw: [u8]) -> Text {
   claim is_clean(tables, chars_of(result))
   claim if is_utf8(raw) and is_clean(tables, chars_of(raw.utf8_lossy())) { result == raw }
 
-  // Nothing but controls and accents is lost, and nothing is added or moved.
+  // Leaving controls and accents aside, nothing is lost, added or moved.
   claim writing_in(tables, chars_of(result))
     == writing_in(tables, with_spaces(chars_of(raw.utf8_lossy())))
 
