@@ -8,7 +8,23 @@
 - **How are tokens typed?** The spec gives no syntax. They are `[name]` for an emote, `@name` for a
   mention, and `#12` or `12号链接` for a product. A bare `12号` is text, since it's often a date.
 - **May trimming cut a mention?** The spec's list of what's never split leaves mentions out, so yes.
-  The part that's shown still carries the whole name.
+  The part that's shown still carries the whole name, even if it's only the `@`.
+- **Where does a name end, in a sentence with no spaces?** It takes every letter, so `@主播这个多少钱`
+  mentions 主播这个多少钱. To do better, the host would have to pass in the names, or match the start itself.
+- **Which `@` is an email address?** By the rule below, `张三@qq.com` mentions qq, and `666@主播.3号链接`
+  mentions nobody. Asking for a known ending, such as .com or .cn, would mend both but needs a list.
+- **Is a number a link if it's part of a price, a hashtag or a URL?** Today it is: `#12.5`, `#12月大促#`,
+  `C#12` and `a.cn/p#12` all link to 12, and `9.9号链接` links to 9. Digits of other kinds don't stop it
+  either, so `#1𝟐` links to 1. A stricter rule would lose links such as `1.3号链接`, in a numbered list.
+- **Should `三号链接` and `12號鏈接` be links?** They're text, since only digits and 号链接 are read.
+- **Should joiners, variation selectors and tags be limited?** They draw nothing, so all are kept. A letter
+  and a million joiners is one column wide, and its trimmed line is still 3 MB.
+- **Should other things that stack count as piles?** Only accents do. Marks and letters that have a width,
+  such as 39 musical flags (U+1D16E) or Khmer consonants joined below one another, are limited only by
+  the line's width. How far they reach depends on the font.
+- **Does the overlay's font match the tables from ICU?** They give a Hangul vowel or final (U+1160 to U+11FF)
+  no width even outside a syllable, and four may follow each character. They give `1⃣`, with no variation
+  selector, one column. A font that draws those wider would overflow the line.
 
 ## Rules that must always hold
 1. A trimmed comment is never wider than the room it was given, counting its ellipsis.
@@ -39,5 +55,4 @@
 - Trimming stops at the first thing that doesn't fit, even if something after it would.
 - A negative width gives an empty line.
 - Accents at the very start are removed. Any other visible code point of no width counts as an accent.
-- Joiners, variation selectors and tags are kept, however many there are, since they draw nothing.
 - Spaces aren't collapsed or stripped, so CR LF becomes two.
