@@ -74,6 +74,29 @@ test "a character of no width doesn't hide a link that stands alone" {
   expect pieces_of("#1\u{1160} 2") == ["product 1: #1", "\u{1160} 2"]
 }
 
+test "a price or a date isn't a link" {
+  typed = each("#9.9包邮", "9.9号链接", "#11.11狂欢", "＃１１．１１狂欢", "1.3号链接", "#1.3号链接")
+  expect pieces_of(typed) == [typed]
+}
+
+test "a dot that doesn't join a number to another digit doesn't hide a link" {
+  expect pieces_of("#1.#3") == ["product 1: #1", ".", "product 3: #3"]
+  (before, link, after) = each(
+    ("要", "#12", "."),
+    ("要", "#12", "...3个"),
+    ("要", "#12", "。3个"),
+    ("要", "#12", ". 3个"),
+    ("要", "#12", ".ok"),
+    ("2.", "#12", "吧"),
+    ("要", "12号链接", ".3个"),
+    ("2..", "12号链接", "吧"),
+    ("2。", "12号链接", "吧"),
+    ("2. ", "12号链接", "吧"),
+    ("ok.", "12号链接", "吧"),
+  )
+  expect pieces_of("{before}{link}{after}") == [copy before, "product 12: {link}", after]
+}
+
 test "a number that's too large doesn't wrap around to a product's" {
   expect pieces_of("#18446744073709551615")
     == ["product 18446744073709551615: #18446744073709551615"]

@@ -17,7 +17,7 @@ pub const sample_emotes: List<Emote> = [
   Emote { id: 3, name: "ＯＫ 👍🏽", width: 20 },
 ]
 
-pub const sample_products: List<u64> = [1, 3, 12, 18_446_744_073_709_551_615]
+pub const sample_products: List<u64> = [1, 3, 9, 11, 12, 18_446_744_073_709_551_615]
 pub const sample_show: Show = make_show()
 
 fn make_show() -> Show {

@@ -14,7 +14,7 @@ using comments::Comment;
 using comments::view;
 
 static const comments::Tables tables = comments::icu_tables();
-static const comments::Show show(tables, {{1, "doge", 2}, {2, "比心", 3}}, {1, 3, 12});
+static const comments::Show show(tables, {{1, "doge", 2}, {2, "比心", 3}}, {1, 3, 9, 11, 12});
 
 #define EXPECT(condition, input) expect(condition, #condition, __LINE__, input)
 
@@ -101,6 +101,36 @@ static void everyday_writing_is_left_alone() {
                           "ကျွန်ုပ်", "\u1112\u1161\u11ab글", "(๑•̀ㅂ•́)و✧", "ｶﾞｷﾞ"}) {
     EXPECT(comments::clean(tables, raw) == raw, raw);
   }
+}
+
+// Writes each piece of the trimmed line as it was typed, with its token in front unless it's text.
+static void expect_pieces(const std::string &raw, const std::vector<std::string> &expected) {
+  Comment comment(tables, show, raw, 40);
+  std::vector<std::string> found;
+  for (const comments::Piece &piece : comments::pieces(comment.trimmed())) {
+    std::string &text = found.emplace_back();
+    switch (piece.token.kind) {
+      case comments_Token_text: break;
+      case comments_Token_emote: text = "emote " + std::to_string(piece.token.emote) + ": "; break;
+      case comments_Token_mention: text = "mention " + std::string(view(piece.token.mention)) + ": "; break;
+      case comments_Token_product: text = "product " + std::to_string(piece.token.product) + ": "; break;
+      case comments_Token_ellipsis: text = "ellipsis: "; break;
+    }
+    text += comments::text_of(comment.trimmed(), piece);
+  }
+  EXPECT(found == expected, raw);
+}
+
+static void a_price_or_a_date_is_not_a_link() {
+  for (std::string raw : {"#9.9包邮", "＃１１．１１狂欢", "9.9号链接", "1.3号链接", "#12.\u200d5", "#12\u1160.5"}) {
+    expect_pieces(raw, {raw});
+  }
+  expect_pieces("要#12.", {"要", "product 12: #12", "."});
+  expect_pieces("#12...3个", {"product 12: #12", "...3个"});
+  expect_pieces("#12。3个", {"product 12: #12", "。3个"});
+  expect_pieces("2.#12", {"2.", "product 12: #12"});
+  expect_pieces("12号链接.3个", {"product 12: 12号链接", ".3个"});
+  expect_pieces("#1.#3", {"product 1: #1", ".", "product 3: #3"});
 }
 
 static void expect_one_mention(const std::string &name) {
@@ -234,6 +264,7 @@ int main() {
   every_emoji_is_kept_whole();
   every_code_point_is_cleaned_and_cut_as_icu_says();
   everyday_writing_is_left_alone();
+  a_price_or_a_date_is_not_a_link();
   a_name_holds_every_part_of_a_word_and_ends_at_a_space_or_sign();
   everyday_names_are_mentioned_whole();
   every_full_width_form_matches_its_ordinary_one();
