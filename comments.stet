@@ -36,7 +36,8 @@ export fn tokenize(tables: Tables, show: Show, raw: [u8], max_width: Int) -> Com
   spec visible = clusters.split(tables, result.full.text)
 
   // Each link, emote and mention is the one that was typed, and an emote is as wide as its picture.
-  // `is_cut_safely`, below, says that the trimmed line has the very same ones.
+  // No link is part of a longer number or of a decimal. `is_cut_safely`, below, says that the
+  // trimmed line has the very same tokens.
   claim are_as_typed(show, result.full.text, visible, result.full.pieces)
 
   // Text, mentions and links, whole or cut, are exactly as wide as their visible characters.

@@ -1,3 +1,4 @@
+import ./src/char_tables { CharRange, Traits }
 import ./src/samples { family, keycap_one, sample_show, scotland, tables }
 import ./src/shows { Emote }
 
@@ -77,6 +78,25 @@ test "a character of no width doesn't hide a link that stands alone" {
 test "a price or a date isn't a link" {
   typed = each("#9.9包邮", "9.9号链接", "#11.11狂欢", "＃１１．１１狂欢", "1.3号链接", "#1.3号链接")
   expect pieces_of(typed) == [typed]
+}
+
+// What may come between two characters, and still leave them side by side.
+fn each_clutter() -> Text {
+  each("", "\u{200d}", "\u{301}", "\u{93e}", "\u{600}", "\u{1160}", "\u{11a8}\u{1160}".repeat(2))
+}
+
+test "no part of a decimal is a link, in any form, whatever is attached or has no width" {
+  (whole, dot, fraction) = (each("12", "９"), each(".", "．"), each("03", "１１", keycap_one))
+  typed =
+    "{each("", "#")}{whole}{each_clutter()}{dot}{each_clutter()}{fraction}{each("", "号链接")}"
+  expect pieces_of(typed) == [typed]
+}
+
+test "a hash or a suffix that the tables give no width doesn't divide a decimal" {
+  traits = Traits { category: :other, width: 0, is_letter: false }
+  ranges = "#号接链".char_list().map(c => CharRange { first: u32(c), last: u32(c), traits })
+  typed = each("2.#12", "12号链接.3")
+  expect describe(tokenize(Tables.new(ranges, []), sample_show, typed, 0).full) == [typed]
 }
 
 test "a dot that doesn't join a number to another digit doesn't hide a link" {

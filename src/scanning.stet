@@ -3,7 +3,9 @@
 import ./clusters { Cluster, is_edge, max_width_per_byte, spell, start_of, width_within }
 import ./pieces { Line, Piece, is_well_formed, tile, total_width }
 import ./shows { Show }
-import ./token_rules { is_whole_number, spells_emote, spells_link, spells_mention, typed_between }
+import ./token_rules {
+  has_no_part_of_decimal, is_whole_number, spells_emote, spells_link, spells_mention, typed_between,
+}
 import ./tokens { token_at }
 
 pub fn scan(show: Show, take text: Text, characters: [Cluster]) -> Line {
@@ -50,8 +52,9 @@ pub spec fn are_as_typed(show: Show, text: Str, characters: [Cluster], found: [P
   every piece in found {
     typed = typed_between(text, piece.start, piece.end)
     match piece.token {
-      :product(number) =>
-        spells_link(typed, number) and is_whole_number(characters, typed, piece.start, piece.end)
+      :product(number) => spells_link(typed, number)
+        and is_whole_number(characters, typed, piece.start, piece.end)
+        and has_no_part_of_decimal(characters, piece.start, piece.end)
       :emote(id) => spells_emote(show, typed, id, piece.width)
       :mention(name) => spells_mention(typed, name)
       :text => true

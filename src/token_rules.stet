@@ -69,6 +69,29 @@ pub spec fn is_whole_number(characters: [Cluster], typed: [Int], start: Int, end
   }
 }
 
+// Wherever a viewer sees a digit, a dot and a digit, neither digit is between these byte offsets.
+pub spec fn has_no_part_of_decimal(characters: [Cluster], start: Int, end: Int) -> Bool {
+  opaque
+
+  every left in characters {
+    every right in characters {
+      if read_as_decimal(characters, left, right) {
+        not start <= left.start < end and not start <= right.start < end
+      }
+    }
+  }
+}
+
+spec fn read_as_decimal(characters: [Cluster], left: Cluster, right: Cluster) -> Bool {
+  ordinary_form(left.base) is 0x30..=0x39
+    and ordinary_form(right.base) is 0x30..=0x39
+    and any dot in characters {
+      ordinary_form(dot.base) == 0x2e
+        and are_drawn_together(characters, left.end, dot.start)
+        and are_drawn_together(characters, dot.end, right.start)
+    }
+}
+
 // One byte offset leads to another with nothing between them that takes any room.
 pub spec fn are_drawn_together(characters: [Cluster], left: Int, right: Int) -> Bool {
   left <= right and every cluster in characters {

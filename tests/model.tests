@@ -11,7 +11,7 @@ import /src/samples { family, sample_emoji, sample_emotes, sample_products, samp
 import /src/shows { Emote, Show }
 
 // What comments are made from, with a | between one fragment and the next.
-const links = "#|＃|1|2|３|0|号链接|号|#12|3号链接"
+const links = "#|＃|1|2|３|0|号链接|号|#12|3号链接|．5|5."
 const mentions = "@|＠|a|Ｂ|好|_|.| |@a"
 const emotes = "[|]|【|】|doge|比心|[doge]|【比心】"
 const emoji = "🇨|🇳|🇨🇳|👍|🏽|{family}|\u{200d}|\u{fe0f}\u{20e3}"
@@ -132,6 +132,20 @@ fn touches_alphanumeric(outward: [Character]) -> Bool {
     and nearest.is_alphanumeric()
 }
 
+// Reading outward from a number, a viewer sees a dot and then a digit.
+fn is_joined_by_dot(outward: [Character]) -> Bool {
+  for digit in 0..outward.size {
+    for dot in 0..digit {
+      if outward[dot].base == "." and "0123456789".contains(outward[digit].base) {
+        others = (copy outward[..dot]) + outward[dot + 1..digit]
+        if not others.any(other => other.has_width) { return true }
+      }
+    }
+  }
+
+  false
+}
+
 fn text_of(characters: [Character]) -> Text { characters.map(character => character.text).join("") }
 
 fn plain_product(host: Host, characters: [Character], start: Int, end: Int) -> Token? {
@@ -144,6 +158,10 @@ fn plain_product(host: Host, characters: [Character], start: Int, end: Int) -> T
   }
 
   if not typed.ends_with("号链接") and touches_alphanumeric(characters[end..]) { return none }
+
+  before = characters[..start + typed.count("#")]
+  after = characters[end - 3 * typed.count("号链接")..]
+  if is_joined_by_dot(before.reversed()) or is_joined_by_dot(after) { return none }
   if host.products.has(number) { :product(number) } else { none }
 }
 
@@ -278,6 +296,10 @@ test "every ASCII character, in either form, agrees with the plain version aroun
       for raw in [
         "#1{c}",
         "{c}3号链接",
+        "#1{c}5",
+        "#1.{c}",
+        "5{c}3号链接",
+        "{c}.3号链接",
         "@a{c}b",
         "{c}@a.b",
         "a@b{c}c",
