@@ -13,9 +13,6 @@
   mentions 主播这个多少钱. To do better, the host would have to pass in the names, or match the start itself.
 - **Which `@` is an email address?** By the rule below, `张三@qq.com` mentions qq, and `666@主播.3号链接`
   mentions nobody. Asking for a known ending, such as .com or .cn, would mend both but needs a list.
-- **Is a number a link if it's part of a price, a hashtag or a URL?** Today it is: `#12.5`, `#12月大促#`,
-  `C#12` and `a.cn/p#12` all link to 12, and `9.9号链接` links to 9. Digits of other kinds don't stop it
-  either, so `#1𝟐` links to 1. A stricter rule would lose links such as `1.3号链接`, in a numbered list.
 - **Should `三号链接` and `12號鏈接` be links?** They're text, since only digits and 号链接 are read.
 - **Should joiners, variation selectors and tags be limited?** They draw nothing, so all are kept. A letter
   and a million joiners is one column wide, and its trimmed line is still 3 MB.
@@ -31,7 +28,7 @@
 2. Trimming never splits a flag, a joined emoji, any other visible character, an emote or a product
    link.
 3. A product number becomes a link only if it's in this show, and the link is to the number that was
-   typed.
+   typed. No part of a decimal number ever becomes a link.
 4. Cleaning an already cleaned comment changes nothing.
 5. No comment can smear the overlay: what's shown is valid UTF-8 with no direction controls, line
    breaks or piles of accents.
@@ -45,6 +42,9 @@
 - A token is made of whole visible characters, so `#1️⃣`, or `#12` with an accent on the 2, is text.
 - A product number may have leading zeros. It's text if it touches an ASCII letter or digit of either
   form, as in `#1st` or `A12号链接`, even across a character of no width. `#12号链接` is one link.
+- A number is also text when a single dot, just before or just after it, joins it to another digit. The dot
+  and the digit may be in either form, whatever is attached to them, and characters of no width don't set
+  them apart. `。` isn't a dot.
 - A mention's name is letters, digits, `_`, `-` and `·`, with their accents and whatever else takes no
   room. It ends at anything else, or where a product link begins, so `@主播3号链接` is a mention and a link.
 - An email address isn't a mention. That's an `@` with an ASCII letter, a digit, `_`, `-` or `+` before

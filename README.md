@@ -79,6 +79,8 @@ These hold for any bytes, tables, show and width.
 - The pieces cover the cleaned comment in order, with nothing lost or repeated.
 - Every product link is to a product in this show. Its number is the one that was typed, in ordinary or
   full-width digits, and no other ASCII letter or digit of either form is drawn right up against it.
+- No part of a decimal number is a link. Where a digit, a dot and a digit are drawn side by side, in either
+  form, neither digit is in one.
 - An emote is the one that the host listed under the name that was typed, in either form. A mention
   carries the name that was typed.
 - An emote is exactly as wide as its picture. Any other piece, whole or cut, is exactly as wide as the

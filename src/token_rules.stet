@@ -82,7 +82,7 @@ pub spec fn has_no_part_of_decimal(characters: [Cluster], start: Int, end: Int) 
   }
 }
 
-spec fn read_as_decimal(characters: [Cluster], left: Cluster, right: Cluster) -> Bool {
+pub spec fn read_as_decimal(characters: [Cluster], left: Cluster, right: Cluster) -> Bool {
   ordinary_form(left.base) is 0x30..=0x39
     and ordinary_form(right.base) is 0x30..=0x39
     and any dot in characters {

@@ -7,8 +7,8 @@ import ./folding { fold, fold_char, ordinary_form, ordinary_text }
 import ./pieces { Token }
 import ./shows { Show }
 import ./token_rules {
-  ends_with_suffix, is_whole_number, spells_emote, spells_link, spells_mention, spells_number,
-  starts_with_hash, typed_between,
+  are_drawn_together, ends_with_suffix, has_no_part_of_decimal, is_whole_number, read_as_decimal,
+  spells_emote, spells_link, spells_mention, spells_number, starts_with_hash, typed_between,
 }
 
 part proofs/tokens
@@ -91,8 +91,8 @@ fn can_end_mailbox(characters: [Cluster], at: Int) -> Bool {
 
 const link_suffix = ['号', '链', '接']
 
-// Matches "#12", "12号链接" or "#12号链接". The number mustn't be part of a longer word or number,
-// or a viewer could be sent to a product that nobody named.
+// Matches "#12", "12号链接" or "#12号链接". The number mustn't be part of a longer word, number
+// or decimal, or a viewer could be sent to a product that nobody named.
 fn product_at(show: Show, characters: [Cluster], at: Size) -> Match? {
   require at < characters.size
   claim if result is some(found) {
@@ -105,8 +105,9 @@ fn product_at(show: Show, characters: [Cluster], at: Size) -> Match? {
 
   has_hash = is_symbol(characters, at, '#')
   if not has_hash and follows_alphanumeric(characters, at) { return none }
-  (number, end) = try number_at(characters, if has_hash { at + 1 } else { at })
-  if not show.has_product(number) { return none }
+  start = if has_hash { at + 1 } else { at }
+  (number, end) = try number_at(characters, start)
+  if not show.has_product(number) or is_part_of_decimal(characters, start, end) { return none }
 
   if has_link_suffix(characters, end) {
     return Match { token: :product(number), end: end + link_suffix.size }
@@ -165,14 +166,46 @@ fn is_symbol(characters: [Cluster], at: Int, symbol: Char) -> Bool {
   symbol_at(characters, at) == symbol
 }
 
-// Whether a letter or a digit is drawn just before a position. This looks past characters of no
-// width, and cleaning leaves only a few of those in a row.
 fn follows_alphanumeric(characters: [Cluster], at: Size) -> Bool {
   require at <= characters.size
   claim result or is_apart_before(characters, at)
 
+  follows(characters, at, i => is_alphanumeric(characters, i))
+}
+
+fn precedes_alphanumeric(characters: [Cluster], at: Size) -> Bool {
+  claim result or is_apart_after(characters, at)
+
+  precedes(characters, at, i => is_alphanumeric(characters, i))
+}
+
+// Whether a single dot joins the number at `start..end` to another digit.
+fn is_part_of_decimal(characters: [Cluster], start: Size, end: Size) -> Bool {
+  require start <= characters.size
+  claim result or is_apart_from_points(characters, start, end)
+
+  follows(characters, start, i => is_dot(characters, i) and follows_digit(characters, i))
+    or precedes(characters, end, i => is_dot(characters, i) and precedes_digit(characters, i + 1))
+}
+
+fn follows_digit(characters: [Cluster], at: Size) -> Bool {
+  require at <= characters.size
+  claim result or not has_digit_before(characters, at)
+
+  follows(characters, at, i => is_digit(characters, i))
+}
+
+fn precedes_digit(characters: [Cluster], at: Size) -> Bool {
+  claim result or not has_digit_after(characters, at)
+
+  precedes(characters, at, i => is_digit(characters, i))
+}
+
+// Whether a character that matches is drawn just before a position. This looks past characters of
+// no width, and cleaning leaves only a few of those in a row.
+inline fn follows(characters: [Cluster], at: Size, matches: fn(Size) -> Bool) -> Bool {
   for i in reverse 0..at {
-    if is_alphanumeric(characters, i) { return true }
+    if matches(i) { return true }
     if characters[i].width > 0 { break }
   }
 
@@ -180,19 +213,25 @@ fn follows_alphanumeric(characters: [Cluster], at: Size) -> Bool {
 }
 
 // Whether one is drawn just after it.
-fn precedes_alphanumeric(characters: [Cluster], at: Size) -> Bool {
-  claim result or is_apart_after(characters, at)
-
+inline fn precedes(characters: [Cluster], at: Size, matches: fn(Size) -> Bool) -> Bool {
   for i in at..characters.size {
-    if is_alphanumeric(characters, i) { return true }
+    if matches(i) { return true }
     if characters[i].width > 0 { break }
   }
 
   false
 }
 
-// True of an ASCII letter or digit in either form, whatever is attached to it.
+// These three match an ASCII character in either form, whatever is attached to it.
 fn is_alphanumeric(characters: [Cluster], at: Int) -> Bool {
   characters.get(at) is some(cluster)
     and fold_char(cluster.base) is '0'..='9' | 'A'..='Z' | 'a'..='z'
+}
+
+fn is_digit(characters: [Cluster], at: Int) -> Bool {
+  characters.get(at) is some(cluster) and fold_char(cluster.base) is '0'..='9'
+}
+
+fn is_dot(characters: [Cluster], at: Int) -> Bool {
+  characters.get(at) is some(cluster) and fold_char(cluster.base) == '.'
 }

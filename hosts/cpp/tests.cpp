@@ -250,7 +250,8 @@ static void threads_share_the_tables_and_the_show() {
 // Any of these would take hours if its time grew with the square of its size.
 static void huge_comments_are_handled() {
   for (std::string_view part : {"[", "[a", "]", "0", "#", "#0", "@", "@a", "a", "a@", "好0", "#1", "[doge]", "🇨",
-                                "👩\u200d", "\u0301", "\u0600", "\u202e", "\xff", "\u1160", "\u1160#1"}) {
+                                "👩\u200d", "\u0301", "\u0600", "\u202e", "\xff", "\u1160", "\u1160#1", "1.",
+                                "#1\u1160.\u1160"}) {
     for (std::string start : {"@", "["}) {
       std::string raw = start + repeat(part, (2 << 20) / part.size()) + "].a";
       Comment comment(tables, show, raw, 40);

@@ -76,10 +76,13 @@ spec fn symbols_make_link(characters: [Cluster], first: Size, end: Size, number:
   if not first < end <= characters.size { return false }
 
   typed = symbols(characters[first..end])
+  digits_start = if starts_with_hash(typed) { first + 1 } else { first }
+  digits_end = if ends_with_suffix(typed) { end - 3 } else { end }
   are_bare(characters[first..end])
     and spells_link(typed, number)
     and (starts_with_hash(typed) or is_apart_before(characters, first))
     and (ends_with_suffix(typed) or is_apart_after(characters, end))
+    and is_apart_from_points(characters, digits_start, digits_end)
 }
 
 // Something that takes room comes between this position and each letter or digit before it.
@@ -95,6 +98,37 @@ spec fn is_apart_after(characters: [Cluster], at: Int) -> Bool {
   }
 }
 
+// Something that takes room comes between `start..end` and each decimal point outside it.
+spec fn is_apart_from_points(characters: [Cluster], start: Int, end: Int) -> Bool {
+  every i in 0..characters.size {
+    if is_decimal_point(characters, i) {
+      start <= i < end or takes_room(characters, i + 1, start) or takes_room(characters, end, i)
+    }
+  }
+}
+
+spec fn is_decimal_point(characters: [Cluster], at: Int) -> Bool {
+  is_dot(characters, at)
+    and has_digit_before(characters, at)
+    and has_digit_after(characters, at + 1)
+}
+
+spec fn has_digit_before(characters: [Cluster], at: Int) -> Bool {
+  opaque
+
+  any i in 0..at {
+    is_digit(characters, i) and not takes_room(characters, i + 1, at)
+  }
+}
+
+spec fn has_digit_after(characters: [Cluster], at: Int) -> Bool {
+  opaque
+
+  any i in at..characters.size {
+    is_digit(characters, i) and not takes_room(characters, at, i)
+  }
+}
+
 spec fn takes_room(characters: [Cluster], first: Int, end: Int) -> Bool {
   any i, cluster in characters { first <= i < end and cluster.width > 0 }
 }
@@ -104,6 +138,7 @@ spec fn is_link(text: Str, characters: [Cluster], first: Int, end: Int, number: 
   0 <= first < end <= characters.size
     and spells_link(typed, number)
     and is_whole_number(characters, typed, characters[first].start, characters[end - 1].end)
+    and has_no_part_of_decimal(characters, characters[first].start, characters[end - 1].end)
 }
 
 proof fn link_is_as_typed(text: Str, characters: [Cluster], first: Size, end: Size, number: Int) {
@@ -111,5 +146,36 @@ proof fn link_is_as_typed(text: Str, characters: [Cluster], first: Size, end: Si
   claim is_link(text, characters, first, end, number)
 
   symbols_are_as_typed(text, characters, first, end)
+  clusters.clusters_are_in_order(characters)
+  link_has_no_part_of_decimal(characters, first, end, number)
+}
+
+proof fn link_has_no_part_of_decimal(characters: [Cluster], first: Size, end: Size, number: Int) {
+  require clusters.are_adjacent(characters), symbols_make_link(characters, first, end, number)
+  claim has_no_part_of_decimal(characters, characters[first].start, characters[end - 1].end)
+
+  clusters.clusters_are_in_order(characters)
+  prove every i in first..end { not is_dot(characters, i) }
+  prove every left in 0..characters.size {
+    every right in 0..characters.size {
+      if read_as_decimal(characters, characters[left], characters[right]) {
+        not first <= left < end and not first <= right < end
+      }
+    }
+  } by {
+    decimal_has_point(characters, left, right)
+  }
+}
+
+proof fn decimal_has_point(characters: [Cluster], left: Size, right: Size) {
+  require clusters.are_adjacent(characters), left < characters.size, right < characters.size
+  claim if read_as_decimal(characters, characters[left], characters[right]) {
+    any point in left + 1..right {
+      is_decimal_point(characters, point)
+        and not takes_room(characters, left + 1, point)
+        and not takes_room(characters, point + 1, right)
+    }
+  }
+
   clusters.clusters_are_in_order(characters)
 }
