@@ -200,6 +200,15 @@ test "an email address is text even if a sign comes just before its @" {
   expect pieces_of(typed) == [typed]
 }
 
+test "an email address is text even if its mailbox is Chinese" {
+  typed = each("张三@qq.com", "手机号＠１６３．ｃｏｍ")
+  expect pieces_of(typed) == [typed]
+}
+
+test "a dot after a Chinese name doesn't make an email address" {
+  expect pieces_of("666@主播.3号链接") == ["666", "mention 主播: @主播", ".", "product 3: 3号链接"]
+}
+
 table AddressPart | text: Str {
   letter          | "li"
   capital         | "Z"

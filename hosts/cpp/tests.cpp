@@ -133,6 +133,14 @@ static void a_price_or_a_date_is_not_a_link() {
   expect_pieces("#1.#3", {"product 1: #1", ".", "product 3: #3"});
 }
 
+static void an_email_address_is_told_from_a_mention() {
+  for (std::string raw : {"张三@qq.com", "手机号＠１６３．ｃｏｍ", "li_@example.com"}) expect_pieces(raw, {raw});
+  expect_pieces("666@主播.3号链接", {"666", "mention 主播: @主播", ".", "product 3: 3号链接"});
+  expect_pieces("谢谢@Tom.", {"谢谢", "mention Tom: @Tom", "."});
+  expect_pieces("@Tom.ok", {"mention Tom: @Tom", ".ok"});
+  expect_pieces("li@中文.cn", {"li", "mention 中文: @中文", ".cn"});
+}
+
 static void expect_one_mention(const std::string &name) {
   Comment comment(tables, show, "@" + name + " 好", 0);
   const comments::Piece &first = comments::pieces(comment.full()).front();
@@ -266,6 +274,7 @@ int main() {
   every_code_point_is_cleaned_and_cut_as_icu_says();
   everyday_writing_is_left_alone();
   a_price_or_a_date_is_not_a_link();
+  an_email_address_is_told_from_a_mention();
   a_name_holds_every_part_of_a_word_and_ends_at_a_space_or_sign();
   everyday_names_are_mentioned_whole();
   every_full_width_form_matches_its_ordinary_one();
