@@ -214,6 +214,8 @@ table AddressPart | text: Str {
   capital         | "Z"
   digit           | "8"
   full_width      | "ｑ"
+  chinese         | "张"
+  accented        | "e\u{301}"
   underscore      | "_"
   hyphen          | "-"
   plus            | "+"
@@ -223,9 +225,20 @@ table AddressPart | text: Str {
 type Mailbox = List<AddressPart> where it.size > 0
 
 test "no ordinary email address has a mention" (mailbox: Mailbox) {
-  domain = each("qq.com", "163.com", "vip.163.com", "my-shop.com.cn", "例子.cn")
+  domain = each("qq.com", "163.com", "vip.163.com", "my-shop.com.cn", "ｑｑ．ｃｏｍ")
   typed = "邮箱{mailbox.map(part => part.text).join("")}{each("@", "＠")}{domain}谢谢"
   expect pieces_of(typed) == [typed]
+}
+
+test "a name that isn't all ASCII is mentioned, whatever is around it" (mailbox: Mailbox) {
+  before = mailbox.map(part => part.text).join("")
+  (name, after) = (each("例子", "Tom哥", "小T", "e\u{301}", "a·b"), each(".cn", "．３个"))
+  expect pieces_of("{before}@{name}{after}") == [before, "mention {name}: @{name}", after]
+}
+
+test "an @ after a space, punctuation or an emoji is never part of an address" {
+  before = each("", "好 ", "好，", "li.", "👍", keycap_one)
+  expect pieces_of("{before}@Tom.ok").has("mention Tom: @Tom")
 }
 
 test "a sign before an @ doesn't hide a mention" {

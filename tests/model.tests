@@ -12,7 +12,7 @@ import /src/shows { Emote, Show }
 
 // What comments are made from, with a | between one fragment and the next.
 const links = "#|＃|1|2|３|0|号链接|号|#12|3号链接|．5|5."
-const mentions = "@|＠|a|Ｂ|好|_|.| |@a"
+const mentions = "@|＠|a|Ｂ|好|_|.| |@a|@好"
 const emotes = "[|]|【|】|doge|比心|[doge]|【比心】"
 const emoji = "🇨|🇳|🇨🇳|👍|🏽|{family}|\u{200d}|\u{fe0f}\u{20e3}"
 const clutter = "\u{301}|\u{301}\u{301}\u{301}|\u{1161}|\u{93e}|\u{202e}|\u{200b}|\n"
@@ -196,11 +196,13 @@ fn plain_mention(host: Host, characters: [Character], start: Int) -> (Token, Int
   }
 
   before = at(characters, start - 1)
-  is_email = (before.is_alphanumeric() or before.text is "_" | "-" | "+")
+  name = text_of(characters[start + 1..end])
+  is_email = (before.is_letter or before.text is "_" | "-" | "+")
+    and name.size == name.char_count()
     and at(characters, end).text == "."
     and at(characters, end + 1).is_alphanumeric()
   if end == start + 1 or is_email { return none }
-  (:mention(text_of(characters[start + 1..end])), end)
+  (:mention(name), end)
 }
 
 // The least that trimming can keep or drop.

@@ -141,6 +141,23 @@ static void an_email_address_is_told_from_a_mention() {
   expect_pieces("li@中文.cn", {"li", "mention 中文: @中文", ".cn"});
 }
 
+// Unicode's own categories say what a letter or a digit is. One that's prepended would join the @.
+static void a_mailbox_may_be_in_any_script_but_a_domain_is_ascii() {
+  UErrorCode status = U_ZERO_ERROR;
+  icu::UnicodeSet letters(u"[[:L:][:Nd:]-[:DI:]-[:GCB=Prepend:]]", status);
+  icu::UnicodeSet ascii(u"[0-9A-Za-z０-９Ａ-Ｚａ-ｚ]", status);
+  EXPECT(U_SUCCESS(status) && !letters.isEmpty(), "ICU's sets");
+  for (icu::UnicodeSetIterator each(letters); each.next();) {
+    std::string one = utf8(each.getCodepoint()), raw = "li@a" + one + ".cn";
+    expect_pieces("a" + one + "@qq.com", {"a" + one + "@qq.com"});
+    if (ascii.contains(each.getCodepoint())) {
+      expect_pieces(raw, {raw});
+    } else {
+      expect_pieces(raw, {"li", "mention a" + one + ": @a" + one, ".cn"});
+    }
+  }
+}
+
 static void expect_one_mention(const std::string &name) {
   Comment comment(tables, show, "@" + name + " 好", 0);
   const comments::Piece &first = comments::pieces(comment.full()).front();
@@ -275,6 +292,7 @@ int main() {
   everyday_writing_is_left_alone();
   a_price_or_a_date_is_not_a_link();
   an_email_address_is_told_from_a_mention();
+  a_mailbox_may_be_in_any_script_but_a_domain_is_ascii();
   a_name_holds_every_part_of_a_word_and_ends_at_a_space_or_sign();
   everyday_names_are_mentioned_whole();
   every_full_width_form_matches_its_ordinary_one();
