@@ -11,8 +11,6 @@
   The part that's shown still carries the whole name, even if it's only the `@`.
 - **Where does a name end, in a sentence with no spaces?** It takes every letter, so `@主播这个多少钱`
   mentions 主播这个多少钱. To do better, the host would have to pass in the names, or match the start itself.
-- **Which `@` is an email address?** By the rule below, `张三@qq.com` mentions qq, and `666@主播.3号链接`
-  mentions nobody. Asking for a known ending, such as .com or .cn, would mend both but needs a list.
 - **Should `三号链接` and `12號鏈接` be links?** They're text, since only digits and 号链接 are read.
 - **Should joiners, variation selectors and tags be limited?** They draw nothing, so all are kept. A letter
   and a million joiners is one column wide, and its trimmed line is still 3 MB.
@@ -47,8 +45,9 @@
   them apart. `。` isn't a dot.
 - A mention's name is letters, digits, `_`, `-` and `·`, with their accents and whatever else takes no
   room. It ends at anything else, or where a product link begins, so `@主播3号链接` is a mention and a link.
-- An email address isn't a mention. That's an `@` with an ASCII letter, a digit, `_`, `-` or `+` before
-  it, whose name is followed by a dot and an ASCII letter or digit.
+- An email address isn't a mention. That's an `@` just after a letter or digit of any script, as the tables
+  say, or after `_`, `-` or `+`, whose name is all ASCII and is followed by a dot and an ASCII letter or
+  digit. Each may be in either form. A keycap such as `1️⃣` is an emoji, and doesn't end a mailbox.
 - An emote is as wide as its picture, and an emoji sequence that the tables list is two columns. Any
   other character, even a made-up flag or joined emoji, is as wide as its code points together.
   A sequence has at least two code points, so listing a lone one doesn't change its width.

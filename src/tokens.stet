@@ -69,12 +69,15 @@ fn mention_at(show: Show, text: Str, characters: [Cluster], at: Size) -> Match? 
     end += 1
   }
 
+  if end == at + 1 { return none }
+  name = fold(clusters.text_between(text, characters, at + 1, end))
   is_email_address = can_end_mailbox(characters, at - 1)
+    and name.is_ascii()
     and is_symbol(characters, end, '.')
     and is_alphanumeric(characters, end + 1)
-  if end == at + 1 or is_email_address { return none }
+  if is_email_address { return none }
   proof name_is_as_typed(text, characters, at, end)
-  Match { token: :mention(fold(clusters.text_between(text, characters, at + 1, end))), end }
+  Match { token: :mention(name), end }
 }
 
 // A character of no width stays with the one before it, as an accent does.
@@ -86,7 +89,8 @@ fn is_in_name(characters: [Cluster], start: Size, at: Size) -> Bool {
 }
 
 fn can_end_mailbox(characters: [Cluster], at: Int) -> Bool {
-  is_alphanumeric(characters, at) or symbol_at(characters, at) is some('_' | '-' | '+')
+  cluster = characters.get(at) else return false
+  cluster.is_letter or symbol_at(characters, at) is some('_' | '-' | '+')
 }
 
 const link_suffix = ['号', '链', '接']
