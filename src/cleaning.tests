@@ -2,6 +2,7 @@ import ./char_tables { Category, CharRange, Traits }
 import ./samples { family, keycap_one, scotland, tables }
 
 const acute = "\u{301}"
+const joiner = "\u{200d}"
 
 test "ordinary text and emoji are left alone" {
   text = each("", "主播好，多少钱？", "Ｈｉ there", "e\u{323}\u{302}", family, keycap_one, scotland)
@@ -68,4 +69,20 @@ fn tables_where_acute_is(category: Category, width: u8) -> Tables {
 test "a pile is cut down even if the tables give its accents a width" {
   wide = tables_where_acute_is(each(Category.accent, :linker), each(1, 2, 255))
   expect clean(wide, "{acute}a{acute.repeat(9)}") == "a{acute.repeat(4)}"
+}
+
+test "each character keeps its first eight joiners" {
+  count = each(7, 8, 9, 5000)
+  kept = joiner.repeat(min(count, 8))
+  expect clean(tables, "a{joiner.repeat(count)}b{joiner.repeat(count)}") == "a{kept}b{kept}"
+}
+
+test "accents and joiners don't use up or restart each other's count" {
+  pair = joiner + acute
+  expect clean(tables, "a{pair.repeat(20)}") == "a{pair.repeat(4)}{joiner.repeat(4)}"
+}
+
+test "invisible code points at the start are removed" {
+  expect clean(tables, "{joiner}\u{fe0f}好") == "好"
+  expect clean(tables, joiner) == ""
 }

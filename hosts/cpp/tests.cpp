@@ -103,6 +103,21 @@ static void everyday_writing_is_left_alone() {
   }
 }
 
+static void a_character_keeps_only_eight_joiners() {
+  for (size_t count : {5000, 1000000}) {
+    std::string raw = "a" + repeat("\u200d", count), kept = "a" + repeat("\u200d", 8);
+    Comment comment(tables, show, raw, 40);
+    EXPECT(comments::clean(tables, raw) == kept && view(comment.trimmed().text) == kept, raw);
+    EXPECT(comment.trimmed().text.size == 25 && comment.trimmed().width == 1, raw);
+  }
+
+  std::string flags = repeat("🏴\U000e0067\U000e0062\U000e0065\U000e006e\U000e0067\U000e007f", 3);
+  std::pair<std::string, std::string> cases[] = {
+      {"a" + repeat("\u200d\u0301", 20), "a" + repeat("\u200d\u0301", 4) + repeat("\u200d", 4)},
+      {"\u200d\ufe0f好", "好"}, {"\u200d", ""}, {flags, flags}};
+  for (const auto &[raw, cleaned] : cases) EXPECT(comments::clean(tables, raw) == cleaned, raw);
+}
+
 // Writes each piece of the trimmed line as it was typed, with its token in front unless it's text.
 static void expect_pieces(const std::string &raw, const std::vector<std::string> &expected) {
   Comment comment(tables, show, raw, 40);
@@ -290,6 +305,7 @@ int main() {
   every_emoji_is_kept_whole();
   every_code_point_is_cleaned_and_cut_as_icu_says();
   everyday_writing_is_left_alone();
+  a_character_keeps_only_eight_joiners();
   a_price_or_a_date_is_not_a_link();
   an_email_address_is_told_from_a_mention();
   a_mailbox_may_be_in_any_script_but_a_domain_is_ascii();
