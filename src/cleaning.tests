@@ -86,3 +86,32 @@ test "invisible code points at the start are removed" {
   expect clean(tables, "{joiner}\u{fe0f}好") == "好"
   expect clean(tables, joiner) == ""
 }
+
+test "joiners, variation selectors and tags share one count, which nothing removed restarts" {
+  four = "{joiner}\u{200c}\u{fe0f}\u{e0067}"
+  removed = each("", "\u{0}", "\u{202e}", "\u{200b}", acute)
+  start = "a{acute.repeat(4)}"
+  expect clean(tables, start + "{four}{removed}".repeat(5)) == start + four.repeat(2)
+}
+
+test "a skin tone, a vowel sign or a line break restarts the count of joiners" {
+  (typed, kept) = each(("🏽", "🏽"), ("\u{93e}", "\u{93e}"), ("\n", " "))
+  expect clean(tables, "{typed}{joiner.repeat(9)}".repeat(2))
+    == "{kept}{joiner.repeat(8)}".repeat(2)
+}
+
+test "an accent doesn't restart the count of joiners, even if the tables give it a width" {
+  wide = Tables.new(
+    [
+      CharRange {
+        first: 0x301,
+        last: 0x301,
+        traits: Traits { ..tables.traits('\u{301}'), width: 1 },
+      },
+      CharRange { first: 0x200d, last: 0x200d, traits: tables.traits('\u{200d}') },
+    ],
+    [],
+  )
+  expect clean(wide, "{acute}{joiner}a{joiner.repeat(8)}{acute}{joiner}")
+    == "a{joiner.repeat(8)}{acute}"
+}

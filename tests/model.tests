@@ -16,7 +16,10 @@ const mentions = "@|＠|a|Ｂ|好|_|.| |@a|@好"
 const emotes = "[|]|【|】|doge|比心|[doge]|【比心】"
 const emoji = "🇨|🇳|🇨🇳|👍|🏽|{family}|\u{200d}|\u{fe0f}\u{20e3}"
 const clutter = "\u{301}|\u{301}\u{301}\u{301}|\u{1161}|\u{93e}|\u{202e}|\u{200b}|\n"
-const fragments: List<Text> = parts("{links}|{mentions}|{emotes}|{emoji}|{clutter}")
+const seven_invisibles = "\u{200c}\u{fe0f}\u{e0067}\u{e007f}\u{200d}\u{200d}\u{200d}"
+
+const fragments: List<Text> =
+  parts("{links}|{mentions}|{emotes}|{emoji}|{clutter}|{seven_invisibles}")
 
 fn parts(text: Str) -> List<Text> { text.split('|').map(part => copy part) }
 
@@ -42,15 +45,19 @@ fn Host.traits(self, c: Char) -> Traits { @changed.get(c) else samples.tables.tr
 fn Host.is_sequence(self, text: Text) -> Bool { text.char_count() > 1 and @emoji.has(text) }
 
 fn plain_clean(host: Host, raw: Str) -> Text {
-  var kept = "", accents = 4
+  var kept = "", accents = 4, invisibles = 8
   for c in raw.replace("\n", " ").replace("\u{202e}", "").chars {
     Traits { category, width, .. } = host.traits(c)
     if category is :control { continue }
-    is_invisible = category is :extend | :joiner
-    is_accent = category is :accent | :linker or (width == 0 and not is_invisible)
-    if is_accent { accents += 1 }
-    if not is_accent and not is_invisible and category is not :spacing_mark { accents = 0 }
-    if not is_accent or accents <= 4 { kept.push_char(c) }
+    is_attached = category is :extend | :joiner
+    if category is :accent | :linker or (width == 0 and not is_attached) {
+      accents += 1
+      if accents <= 4 { kept.push_char(c) }
+    } else {
+      if not is_attached and category is not :spacing_mark { accents = 0 }
+      invisibles = if width == 0 { invisibles + 1 } else { 0 }
+      if invisibles <= 8 { kept.push_char(c) }
+    }
   }
 
   kept
@@ -355,7 +362,7 @@ fn Host.add(edit self, part: Part) -> Text {
     }
     :changed(i, traits) | :pile(i, traits) => {
       @changed[fragments[i].char_list()[0]] = traits
-      fragments[i].repeat(if part is :pile(_, _) { 6 } else { 1 })
+      fragments[i].repeat(if part is :pile(_, _) { 9 } else { 1 })
     }
   }
 }

@@ -76,6 +76,18 @@ static void every_emoji_is_kept_whole() {
   }
 }
 
+// Besides the sequences, this has the emoji of one code point, such as a lone skin tone.
+static void cleaning_changes_no_emoji() {
+  UErrorCode status = U_ZERO_ERROR;
+  icu::UnicodeSet emoji(u"[[:RGI_Emoji:][:Emoji:]]", status);
+  EXPECT(U_SUCCESS(status) && emoji.size() > 3000, "ICU's emoji");
+  for (icu::UnicodeSetIterator each(emoji); each.next();) {
+    std::string raw;
+    each.getString().toUTF8String(raw);
+    EXPECT(comments::clean(tables, raw) == raw, raw);
+  }
+}
+
 static void every_code_point_is_cleaned_and_cut_as_icu_says() {
   for (UChar32 c = 0; c <= UCHAR_MAX_VALUE; c++) {
     if (U_IS_SURROGATE(c)) continue;
@@ -303,6 +315,7 @@ static void huge_comments_are_handled() {
 
 int main() {
   every_emoji_is_kept_whole();
+  cleaning_changes_no_emoji();
   every_code_point_is_cleaned_and_cut_as_icu_says();
   everyday_writing_is_left_alone();
   a_character_keeps_only_eight_joiners();

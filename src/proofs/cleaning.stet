@@ -26,6 +26,16 @@ pub proof fn no_pile_survives(tables: Tables, raw: [u8], start: Size, end: Size)
   if is_pile(tables, chars, start, end) { accents_use_up_room(tables, chars[..end], start) }
 }
 
+// A comment can't be padded with what takes no room, of whatever kind: it starts with a code point
+// that has a width, and there's one among any thirteen in a row.
+pub proof fn no_padding_survives(tables: Tables, raw: [u8], end: Size) {
+  spec chars = chars_of(clean(tables, raw))
+
+  require 0 < end <= chars.size
+
+  claim any c in chars[max(end - 13, 0)..end] { tables.traits(c).width > 0 }
+}
+
 // A comment with no controls and no piles keeps everything, accents included.
 pub proof fn harmless_text_is_left_alone(tables: Tables, text: Str) {
   require is_harmless(tables, chars_of(text))
