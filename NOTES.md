@@ -12,8 +12,9 @@
 - **Where does a name end, in a sentence with no spaces?** It takes every letter, so `@主播这个多少钱`
   mentions 主播这个多少钱. To do better, the host would have to pass in the names, or match the start itself.
 - **Should `三号链接` and `12號鏈接` be links?** They're text, since only digits and 号链接 are read.
-- **Should joiners, variation selectors and tags be limited?** They draw nothing, so all are kept. A letter
-  and a million joiners is one column wide, and its trimmed line is still 3 MB.
+- **Does an accent that has a width restart the count of eight joiners?** The count starts after each code
+  point that has a width, but accents aren't to restart it. Today no accent does, whatever its width. The
+  tables from ICU give no accent a width, so this only matters with other tables.
 - **Should other things that stack count as piles?** Only accents do. Marks and letters that have a width,
   such as 39 musical flags (U+1D16E) or Khmer consonants joined below one another, are limited only by
   the line's width. How far they reach depends on the font.
@@ -27,11 +28,13 @@
    link.
 3. A product number becomes a link only if it's in this show, and the link is to the number that was
    typed. No part of a decimal number ever becomes a link.
-4. Cleaning an already cleaned comment changes nothing.
+4. Cleaning an already cleaned comment changes nothing, and neither does cleaning any emoji that
+   Unicode lists.
 5. No comment can smear the overlay: what's shown is valid UTF-8 with no direction controls, line
    breaks or piles of accents.
 6. The pieces are the cleaned comment, in order, with nothing lost or repeated.
 7. No comment, however malformed, brings down the chat server.
+8. No cleaned comment has more than twelve code points of no width in a row, or starts with one.
 
 ## Other rules
 - Pieces keep the forms that were typed. Only a mention's name is given in ordinary forms.
@@ -54,4 +57,8 @@
 - Trimming stops at the first thing that doesn't fit, even if something after it would.
 - A negative width gives an empty line.
 - Accents at the very start are removed. Any other visible code point of no width counts as an accent.
+- Invisibles are the attached code points that have no width and aren't accents. After each code point that
+  has a width, cleaning keeps the first eight, of all kinds together. Those before the first such code point
+  are all removed.
+- Accents and invisibles don't use up or restart each other's count, and a removed control restarts nothing.
 - Spaces aren't collapsed or stripped, so CR LF becomes two.

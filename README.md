@@ -9,7 +9,8 @@ mentions and product links, and trims it to a display width.
 | Link to a product in this show | `#12`, `＃１２`, `12号链接` | the number |
 
 Cleaning replaces malformed bytes with U+FFFD and tabs and line breaks with spaces, removes controls,
-and keeps at most four accents on a character. NOTES.md has the finer rules.
+and keeps at most four accents on a character. It also keeps at most eight *invisibles*, such as joiners,
+variation selectors and tags, after each code point that has a width. NOTES.md has the finer rules.
 
 ## Try it
 The demo needs make, g++ with C++20, and ICU 70 or later. The library itself doesn't use ICU.
@@ -72,8 +73,11 @@ These hold for any bytes, tables, show and width.
 - A cleaned comment is valid UTF-8, with no direction controls, line breaks or C0 or C1 controls.
 - No letter or symbol keeps more than four accents, whatever widths the tables give the accents, and no
   accent comes before the first character.
-- Cleaning replaces tabs, line breaks and malformed bytes, and keeps everything else in order, apart from
-  controls and accents. Valid text with no control, pile or leading accent is left alone.
+- No cleaned comment has more than twelve code points of no width in a row, or starts with one.
+- Cleaning keeps just the first eight invisibles of a run, whatever controls and accents are among them,
+  and none of a run at the start.
+- It replaces tabs, line breaks and malformed bytes, and keeps everything else in order, apart from
+  controls and accents. Valid text that has no control and is within these limits is left alone.
 
 **Pieces**
 - The pieces cover the cleaned comment in order, with nothing lost or repeated.
@@ -112,6 +116,7 @@ These hold for any bytes, tables, show and width.
   version in tests/model.tests, on generated comments, tables and shows.
 - That src/break_rules.stet says what Unicode does. The library is compared with ICU and with a second
   implementation of Unicode's rules, and tried on every emoji sequence that ICU lists.
+- That cleaning changes no emoji that Unicode lists. Each one that ICU has is tried.
 - That the full-width forms are the ones that Unicode lists. Each one that ICU has is tried.
 - All of the C++ in hosts/cpp, including the tables from ICU, and calls from several threads.
   test/hosts.sh builds and runs it.

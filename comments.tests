@@ -71,7 +71,8 @@ test "a character of no width doesn't divide a number or a word" {
 }
 
 test "a character of no width doesn't hide a link that stands alone" {
-  expect pieces_of("\u{fe0f}3号链接") == ["\u{fe0f}", "product 3: 3号链接"]
+  expect pieces_of("\u{fe0f}3号链接") == ["product 3: 3号链接"]
+  expect pieces_of("好\u{1160}3号链接") == ["好\u{1160}", "product 3: 3号链接"]
   expect pieces_of("#1\u{1160} 2") == ["product 1: #1", "\u{1160} 2"]
 }
 

@@ -8,39 +8,53 @@ part proofs/cleaning
 // The most accents that one character keeps.
 export const max_accents = 4
 
+// The most joiners, variation selectors, tags and the like that follow a code point with a width.
+const max_invisibles = 8
+
 // Returns the comment as valid UTF-8, with U+FFFD for each malformed sequence and a space for each
 // tab or line break. Controls are removed, and so are accents that have no character to sit on or
-// come after its first `max_accents`.
+// come after its first `max_accents`. The same goes for invisibles, with `max_invisibles`.
 export fn clean(tables: Tables, raw: [u8]) -> Text {
   claim is_clean(tables, chars_of(result))
   claim if is_utf8(raw) and is_clean(tables, chars_of(raw.utf8_lossy())) { result == raw }
 
-  // Leaving controls and accents aside, nothing is lost, added or moved.
+  // Leaving controls and accents aside, nothing is added or moved, and only padding is lost.
   claim writing_in(tables, chars_of(result))
-    == writing_in(tables, with_spaces(chars_of(raw.utf8_lossy())))
+    == without_padding(tables, writing_in(tables, with_spaces(chars_of(raw.utf8_lossy()))))
 
   text = raw.utf8_lossy()
-  var cleaned = "", room = 0
+  var cleaned = "", accent_room = 0, invisible_room = 0
   cleaned.reserve(text.size)
   spec var seen: [Char] = []
   for typed in text.chars {
+    spec writing = writing_in(tables, with_spaces(seen))
+
     invariant seen + _rest.chars.remaining() == chars_of(text)
 
     // What's been kept is clean, and if the whole text is clean, nothing has been dropped.
     invariant is_clean(tables, chars_of(cleaned))
     invariant if is_clean(tables, chars_of(text)) { chars_of(cleaned) == seen }
-    invariant room == room_after(tables, chars_of(cleaned)) and 0 <= room <= max_accents
-    invariant writing_in(tables, chars_of(cleaned)) == writing_in(tables, with_spaces(seen))
+    invariant 0 <= accent_room <= max_accents and 0 <= invisible_room <= max_invisibles
+    invariant accent_room == accent_room_after(tables, chars_of(cleaned))
+    invariant invisible_room == invisible_room_after(tables, chars_of(cleaned))
+    invariant invisible_room == max(invisible_room_after(tables, writing), 0)
+    invariant writing_in(tables, chars_of(cleaned)) == without_padding(tables, writing)
 
     spec seen += [typed]
     proof prefix_is_clean(tables, chars_of(text), seen.size)
     c = if is_tab_or_line_break(typed) { ' ' } else { typed }
+    proof room_shows_recent_width(tables, writing + [c])
     match role(tables, c) {
       :control => continue
-      :accent if room == 0 => continue
-      :accent => room -= 1
-      :attached => {}
-      :base => room = max_accents
+      :accent if accent_room == 0 => continue
+      :accent => accent_room -= 1
+      :invisible if invisible_room == 0 => continue
+      :invisible => invisible_room -= 1
+      :attached => invisible_room = max_invisibles
+      :base => {
+        accent_room = max_accents
+        invisible_room = max_invisibles
+      }
     }
 
     cleaned.push_char(c)
@@ -50,14 +64,16 @@ export fn clean(tables: Tables, raw: [u8]) -> Text {
   cleaned
 }
 
-// An `attached` character is neither an accent nor a new place for one. Otherwise a joiner or a
-// variation selector between the accents would let a pile through.
-type Role = control | accent | attached | base
+// An `invisible` has no width, like a joiner, and an `attached` has one, like a skin tone. Neither
+// is an accent or a new place for one. Otherwise one between the accents would let a pile through.
+type Role = control | accent | invisible | attached | base
 
 fn role(tables: Tables, c: Char) -> Role {
   traits = tables.traits(c)
   if is_always_removed(c) or traits.category is :control { return :control }
-  if traits.category is :extend | :joiner { return :attached }
+  if traits.category is :extend | :joiner {
+    return if traits.width == 0 { :invisible } else { :attached }
+  }
 
   // Whatever is drawn without taking any room piles up just as accents do.
   if traits.category is :accent | :linker or traits.width == 0 { return :accent }
@@ -78,15 +94,28 @@ fn is_direction_control(c: Char) -> Bool {
 }
 
 // How many more accents may follow these characters.
-spec fn room_after(tables: Tables, chars: [Char]) -> Int {
+spec fn accent_room_after(tables: Tables, chars: [Char]) -> Int {
   claim result <= max_accents
 
   last = chars.last() else return 0
-  before = room_after(tables, chars[..chars.size - 1])
+  before = accent_room_after(tables, chars[..chars.size - 1])
   match role(tables, last) {
     :base => max_accents
     :accent => before - 1
-    :attached | :control => before
+    :invisible | :attached | :control => before
+  }
+}
+
+// How many more invisibles may follow them.
+spec fn invisible_room_after(tables: Tables, chars: [Char]) -> Int {
+  claim result <= max_invisibles
+
+  last = chars.last() else return 0
+  before = invisible_room_after(tables, chars[..chars.size - 1])
+  match role(tables, last) {
+    :base | :attached => max_invisibles
+    :invisible => before - 1
+    :accent | :control => before
   }
 }
 
@@ -94,5 +123,6 @@ spec fn is_clean(tables: Tables, chars: [Char]) -> Bool {
   last = chars.last() else return true
   is_clean(tables, chars[..chars.size - 1])
     and role(tables, last) is not :control
-    and room_after(tables, chars) >= 0
+    and accent_room_after(tables, chars) >= 0
+    and invisible_room_after(tables, chars) >= 0
 }

@@ -5,7 +5,8 @@ fn show_with(name: Str, width: u8 = 2) -> Show {
 }
 
 test "a name that no comment could match is refused" {
-  name = each("", "[ok]", "a】", "a\nb", "a\u{200b}", "\u{301}a", "a\u{600}")
+  name =
+    each("", "[ok]", "a】", "a\nb", "a\u{200b}", "\u{301}a", "a\u{600}", "a" + "\u{200d}".repeat(9))
   expect show_with(name) fails :bad_name(1)
 }
 

@@ -303,11 +303,12 @@ static void threads_share_the_tables_and_the_show() {
 static void huge_comments_are_handled() {
   for (std::string_view part : {"[", "[a", "]", "0", "#", "#0", "@", "@a", "a", "a@", "好0", "#1", "[doge]", "🇨",
                                 "👩\u200d", "\u0301", "\u0600", "\u202e", "\xff", "\u1160", "\u1160#1", "1.",
-                                "#1\u1160.\u1160"}) {
+                                "#1\u1160.\u1160", "\u200d", "\ufe0f\u0301\u202e"}) {
     for (std::string start : {"@", "["}) {
       std::string raw = start + repeat(part, (2 << 20) / part.size()) + "].a";
       Comment comment(tables, show, raw, 40);
       EXPECT(comment.trimmed().width <= 40, raw);
+      EXPECT(comment.trimmed().text.size <= 40 * 13 * 4, raw);  // 13 code points a column, of 4 bytes.
       EXPECT(comments::clean(tables, view(comment.full().text)) == view(comment.full().text), raw);
     }
   }

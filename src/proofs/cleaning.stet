@@ -34,9 +34,16 @@ pub proof fn no_padding_survives(tables: Tables, raw: [u8], end: Size) {
   require 0 < end <= chars.size
 
   claim any c in chars[max(end - 13, 0)..end] { tables.traits(c).width > 0 }
+
+  no_control_survives(tables, raw)
+  prefix_is_clean(tables, chars, end)
+  start = max(end - 13, 0)
+  if every c in chars[start..end] { tables.traits(c).width == 0 } {
+    no_width_uses_up_room(tables, chars[..end], start)
+  }
 }
 
-// A comment with no controls and no piles keeps everything, accents included.
+// A comment with no controls, piles or padding keeps everything, accents included.
 pub proof fn harmless_text_is_left_alone(tables: Tables, text: Str) {
   require is_harmless(tables, chars_of(text))
   claim clean(tables, text) == text
@@ -46,7 +53,9 @@ pub proof fn harmless_text_is_left_alone(tables: Tables, text: Str) {
 
 spec fn is_harmless(tables: Tables, chars: [Char]) -> Bool {
   (every c in chars { not is_control(tables, c) }) and every end in 0..=chars.size {
-    every start in 0..=end { not is_pile(tables, chars, start, end) }
+    every start in 0..=end {
+      not is_pile(tables, chars, start, end) and not is_padding(tables, chars, start, end)
+    }
   }
 }
 
@@ -56,6 +65,14 @@ spec fn is_pile(tables: Tables, chars: [Char], start: Int, end: Int) -> Bool {
   0 <= start <= end <= chars.size
     and (every c in chars[start..end] { not holds_accents(tables, c) })
     and accent_count(tables, chars[start..end]) > if start == 0 { 0 } else { 4 }
+}
+
+// `chars[start..end]` has only invisibles and accents, and more invisibles than the code point
+// before it may have.
+spec fn is_padding(tables: Tables, chars: [Char], start: Int, end: Int) -> Bool {
+  0 <= start <= end <= chars.size
+    and (every c in chars[start..end] { is_invisible(tables, c) or is_accent(tables, c) })
+    and invisible_count(tables, chars[start..end]) > if start == 0 { 0 } else { 8 }
 }
 
 // These say again what `role` decides, so that a slip in the code can't change the claims.
@@ -72,6 +89,10 @@ spec fn is_accent(tables: Tables, c: Char) -> Bool {
   }
 }
 
+spec fn is_invisible(tables: Tables, c: Char) -> Bool {
+  tables.traits(c).width == 0 and not is_accent(tables, c)
+}
+
 spec fn holds_accents(tables: Tables, c: Char) -> Bool {
   traits = tables.traits(c)
   traits.width > 0 and traits.category is not :accent | :linker | :extend | :joiner | :spacing_mark
@@ -81,8 +102,25 @@ spec fn accent_count(tables: Tables, chars: [Char]) -> Int {
   chars.count(c => is_accent(tables, c))
 }
 
+spec fn invisible_count(tables: Tables, chars: [Char]) -> Int {
+  chars.count(c => is_invisible(tables, c))
+}
+
 spec fn writing_in(tables: Tables, chars: [Char]) -> [Char] {
   chars.filter(c => not is_control(tables, c) and not is_accent(tables, c))
+}
+
+// Keeps a code point if it, or one of the eight before it, has a width. `writing` has no accents.
+spec fn without_padding(tables: Tables, writing: [Char]) -> [Char] {
+  last = writing.last() else return []
+  before = without_padding(tables, writing[..writing.size - 1])
+  if has_recent_width(tables, writing) { before + [last] } else { before }
+}
+
+spec fn has_recent_width(tables: Tables, writing: [Char]) -> Bool {
+  opaque
+
+  any c in writing[max(writing.size - 9, 0)..] { tables.traits(c).width > 0 }
 }
 
 spec fn with_spaces(chars: [Char]) -> [Char] {
@@ -97,10 +135,48 @@ proof fn clean_text_has_no_controls(tables: Tables, chars: [Char]) {
 proof fn accents_use_up_room(tables: Tables, chars: [Char], start: Int) {
   require 0 <= start <= chars.size
   require every c in chars[start..] { not is_control(tables, c) and not holds_accents(tables, c) }
-  claim accent_count(tables, chars[start..]) + room_after(tables, chars)
-    == room_after(tables, chars[..start])
+  claim accent_count(tables, chars[start..]) + accent_room_after(tables, chars)
+    == accent_room_after(tables, chars[..start])
 
   if start < chars.size { accents_use_up_room(tables, chars[..chars.size - 1], start) }
+}
+
+proof fn invisibles_use_up_room(tables: Tables, chars: [Char], start: Int) {
+  require 0 <= start <= chars.size
+  require every c in chars[start..] {
+    not is_control(tables, c) and (is_invisible(tables, c) or is_accent(tables, c))
+  }
+
+  claim invisible_count(tables, chars[start..]) + invisible_room_after(tables, chars)
+    == invisible_room_after(tables, chars[..start])
+
+  if start < chars.size {
+    invisibles_use_up_room(tables, chars[..chars.size - 1], start)
+  }
+}
+
+proof fn no_width_uses_up_room(tables: Tables, chars: [Char], start: Int) {
+  require 0 <= start <= chars.size
+  require every c in chars[start..] { not is_control(tables, c) and tables.traits(c).width == 0 }
+  claim chars.size - start + accent_room_after(tables, chars) + invisible_room_after(tables, chars)
+    == accent_room_after(tables, chars[..start]) + invisible_room_after(tables, chars[..start])
+
+  if start < chars.size {
+    no_width_uses_up_room(tables, chars[..chars.size - 1], start)
+  }
+}
+
+proof fn room_shows_recent_width(tables: Tables, chars: [Char]) {
+  spec is_writing = every c in chars { not is_control(tables, c) and not is_accent(tables, c) }
+
+  claim if is_writing and chars.size > 0 {
+    has_recent_width(tables, chars) == (invisible_room_after(tables, chars) >= 0)
+  }
+
+  if is_writing {
+    start = (chars.find_last_where(c => not is_invisible(tables, c)) else -1) + 1
+    invisibles_use_up_room(tables, chars, start)
+  }
 }
 
 proof fn harmless_start_is_clean(tables: Tables, chars: [Char], size: Int) {
@@ -112,6 +188,12 @@ proof fn harmless_start_is_clean(tables: Tables, chars: [Char], size: Int) {
   start = (chars[..size].find_last_where(c => holds_accents(tables, c)) else -1) + 1
   accents_use_up_room(tables, chars[..size], start)
   prove not is_pile(tables, chars, start, size)
+
+  wide =
+    chars[..size].find_last_where(c => not is_invisible(tables, c) and not is_accent(tables, c))
+  run_start = (wide else -1) + 1
+  invisibles_use_up_room(tables, chars[..size], run_start)
+  prove not is_padding(tables, chars, run_start, size)
 }
 
 proof fn prefix_is_clean(tables: Tables, chars: [Char], size: Int) {
