@@ -1,26 +1,8 @@
 # Notes
 ## Open questions about the spec
-- **Which direction controls are "stray"?** All of them are removed, even a matched pair. A matched
-  override can show `#12` as `#21`, and trimming would leave half of a pair. Arabic and Hebrew
-  letters still run right to left without them.
-- **How many accents make a pile?** A character keeps its first four, which is enough for everyday
-  Vietnamese, Thai and Tibetan.
-- **How are tokens typed?** The spec gives no syntax. They are `[name]` for an emote, `@name` for a
-  mention, and `#12` or `12号链接` for a product. A bare `12号` is text, since it's often a date.
-- **May trimming cut a mention?** The spec's list of what's never split leaves mentions out, so yes.
-  The part that's shown still carries the whole name, even if it's only the `@`.
-- **Where does a name end, in a sentence with no spaces?** It takes every letter, so `@主播这个多少钱`
-  mentions 主播这个多少钱. To do better, the host would have to pass in the names, or match the start itself.
-- **Should `三号链接` and `12號鏈接` be links?** They're text, since only digits and 号链接 are read.
 - **Does an accent that has a width restart the count of eight joiners?** The count starts after each code
   point that has a width, but accents aren't to restart it. Today no accent does, whatever its width. The
   tables from ICU give no accent a width, so this only matters with other tables.
-- **Should other things that stack count as piles?** Only accents do. Marks and letters that have a width,
-  such as 39 musical flags (U+1D16E) or Khmer consonants joined below one another, are limited only by
-  the line's width. How far they reach depends on the font.
-- **Does the overlay's font match the tables from ICU?** They give a Hangul vowel or final (U+1160 to U+11FF)
-  no width even outside a syllable, and four may follow each character. They give `1⃣`, with no variation
-  selector, one column. A font that draws those wider would overflow the line.
 
 ## Rules that must always hold
 1. A trimmed comment is never wider than the room it was given, counting its ellipsis.
@@ -37,6 +19,7 @@
 8. No cleaned comment has more than twelve code points of no width in a row, or starts with one.
 
 ## Other rules
+- A bare `12号` is text, since it's often a date.
 - Pieces keep the forms that were typed. Only a mention's name is given in ordinary forms.
 - Emote names are case-sensitive, and the two brackets may be in different forms.
 - A show is refused if an emote has no width, a name that no comment could match, or another's name.

@@ -65,6 +65,21 @@ int main() {
   a microsecond. Time and memory grow in proportion to size, and a comment that's all tokens can
   take about 130 times its size in memory.
 
+## Limits
+- **Cleaning** removes every direction control, even a matched pair, and any accent after a character's
+  fourth. Other marks that have a width aren't piles, so only the line's width limits them.
+- **Trimming** may cut a mention. The part that's shown still carries the whole name, however long.
+- **A name** takes every letter, so `@主播这个多少钱` mentions 主播这个多少钱.
+- **Links** need digits, and `#` or `号链接`, so `三号链接` and `12號鏈接` are text. `#12月大促#`, `C#12` and
+  `a.cn/p#12` link to 12, and `#1𝟐` links to 1.
+- **A single dot** between two digits makes both numbers text, as in `#9.9包邮`. So `1.3号链接` is text even
+  in a numbered list. `。` isn't a dot, so `#9。9` links to 9.
+- **An email address** is only a guess: an `@` after a letter, a digit, `_`, `-` or `+`, and then an ASCII
+  name, a dot and an ASCII letter or digit. So `张三@qq.com` is text, but so is `谢谢@Tom.ok`, and
+  `li@中文.cn` mentions 中文.
+- **The tables from ICU** give a stray Hangul vowel or final no width, and a bare keycap (`1⃣`, with no
+  variation selector) one column. Check those against your own font, since wider ones would overflow.
+
 ## What's proved
 These hold for any bytes, tables, show and width.
 

@@ -160,6 +160,20 @@ static void a_price_or_a_date_is_not_a_link() {
   expect_pieces("#1.#3", {"product 1: #1", ".", "product 3: #3"});
 }
 
+static void the_limits_in_the_readme_hold() {
+  for (std::string raw : {"三号链接", "12號鏈接", "谢谢@Tom.ok"}) expect_pieces(raw, {raw});
+  expect_pieces("@主播这个多少钱", {"mention 主播这个多少钱: @主播这个多少钱"});
+  expect_pieces("#12月大促#", {"product 12: #12", "月大促#"});
+  expect_pieces("C#12", {"C", "product 12: #12"});
+  expect_pieces("a.cn/p#12", {"a.cn/p", "product 12: #12"});
+  expect_pieces("#1𝟐", {"product 1: #1", "𝟐"});
+  expect_pieces("#9。9", {"product 9: #9", "。9"});
+
+  std::string musical_flags = "a" + repeat("\U0001d16e", 39);
+  expect_pieces(musical_flags, {musical_flags});
+  for (std::string raw : {"a\u1161", "1\u20e3"}) EXPECT(Comment(tables, show, raw, 0).full().width == 1, raw);
+}
+
 static void an_email_address_is_told_from_a_mention() {
   for (std::string raw : {"张三@qq.com", "手机号＠１６３．ｃｏｍ", "li_@example.com"}) expect_pieces(raw, {raw});
   expect_pieces("666@主播.3号链接", {"666", "mention 主播: @主播", ".", "product 3: 3号链接"});
@@ -321,6 +335,7 @@ int main() {
   everyday_writing_is_left_alone();
   a_character_keeps_only_eight_joiners();
   a_price_or_a_date_is_not_a_link();
+  the_limits_in_the_readme_hold();
   an_email_address_is_told_from_a_mention();
   a_mailbox_may_be_in_any_script_but_a_domain_is_ascii();
   a_name_holds_every_part_of_a_word_and_ends_at_a_space_or_sign();
