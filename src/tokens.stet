@@ -7,8 +7,8 @@ import ./folding { fold, fold_char, ordinary_form, ordinary_text }
 import ./pieces { Token }
 import ./shows { Show }
 import ./token_rules {
-  are_drawn_together, ends_with_suffix, has_no_part_of_decimal, is_whole_number, read_as_decimal,
-  spells_emote, spells_link, spells_mention, spells_number, starts_with_hash, typed_between,
+  ends_with_suffix, has_no_part_of_decimal, is_whole_number, read_as_decimal, spells_emote,
+  spells_link, spells_mention, spells_number, starts_with_hash, typed_between,
 }
 
 part proofs/tokens
