@@ -1,8 +1,6 @@
 # Notes
 ## Open questions about the spec
-- **Does an accent that has a width restart the count of eight joiners?** The count starts after each code
-  point that has a width, but accents aren't to restart it. Today no accent does, whatever its width. The
-  tables from ICU give no accent a width, so this only matters with other tables.
+None.
 
 ## Rules that must always hold
 1. A trimmed comment is never wider than the room it was given, counting its ellipsis.
@@ -17,6 +15,9 @@
 6. The pieces are the cleaned comment, in order, with nothing lost or repeated.
 7. No comment, however malformed, brings down the chat server.
 8. No cleaned comment has more than twelve code points of no width in a row, or starts with one.
+9. A person is mentioned or notified only if one of their listed names was typed just after an `@`.
+10. Whichever names are listed, a comment's full line has the same text, emotes and product links.
+11. Trimming never splits the mention of a listed person, and the line still fits.
 
 ## Other rules
 - A bare `12号` is text, since it's often a date.
@@ -29,11 +30,23 @@
 - A number is also text when a single dot, just before or just after it, joins it to another digit. The dot
   and the digit may be in either form, whatever is attached to them, and characters of no width don't set
   them apart. `。` isn't a dot.
-- A mention's name is letters, digits, `_`, `-` and `·`, with their accents and whatever else takes no
-  room. It ends at anything else, or where a product link begins, so `@主播3号链接` is a mention and a link.
+- Without a list of people, a mention's name is letters, digits, `_`, `-` and `·`, with their accents and
+  whatever else takes no room. It ends at anything else, or where a product link begins, so `@主播3号链接` is
+  a mention and a link.
 - An email address isn't a mention. That's an `@` just after a letter or digit of any script, as the tables
   say, or after `_`, `-` or `+`, whose name is all ASCII and is followed by a dot and an ASCII letter or
-  digit. Each may be in either form. A keycap such as `1️⃣` is an emoji, and doesn't end a mailbox.
+  digit. Each may be in either form. A keycap such as `1️⃣` is an emoji, and doesn't end a mailbox. The name
+  here is the one that's read without a list, whoever is listed.
+- A listed name is any bytes. It's cleaned as a comment is, and compared in ordinary forms, ignoring the case
+  of A to Z and every U+FE0F. Spaces at its ends are dropped last, so U+3000 goes too, and so does a space
+  with U+FE0F on it. A name with nothing left never fits. Of names that compare equal, the first listed wins.
+- With a list, an `@` mentions the person with the longest name that the next 1 to 32 whole visible
+  characters spell, and is text if there's none. An `@` with anything attached, even U+FE0F, is always text.
+- A listed name doesn't fit if it would end between two ASCII letters or digits. They may be in either form,
+  whatever is attached to them, and characters of no width don't set them apart. Nor does it fit if it would
+  take any part of an emote or a product link. A shorter name may still fit.
+- The ids to notify are the people in the full line, once each, in order of first mention. There are none
+  without a list.
 - An emote is as wide as its picture, and an emoji sequence that the tables list is two columns. Any
   other character, even a made-up flag or joined emoji, is as wide as its code points together.
   A sequence has at least two code points, so listing a lone one doesn't change its width.
@@ -43,5 +56,6 @@
 - Invisibles are the attached code points that have no width and aren't accents. After each code point that
   has a width, cleaning keeps the first eight, of all kinds together. Those before the first such code point
   are all removed.
-- Accents and invisibles don't use up or restart each other's count, and a removed control restarts nothing.
+- Accents and invisibles don't use up or restart each other's count, even if the tables give an accent a
+  width. A removed control restarts nothing.
 - Spaces aren't collapsed or stripped, so CR LF becomes two.
