@@ -8,6 +8,7 @@ import ./src/char_tables { Tables }
 import ./src/cleaning { clean }
 import ./src/clusters
 import ./src/code_points { chars_between, chars_of }
+import ./src/people
 import ./src/pieces { Line, is_well_formed }
 import ./src/scanning { are_as_typed, are_measured, links_only_to, scan }
 import ./src/shows { Show }
