@@ -8,7 +8,7 @@ import ./src/char_tables { Tables }
 import ./src/cleaning { clean }
 import ./src/clusters
 import ./src/code_points { chars_between, chars_of }
-import ./src/people
+import ./src/people { People }
 import ./src/pieces { Line, is_well_formed }
 import ./src/scanning { are_as_typed, are_measured, links_only_to, scan }
 import ./src/shows { Show }
@@ -27,6 +27,27 @@ pub data Comment {
 // Cleans a comment, divides it into pieces, and trims it to `max_width` columns. It accepts any
 // bytes and any width.
 export fn tokenize(tables: Tables, show: Show, raw: [u8], max_width: Int) -> Comment {
+  make_comment(tables, show, none, raw, max_width)
+}
+
+// Does the same, but an @ mentions only a person in the list.
+export fn tokenize_with_people(
+  tables: Tables,
+  show: Show,
+  people: People,
+  raw: [u8],
+  max_width: Int,
+) -> Comment {
+  make_comment(tables, show, people, raw, max_width)
+}
+
+fn make_comment(
+  tables: Tables,
+  show: Show,
+  people: read People?,
+  raw: [u8],
+  max_width: Int,
+) -> Comment {
   // The pieces are the cleaned comment, with nothing lost or repeated.
   claim result.full.text == clean(tables, raw) and is_well_formed(result.full)
 
@@ -48,7 +69,7 @@ export fn tokenize(tables: Tables, show: Show, raw: [u8], max_width: Int) -> Com
   claim is_well_formed(result.trimmed) and result.trimmed.width <= max(max_width, 0)
   claim if result.full.width <= max_width { result.trimmed == result.full }
 
-  // Trimming never splits a visible character, an emote or a product link.
+  // Trimming never splits a visible character, an emote, a link or a listed person's mention.
   spec ellipsis_width = tables.traits('…').width
   claim if max_width < min(result.full.width, ellipsis_width) { result.trimmed.text.is_empty() }
   claim if ellipsis_width <= max_width < result.full.width {
@@ -70,7 +91,7 @@ export fn tokenize(tables: Tables, show: Show, raw: [u8], max_width: Int) -> Com
 
   text = clean(tables, raw)
   characters = clusters.split(tables, text)
-  full = scan(show, text, characters)
+  full = scan(show, people, text, characters)
   trimmed = trim(full, characters, max_width, tables.traits(ellipsis).width)
   Comment { full, trimmed }
 }

@@ -1,4 +1,5 @@
 import ./src/char_tables { CharRange, Traits }
+import ./src/people { Person }
 import ./src/samples { family, keycap_one, sample_show, scotland, tables }
 import ./src/shows { Emote }
 
@@ -11,6 +12,7 @@ fn describe(line: Line) -> List<Text> {
       :ellipsis => "ellipsis: {typed}"
       :emote(id) => "emote {id}: {typed}"
       :mention(name) => "mention {name}: {typed}"
+      :person(id) => "person {id}: {typed}"
       :product(number) => "product {number}: {typed}"
     }
   })
@@ -296,4 +298,63 @@ test "a mention that's cut keeps its whole name" {
 
 test "trimming doesn't turn a longer number into a link" {
   expect describe(trimmed("#123456", 5)) == ["#12", "ellipsis: …"]
+}
+
+// Lists these names with the ids 1, 2 and so on.
+fn among(names: [Str], raw: Str, max_width: Int = 0) -> Comment {
+  var listed = List<Person>()
+  for i, name in names { listed.push(Person { id: u64(i + 1), name: name.bytes }) }
+  tokenize_with_people(tables, sample_show, People.new(tables, listed), raw, max_width)
+}
+
+fn pieces_among(names: [Str], raw: Str) -> List<Text> { describe(among(names, raw).full) }
+
+test "an @ mentions the person with the longest name that fits" {
+  names = ["小美", "小美妈妈"]
+  expect pieces_among(names, "@小美妈妈好") == ["person 2: @小美妈妈", "好"]
+  expect pieces_among(names, "＠小美妈呀") == ["person 1: ＠小美", "妈呀"]
+}
+
+test "a listed name may hold anything" {
+  name = each("Lily Wang", "小美🌸", "【官方】客服", "猫@主播", "@", "#2", family)
+  expect pieces_among([name, "主播"], "@{name}好") == ["person 1: @{name}", "好"]
+}
+
+test "an @ with no listed name is text, and what follows is read as usual" {
+  expect pieces_among([], "@主播这个多少钱") == ["@主播这个多少钱"]
+  expect pieces_among(["主播"], "@路人@主播@#12")
+    == ["@路人", "person 1: @主播", "@", "product 12: #12"]
+  typed = each("@ 主播", "@\u{fe0f}主播", "主播@")
+  expect pieces_among(["主播"], typed) == [typed]
+}
+
+test "a listed name is 1 to 32 whole visible characters" {
+  typed = "@小美{each("\u{301}", "\u{200d}")}"
+  expect pieces_among(["小美"], typed) == [typed]
+  expect pieces_among([family.repeat(33), family.repeat(32)], "@{family.repeat(33)}")
+    == ["person 2: @{family.repeat(32)}", family]
+}
+
+test "a listed name doesn't end between two ASCII letters or digits" {
+  clutter = each_clutter()
+  typed = "@{each("Tom", "Ｔｏｍ", "小美3")}{clutter}{each("my", "２", keycap_one)}"
+  expect pieces_among(["Tom", "Tom{clutter}", "小美3"], typed) == [typed]
+}
+
+test "a listed name takes no part of an emote or a link" {
+  (token, typed) = each(("product 3", "3号链接"), ("product 12", "#12"), ("emote 1", "[doge]"))
+  part = Text.from_chars(typed.char_list().first_items(each(1..=6)))
+  expect pieces_among(["主播{part}", "主播{typed}好", "主播"], "@主播{typed}好")
+    == ["person 3: @主播", "{token}: {typed}", "好"]
+}
+
+test "an email address mentions nobody, whoever is listed" {
+  expect pieces_among([each("qq", "qq.", "qq.com")], "张三@qq.com") == ["张三@qq.com"]
+  expect pieces_among([".com"], "张三@.com") == ["张三", "person 1: @.com"]
+}
+
+test "the mention of a listed person is kept whole or not at all" {
+  max_width = each(6..=16)
+  expect among(["小美", "小美妈妈"], "谢谢@小美妈妈真好", max_width).trimmed.text
+    == if max_width < 15 { "谢谢…" } else { "谢谢@小美妈妈…" }
 }

@@ -10,6 +10,8 @@ pub type Token =
   | product(u64)
   // The … that ends a trimmed line.
   | ellipsis
+  // A mention of the listed person with this id. With a list, it takes the place of `mention`.
+  | person(u64)
 
 // `start` and `end` are byte offsets in the line's text, and `width` is in columns.
 pub data Piece { token: Token, start: Size, end: Size, width: Size }

@@ -1,6 +1,7 @@
 // Divides a cleaned comment into pieces.
 
 import ./clusters { Cluster, is_edge, max_width_per_byte, spell, start_of, width_within }
+import ./people { People }
 import ./pieces { Line, Piece, is_well_formed, tile, total_width }
 import ./shows { Show }
 import ./token_rules {
@@ -8,7 +9,7 @@ import ./token_rules {
 }
 import ./tokens { token_at }
 
-pub fn scan(show: Show, take text: Text, characters: [Cluster]) -> Line {
+pub fn scan(show: Show, people: read People?, take text: Text, characters: [Cluster]) -> Line {
   proved require spell(characters, text)
   claim result.text == old text and is_well_formed(result)
   claim links_only_to(show, result.pieces)
@@ -24,7 +25,7 @@ pub fn scan(show: Show, take text: Text, characters: [Cluster]) -> Line {
     invariant are_measured(characters, found)
     invariant are_as_typed(show, text, characters, found)
 
-    next = token_at(show, text, characters, at)
+    next = token_at(show, people, text, characters, at)
     proof clusters.offsets_rise(characters, at, next.end)
     piece = Piece {
       token: next.token,
@@ -57,7 +58,7 @@ pub spec fn are_as_typed(show: Show, text: Str, characters: [Cluster], found: [P
         and has_no_part_of_decimal(characters, piece.start, piece.end)
       :emote(id) => spells_emote(show, typed, id, piece.width)
       :mention(name) => spells_mention(typed, name)
-      :text => true
+      :text | :person(_) => true
       :ellipsis => false
     }
   }

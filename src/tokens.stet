@@ -4,6 +4,7 @@
 import ./clusters { Cluster, spell, start_of }
 import ./code_points
 import ./folding { fold, fold_char, ordinary_form, ordinary_text }
+import ./people { People, add_to_key }
 import ./pieces { Token }
 import ./shows { Show }
 import ./token_rules {
@@ -17,17 +18,22 @@ part proofs/tokens
 pub data Match { token: Token, end: Size, picture_width: u8? = none }
 
 // A character that starts no token is one character of text.
-pub fn token_at(show: Show, text: Str, characters: [Cluster], at: Size) -> Match {
+pub fn token_at(
+  show: Show,
+  people: read People?,
+  text: Str,
+  characters: [Cluster],
+  at: Size,
+) -> Match {
   proved require spell(characters, text)
   require at < characters.size
   claim at < result.end <= characters.size
   claim is_as_typed(show, text, characters, at, result)
 
   found = match symbol_at(characters, at) {
-    some('[') => emote_at(show, text, characters, at)
+    some('@') if people is some(listed) => person_at(show, listed, text, characters, at)
     some('@') => mention_at(show, text, characters, at)
-    some('#' | '0'..='9') => product_at(show, characters, at)
-    else => none
+    else => emote_or_link_at(show, text, characters, at)
   }
 
   proof if found is some(link) and link.token is :product(number) {
@@ -35,6 +41,16 @@ pub fn token_at(show: Show, text: Str, characters: [Cluster], at: Size) -> Match
   }
 
   found else Match { token: :text, end: at + 1 }
+}
+
+fn emote_or_link_at(show: Show, text: Str, characters: [Cluster], at: Size) -> Match? {
+  proved require spell(characters, text)
+
+  match symbol_at(characters, at) {
+    some('[') => emote_at(show, text, characters, at)
+    some('#' | '0'..='9') => product_at(show, characters, at)
+    else => none
+  }
 }
 
 // Matches "[name]".
@@ -57,27 +73,66 @@ fn emote_at(show: Show, text: Str, characters: [Cluster], at: Size) -> Match? {
   none
 }
 
-// Matches "@name". Chinese has no spaces, so a name also ends where a product link begins.
+// Matches "@name", when there's no list of people.
 fn mention_at(show: Show, text: Str, characters: [Cluster], at: Size) -> Match? {
   proved require spell(characters, text), is_symbol(characters, at, '@')
   claim if result is some(found) {
     found.token is :mention(_) and is_as_typed(show, text, characters, at, found)
   }
 
-  var end = at + 1
-  while is_in_name(characters, at + 1, end) and product_at(show, characters, end) is none {
+  end = name_end(show, characters, at + 1)
+  if end == at + 1 or is_email_address(text, characters, at, end) { return none }
+  proof name_is_as_typed(text, characters, at, end)
+  Match { token: :mention(fold(clusters.text_between(text, characters, at + 1, end))), end }
+}
+
+// The most visible characters that may spell a listed name.
+const max_name_size = 32
+
+// Matches an @ and the longest listed name that fits.
+fn person_at(show: Show, people: People, text: Str, characters: [Cluster], at: Size) -> Match? {
+  proved require spell(characters, text), is_symbol(characters, at, '@')
+
+  if is_email_address(text, characters, at, name_end(show, characters, at + 1)) { return none }
+
+  var key = "", longest: Match? = none
+  for last in at + 1..min(at + 1 + max_name_size, characters.size) {
+    // Otherwise a viewer could capture an emote or a link by their choice of name.
+    if emote_or_link_at(show, text, characters, last) is not none { break }
+
+    end = last + 1
+    add_to_key(edit key, clusters.text_between(text, characters, last, end))
+    if not is_inside_word(characters, end) and people.id_of(key) is some(id) {
+      longest = Match { token: :person(id), end }
+    }
+  }
+
+  longest
+}
+
+// Returns where a name ends, going by its characters alone. Chinese has no spaces, so it also ends
+// where a product link begins.
+fn name_end(show: Show, characters: [Cluster], start: Size) -> Size {
+  require start <= characters.size
+  claim start <= result <= characters.size
+
+  var end = start
+  while is_in_name(characters, start, end) and product_at(show, characters, end) is none {
     end += 1
   }
 
-  if end == at + 1 { return none }
-  name = fold(clusters.text_between(text, characters, at + 1, end))
-  is_email_address = can_end_mailbox(characters, at - 1)
-    and name.is_ascii()
+  end
+}
+
+// Whether the @ at `at`, whose name runs up to `end`, seems to be part of an email address.
+fn is_email_address(text: Str, characters: [Cluster], at: Size, end: Size) -> Bool {
+  proved require spell(characters, text), at < end <= characters.size
+
+  end > at + 1
+    and can_end_mailbox(characters, at - 1)
     and is_symbol(characters, end, '.')
     and is_alphanumeric(characters, end + 1)
-  if is_email_address { return none }
-  proof name_is_as_typed(text, characters, at, end)
-  Match { token: :mention(name), end }
+    and fold(clusters.text_between(text, characters, at + 1, end)).is_ascii()
 }
 
 // A character of no width stays with the one before it, as an accent does.
@@ -168,6 +223,13 @@ fn symbol_at(characters: [Cluster], at: Int) -> Char? {
 
 fn is_symbol(characters: [Cluster], at: Int, symbol: Char) -> Bool {
   symbol_at(characters, at) == symbol
+}
+
+// Whether a position is between two ASCII letters or digits.
+fn is_inside_word(characters: [Cluster], at: Size) -> Bool {
+  require at <= characters.size
+
+  follows_alphanumeric(characters, at) and precedes_alphanumeric(characters, at)
 }
 
 fn follows_alphanumeric(characters: [Cluster], at: Size) -> Bool {

@@ -33,7 +33,7 @@ pub fn trim(line: Line, characters: [Cluster], max_width: Int, ellipsis_width: u
 }
 
 // `trimmed` is the start of `full` and then an ellipsis, and the cut isn't inside a visible
-// character, an emote or a product link.
+// character, an emote, a product link or the mention of a listed person.
 pub spec fn is_cut_safely(
   full: Line,
   trimmed: Line,
@@ -49,7 +49,7 @@ pub spec fn is_cut_safely(
     and (cut == 0 or is_edge(characters, cut))
     and is_start_of(full.pieces, trimmed.pieces[..trimmed.pieces.size - 1])
     and every piece in full.pieces {
-      if piece.token is :emote(_) | :product(_) { not piece.start < cut < piece.end }
+      if piece.token is :emote(_) | :product(_) | :person(_) { not piece.start < cut < piece.end }
     }
 }
 
@@ -117,8 +117,8 @@ fn pieces_that_fit(all: [Piece], characters: [Cluster], room: Size) -> List<Piec
 }
 
 table may_be_cut(token: Token) -> Bool {
-  :text or :mention(_)                  => true
-  :emote(_) or :product(_) or :ellipsis => false
+  :text or :mention(_)                                => true
+  :emote(_) or :product(_) or :person(_) or :ellipsis => false
 }
 
 // Returns as many of the piece's characters as fit, short of all of them, or none if the first

@@ -6,12 +6,13 @@ part of comments
 pub proof fn no_flag_is_split(
   tables: Tables,
   show: Show,
+  people: read People?,
   raw: [u8],
   max_width: Int,
   start: Size,
   end: Size,
 ) {
-  spec comment = tokenize(tables, show, raw, max_width)
+  spec comment = make_comment(tables, show, people, raw, max_width)
   spec chars = chars_of(comment.full.text)
   spec shown = shown_count(comment)
 
@@ -21,7 +22,7 @@ pub proof fn no_flag_is_split(
 
   claim (shown - start) % 2 == 0
 
-  cut_follows_the_rules(tables, show, raw, max_width)
+  cut_follows_the_rules(tables, show, people, raw, max_width)
   flag_letters_are_counted(tables, chars, start, shown)
 }
 
@@ -29,12 +30,13 @@ pub proof fn no_flag_is_split(
 pub proof fn no_joined_emoji_is_split(
   tables: Tables,
   show: Show,
+  people: read People?,
   raw: [u8],
   max_width: Int,
   start: Size,
   end: Size,
 ) {
-  spec comment = tokenize(tables, show, raw, max_width)
+  spec comment = make_comment(tables, show, people, raw, max_width)
   spec chars = chars_of(comment.full.text)
   spec shown = shown_count(comment)
 
@@ -42,7 +44,7 @@ pub proof fn no_joined_emoji_is_split(
 
   claim not start < shown < end
 
-  cut_follows_the_rules(tables, show, raw, max_width)
+  cut_follows_the_rules(tables, show, people, raw, max_width)
   if start < shown < end { emoji_goes_on(tables, chars, start, end, shown) }
 }
 
@@ -70,8 +72,14 @@ spec fn is_joined_emoji(tables: Tables, chars: [Char], start: Int, end: Int) -> 
     }
 }
 
-proof fn cut_follows_the_rules(tables: Tables, show: Show, raw: [u8], max_width: Int) {
-  spec comment = tokenize(tables, show, raw, max_width)
+proof fn cut_follows_the_rules(
+  tables: Tables,
+  show: Show,
+  people: read People?,
+  raw: [u8],
+  max_width: Int,
+) {
+  spec comment = make_comment(tables, show, people, raw, max_width)
   spec chars = chars_of(comment.full.text)
   spec shown = shown_count(comment)
 

@@ -6,7 +6,7 @@ spec fn is_as_typed(show: Show, text: Str, characters: [Cluster], at: Size, foun
 
   typed = typed_as(text, characters, at, found.end)
   match (found.token, found.picture_width) {
-    (:text, none) => true
+    (:text | :person(_), none) => true
     (:emote(id), some(width)) => spells_emote(show, typed, id, width)
     (:mention(name), none) => spells_mention(typed, name)
     (:product(number), none) =>
