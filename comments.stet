@@ -9,7 +9,7 @@ import ./src/cleaning { clean }
 import ./src/clusters
 import ./src/code_points { chars_between, chars_of }
 import ./src/people { People }
-import ./src/pieces { Line, is_well_formed }
+import ./src/pieces { Line, Piece, is_well_formed }
 import ./src/scanning { are_as_typed, are_measured, links_only_to, scan }
 import ./src/shows { Show }
 import ./src/trimming { ellipsis, is_cut_safely, keeps_all_that_fits, trim }
@@ -22,6 +22,8 @@ pub data Comment {
   // As much of it as fits, which ends in an ellipsis if anything was left out. It's empty if not
   // even the ellipsis fits.
   trimmed: Line,
+  // The id of each listed person that the full line mentions, once, in order of first mention.
+  to_notify: List<u64>,
 }
 
 // Cleans a comment, divides it into pieces, and trims it to `max_width` columns. It accepts any
@@ -93,5 +95,15 @@ fn make_comment(
   characters = clusters.split(tables, text)
   full = scan(show, people, text, characters)
   trimmed = trim(full, characters, max_width, tables.traits(ellipsis).width)
-  Comment { full, trimmed }
+  to_notify = if people is none { List<u64>() } else { mentioned_ids(full.pieces) }
+  Comment { full, trimmed, to_notify }
+}
+
+fn mentioned_ids(all: [Piece]) -> List<u64> {
+  var ids = Set<u64>()
+  for piece in all {
+    if piece.token is :person(id) { ids.add(id) }
+  }
+
+  ids.into_list()
 }

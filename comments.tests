@@ -358,3 +358,13 @@ test "the mention of a listed person is kept whole or not at all" {
   expect among(["小美", "小美妈妈"], "谢谢@小美妈妈真好", max_width).trimmed.text
     == if max_width < 15 { "谢谢…" } else { "谢谢@小美妈妈…" }
 }
+
+test "each person is notified once, in order of first mention, whatever was trimmed away" {
+  comment = among(["主播", "小美", "Tom", "路人"], "@小美@主播@Tom@主播@小美", each(0, 8, 40))
+  expect comment.to_notify == [2, 1, 3]
+}
+
+test "nobody is notified without a list, or with an empty one" {
+  expect tokenize(tables, sample_show, "@主播", 40).to_notify.is_empty()
+  expect among([], "@主播").to_notify.is_empty()
+}
