@@ -1,11 +1,13 @@
-// Compares the library with a slow, plain version on generated comments, tables and shows. The
-// plain version reads the host's data for itself, and takes its visible characters from `unicode`.
+// Compares the library with a slow, plain version on generated comments, tables, shows and lists
+// of people. The plain version reads the host's data for itself, and takes its visible characters
+// from `unicode`.
 
 import unicode
 
-import /comments { tokenize }
+import /comments { tokenize, tokenize_with_people }
 import /src/char_tables { Category, CharRange, Tables, Traits }
 import /src/cleaning { clean }
+import /src/people { People, Person }
 import /src/pieces { Line, Piece, Token }
 import /src/samples { family, sample_emoji, sample_emotes, sample_products, sample_show }
 import /src/shows { Emote, Show }
@@ -31,6 +33,7 @@ data Host {
   emoji: List<Text>,
   emotes: List<Emote>,
   products: List<u64>,
+  people: List<Person>? = none,
 }
 
 const sample_host = Host {
@@ -208,8 +211,48 @@ fn plain_mention(host: Host, characters: [Character], start: Int) -> (Token, Int
     and name.size == name.char_count()
     and at(characters, end).text == "."
     and at(characters, end + 1).is_alphanumeric()
-  if end == start + 1 or is_email { return none }
-  (:mention(name), end)
+  if end > start + 1 and is_email { return none }
+  if host.people is some(listed) { return plain_person(host, listed, characters, start) }
+  if end == start + 1 { none } else { (:mention(name), end) }
+}
+
+fn comparable(text: Str) -> Text { ordinary(text).replace("\u{fe0f}", "").lower_ascii() }
+
+// Tries every name at every length.
+fn plain_person(
+  host: Host,
+  listed: [Person],
+  characters: [Character],
+  start: Int,
+) -> (Token, Int)? {
+  taken = in_emotes_and_links(host, characters)
+  for end in reverse start + 2..min(start + 33, characters.size) + 1 {
+    if taken.any(i => start <= i < end) { continue }
+    if touches_alphanumeric(characters[..end].reversed())
+        and touches_alphanumeric(characters[end..]) {
+      continue
+    }
+
+    typed = comparable(text_of(characters[start + 1..end]))
+    for person in listed {
+      name = comparable(plain_clean(host, person.name.utf8_lossy()))
+      if name.trim() == typed and typed != "" { return (:person(person.id), end) }
+    }
+  }
+
+  none
+}
+
+// The positions that emotes and links take when nobody is mentioned.
+fn in_emotes_and_links(host: Host, characters: [Character]) -> List<Int> {
+  var taken = List<Int>()
+  for start in 0..characters.size {
+    if not taken.has(start) and plain_emote_or_link(host, characters, start) is some((_, end)) {
+      for i in start..end { taken.push(i) }
+    }
+  }
+
+  taken
 }
 
 // The least that trimming can keep or drop.
@@ -274,6 +317,15 @@ fn plain_trimmed(host: Host, units: [Unit], max_width: Int) -> Line {
   plain_line([])
 }
 
+fn plain_to_notify(units: [Unit]) -> List<u64> {
+  var ids = List<u64>()
+  for unit in units {
+    if unit.token is :person(id) and not ids.has(id) { ids.push(id) }
+  }
+
+  ids
+}
+
 fn check_at_every_width(raw: Str) {
   units = plain_units(sample_host, plain_clean(sample_host, raw))
   for max_width in 0..=plain_line(units).width {
@@ -330,9 +382,20 @@ type Part =
   | emote(Phrase, u8)
   | link(u64, LinkForm)
   | emoji(Phrase)
+  // An @ and the phrase. If the host has a list of people, these are added to it.
+  | mention(Phrase, List<Listing>)
   // The fragment's first code point gets these traits.
   | changed(Fragment, Traits)
   | pile(Fragment, Traits)
+
+// A name that's the first `size` code points of a phrase. There are few ids, so that names share
+// them.
+data Listing { id: SmallId, size: NameSize, spelling: Spelling }
+type SmallId = u64 where it < 4
+type NameSize = Int where 0 <= it <= 8
+
+// How a listed name differs from what was typed.
+type Spelling = same | capitals | padded
 
 table LinkForm | before: Str | after: Str {
   hash         | "#"         | ""
@@ -360,10 +423,28 @@ fn Host.add(edit self, part: Part) -> Text {
       @emoji.push(words(phrase))
       words(phrase)
     }
+    :mention(phrase, listings) => {
+      for Listing { id, size, spelling } in listings {
+        name = Text.from_chars(words(phrase).char_list().first_items(size))
+        if edit @people is some(listed) {
+          listed.push(Person { id, name: respell(name, spelling).bytes })
+        }
+      }
+
+      "@{words(phrase)}"
+    }
     :changed(i, traits) | :pile(i, traits) => {
       @changed[fragments[i].char_list()[0]] = traits
       fragments[i].repeat(if part is :pile(_, _) { 9 } else { 1 })
     }
+  }
+}
+
+fn respell(name: Str, spelling: Spelling) -> Text {
+  match spelling {
+    :same => name
+    :capitals => ordinary(name).replace("\u{fe0f}", "").upper_ascii()
+    :padded => "\u{3000}\u{202e}{name}\u{fe0f}\n"
   }
 }
 
@@ -394,13 +475,16 @@ fn Host.make_show(edit self, tables: Tables) -> Show {
   Show.new(tables, @emotes, @products)
 }
 
-fn check_with_own_host(typed: [Part], ellipsis: Traits) {
+fn check_with_own_host(typed: [Part], ellipsis: Traits, has_list: Bool = false) {
   var host = copy sample_host, raw = ""
+  if has_list { host.people = List<Person>() }
   host.changed['…'] = ellipsis
   for part in typed { raw.add(host.add(part)) }
-  all_text = raw + host.emotes.map(emote => emote.name).join("") + "[]…"
+  names = (host.people else []).map(person => person.name.utf8_lossy()).join(" ")
+  all_text = raw + names + host.emotes.map(emote => emote.name).join("") + "[]… "
   tables = host.tables_for(all_text + ordinary(all_text))
   show = host.make_show(tables)
+  room = host.people.map(listed => People.new(tables, listed))
   units = plain_units(host, plain_clean(host, raw))
 
   // These comments can be thousands of columns wide, so this tries the widths where the answer
@@ -408,15 +492,38 @@ fn check_with_own_host(typed: [Part], ellipsis: Traits) {
   for count in 0..=units.size {
     width = plain_line(units[..count]).width
     for max_width in [width - 1, width, width + ellipsis.width - 1, width + ellipsis.width] {
-      comment = tokenize(tables, show, raw, max_width)
+      comment = match room {
+        some(list) => tokenize_with_people(tables, show, list, raw, max_width)
+        none => tokenize(tables, show, raw, max_width)
+      }
+
       expect comment.full == plain_line(units)
       expect comment.trimmed == plain_trimmed(host, units, max_width)
+      expect comment.to_notify == plain_to_notify(units)
     }
   }
 }
 
 test "generated tables and shows agree with the plain version" (typed: Parts, ellipsis: Traits) {
   check_with_own_host(typed, ellipsis)
+}
+
+test "generated lists of people agree with the plain version" (typed: Parts, ellipsis: Traits) {
+  check_with_own_host(typed, ellipsis, has_list: true)
+}
+
+test "every two fragments after an @, with each start of them listed, agree with the plain version" {
+  set_time_limit(120s)
+  letter = fragments.find("a") else panic("it's a fragment")
+  spelling = each(Spelling.all)
+  listings: List<Listing> =
+    [1, 2, 3, 4, 5, 6, 7, 8].map(size => Listing { id: u64(size % 4), size, spelling })
+  for a in 0..fragments.size {
+    for b in 0..fragments.size {
+      typed: Parts = [:plain([letter]), :mention([a, b], listings), :plain([letter])]
+      check_with_own_host(typed, sample_host.traits('…'), has_list: true)
+    }
+  }
 }
 
 test "any fragment may have any category, with or without a width" {
