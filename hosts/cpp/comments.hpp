@@ -1,5 +1,5 @@
-// C++20 owners for the library's values. Tables and Show never change once they're built, so any
-// number of threads may share them.
+// C++20 owners for the library's values. Tables, Show and People never change once they're built, so
+// any number of threads may share them.
 #pragma once
 
 #include <cstdint>
@@ -28,6 +28,11 @@ struct Emote {
   uint8_t width;     // The picture's, in columns.
 };
 
+struct Person {
+  uint64_t id;
+  std::string name;  // Any bytes.
+};
+
 // These views last as long as the Comment that they point into.
 inline std::string_view view(const comments_Text &text) { return {text.data, text.size}; }
 
@@ -45,6 +50,9 @@ inline comments_Text lend(std::string_view text) { return {text.data(), text.siz
 inline comments_Bytes bytes(std::string_view raw) {
   return {reinterpret_cast<const uint8_t *>(raw.data()), raw.size()};
 }
+
+// The C type has no const, but the library never writes to a list that's only lent.
+inline comments_U8List lend_bytes(std::string_view raw) { return {const_cast<uint8_t *>(bytes(raw).data), raw.size(), 0}; }
 
 // A call stops if memory runs out, or if a table or an emote has bad UTF-8 or an unknown category.
 inline void check(comments_TryStatus status) {
@@ -114,12 +122,36 @@ class Show {
   comments_Show handle_;
 };
 
-// A tokenized comment. It borrows nothing, so it may outlive its bytes, its show and the tables.
+// The people who are in the room. An id may have several names, and the first of equal names wins.
+class People {
+ public:
+  People(const Tables &tables, const std::vector<Person> &listed) {
+    std::vector<comments_Person> lent;
+    for (const Person &person : listed) lent.push_back({.id = person.id, .name = detail::lend_bytes(person.name)});
+
+    detail::check(comments_try_People_new(nullptr, tables.handle(), {lent.data(), lent.size()}, &handle_));
+  }
+  People(const People &) = delete;
+  People &operator=(const People &) = delete;
+  ~People() { comments_drop_People(&handle_); }
+
+  const comments_People *handle() const { return &handle_; }
+
+ private:
+  comments_People handle_;
+};
+
+// A tokenized comment. It borrows nothing, so it may outlive all that it was made from.
 class Comment {
  public:
   Comment(const Tables &tables, const Show &show, std::string_view raw, int64_t max_width) {
     detail::check(comments_try_tokenize(nullptr, tables.handle(), show.handle(), detail::bytes(raw),
                                         max_width, &value_));
+  }
+  // With a list, an @ mentions only a person who's in it.
+  Comment(const Tables &tables, const Show &show, const People &people, std::string_view raw, int64_t max_width) {
+    detail::check(comments_try_tokenize_with_people(nullptr, tables.handle(), show.handle(), people.handle(),
+                                                    detail::bytes(raw), max_width, &value_));
   }
   Comment(Comment &&other) noexcept : value_(other.value_), is_owner_(std::exchange(other.is_owner_, false)) {}
   Comment &operator=(Comment &&other) noexcept {
@@ -133,6 +165,9 @@ class Comment {
 
   const Line &full() const { return value_.full; }
   const Line &trimmed() const { return value_.trimmed; }
+
+  // Each listed person that's mentioned, once, in order of first mention, even if trimmed away.
+  std::span<const uint64_t> to_notify() const { return {value_.to_notify.data, value_.to_notify.size}; }
 
  private:
   comments_Comment value_;

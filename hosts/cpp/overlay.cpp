@@ -12,6 +12,7 @@ static void draw(const comments::Line &line) {
       case comments_Token_text: std::cout << "  text"; break;
       case comments_Token_emote: std::cout << "  emote " << piece.token.emote; break;
       case comments_Token_mention: std::cout << "  mention " << comments::view(piece.token.mention); break;
+      case comments_Token_person: std::cout << "  person " << piece.token.person; break;
       case comments_Token_product: std::cout << "  product " << piece.token.product; break;
       case comments_Token_ellipsis: std::cout << "  ellipsis"; break;
     }

@@ -5,12 +5,14 @@
 
 #include <iostream>
 #include <memory>
+#include <mutex>
 #include <random>
 #include <thread>
 
 #include "icu_tables.hpp"
 
 using comments::Comment;
+using comments::People;
 using comments::view;
 
 static const comments::Tables tables = comments::icu_tables();
@@ -130,22 +132,26 @@ static void a_character_keeps_only_eight_joiners() {
   for (const auto &[raw, cleaned] : cases) EXPECT(comments::clean(tables, raw) == cleaned, raw);
 }
 
-// Writes each piece of the trimmed line as it was typed, with its token in front unless it's text.
-static void expect_pieces(const std::string &raw, const std::vector<std::string> &expected) {
-  Comment comment(tables, show, raw, 40);
+// Writes each piece as it was typed, with its token in front unless it's text.
+static std::vector<std::string> describe(const comments::Line &line) {
   std::vector<std::string> found;
-  for (const comments::Piece &piece : comments::pieces(comment.trimmed())) {
+  for (const comments::Piece &piece : comments::pieces(line)) {
     std::string &text = found.emplace_back();
     switch (piece.token.kind) {
       case comments_Token_text: break;
       case comments_Token_emote: text = "emote " + std::to_string(piece.token.emote) + ": "; break;
       case comments_Token_mention: text = "mention " + std::string(view(piece.token.mention)) + ": "; break;
+      case comments_Token_person: text = "person " + std::to_string(piece.token.person) + ": "; break;
       case comments_Token_product: text = "product " + std::to_string(piece.token.product) + ": "; break;
       case comments_Token_ellipsis: text = "ellipsis: "; break;
     }
-    text += comments::text_of(comment.trimmed(), piece);
+    text += comments::text_of(line, piece);
   }
-  EXPECT(found == expected, raw);
+  return found;
+}
+
+static void expect_pieces(const std::string &raw, const std::vector<std::string> &expected) {
+  EXPECT(describe(Comment(tables, show, raw, 40).trimmed()) == expected, raw);
 }
 
 static void a_price_or_a_date_is_not_a_link() {
@@ -328,6 +334,134 @@ static void huge_comments_are_handled() {
   }
 }
 
+static const comments::Show room_show(tables, {{1, "doge", 2}}, {3, 12});
+static const People room(tables, {{1, "主播"}, {1, "琦琦"}, {2, "小美"}, {3, "小美妈妈"}, {4, "Lily Wang"}, {5, "Tom"},
+                                  {6, "小美❤"}, {7, "小美3"}, {8, "主播3号链接"}, {9, "小美[doge]"},
+                                  {10, "【官方】客服"}, {11, "qq"}, {12, "qq.com"}, {13, "ＴＯＭ"}, {14, "小美👩"},
+                                  {15, "猫@主播"}});
+
+using Ids = std::vector<uint64_t>;
+
+static Ids notified(const Comment &comment) { return {comment.to_notify().begin(), comment.to_notify().end()}; }
+
+static void expect_among(const People &people, const std::string &raw, const std::vector<std::string> &expected,
+                         const Ids &ids, const comments::Show &in_show = room_show) {
+  Comment comment(tables, in_show, people, raw, 40);
+  EXPECT(describe(comment.full()) == expected && notified(comment) == ids, raw);
+}
+
+static void a_listed_name_is_found_in_any_form() {
+  std::string raw = "@主播这个多少钱";
+  expect_among(room, raw, {"person 1: @主播", "这个多少钱"}, {1});
+  expect_among(room, "＠ｌｉｌｙ\u3000ＷＡＮＧ看看", {"person 4: ＠ｌｉｌｙ\u3000ＷＡＮＧ", "看看"}, {4});
+  expect_among(room, "@[官方]客服在吗", {"person 10: @[官方]客服", "在吗"}, {10});
+  expect_among(People(tables, {}), raw, {raw}, {});
+
+  Comment unlisted(tables, room_show, raw, 40);
+  EXPECT(describe(unlisted.full()) == std::vector{"mention 主播这个多少钱: " + raw} && notified(unlisted).empty(), raw);
+}
+
+static void the_longest_name_of_whole_characters_wins() {
+  expect_among(room, "@小美妈妈好", {"person 3: @小美妈妈", "好"}, {3});
+  expect_among(room, "@小美妈呀", {"person 2: @小美", "妈呀"}, {2});
+  expect_among(room, "@小美❤\ufe0f来", {"person 6: @小美❤\ufe0f", "来"}, {6});
+  expect_among(room, "@小美👩\u200d💻", {"person 2: @小美", "👩\u200d💻"}, {2});
+  expect_among(room, "@猫@主播", {"person 15: @猫@主播"}, {15});
+  expect_among(room, "@路人@主播", {"@路人", "person 1: @主播"}, {1});
+}
+
+static void part_of_a_word_or_an_address_is_nobody() {
+  for (std::string raw : {"@Tommy", "@Tom２", "@Tom\u1160my", "张三@qq.com"}) expect_among(room, raw, {raw}, {});
+  expect_among(room, "@TOM你好", {"person 5: @TOM", "你好"}, {5});
+  expect_among(room, "@小美35", {"person 2: @小美", "35"}, {2});
+  expect_among(room, "@qq.com", {"person 12: @qq.com"}, {12});
+}
+
+static void no_name_captures_an_emote_or_a_link() {
+  expect_among(room, "@小美3号链接", {"person 2: @小美", "product 3: 3号链接"}, {2});
+  expect_among(room, "@主播3号链接", {"person 1: @主播", "product 3: 3号链接"}, {1});
+  expect_among(room, "@小美[doge]", {"person 2: @小美", "emote 1: [doge]"}, {2});
+
+  comments::Show bare(tables, {}, {});
+  expect_among(room, "@小美3号链接", {"person 7: @小美3", "号链接"}, {7}, bare);
+  expect_among(room, "@主播3号链接", {"person 8: @主播3号链接"}, {8}, bare);
+  expect_among(room, "@小美[doge]", {"person 9: @小美[doge]"}, {9}, bare);
+}
+
+static void a_person_is_shown_whole_or_not_at_all_and_notified_once() {
+  std::string raw = "谢谢@小美妈妈真好";
+  for (int64_t width = 0; width <= 16; width++) {
+    Comment comment(tables, room_show, room, raw, width);
+    EXPECT(comment.full().width == 17 && notified(comment) == Ids{3}, raw);
+    if (width >= 6) EXPECT(view(comment.trimmed().text) == (width < 15 ? "谢谢…" : "谢谢@小美妈妈…"), raw);
+  }
+
+  expect_among(room, "@小美@琦琦@Tom@主播@小美",
+               {"person 2: @小美", "person 1: @琦琦", "person 5: @Tom", "person 1: @主播", "person 2: @小美"}, {2, 1, 5});
+}
+
+static void any_bytes_are_a_name_and_any_number_an_id() {
+  People odd(tables, {{20, ""}, {21, "  "}, {22, " \u202e阿花\n"}, {23, "a\xff"}});
+  expect_among(odd, "@  ", {"@  "}, {});
+  expect_among(odd, "@阿花好", {"person 22: @阿花", "好"}, {22});
+  expect_among(odd, "@a\ufffd", {"person 23: @a\ufffd"}, {23});
+
+  People laughing(tables, {{0, repeat("哈", 33)}, {UINT64_MAX, repeat("哈", 32)}});
+  std::string raw = "@" + repeat("哈", 33);
+  expect_among(laughing, raw, {"person 18446744073709551615: @" + repeat("哈", 32), "哈"}, {UINT64_MAX});
+  EXPECT(view(Comment(tables, room_show, laughing, raw, 40).trimmed().text) == "…", raw);
+}
+
+static void the_limits_of_a_list_in_the_readme_hold() {
+  People people(tables, {{1, "主播"}, {2, "小美"}, {3, "主播这"}, {4, "Tom"}});
+  expect_among(people, "@小美丽", {"person 2: @小美", "丽"}, {2});
+  expect_among(people, "@主播这个", {"person 3: @主播这", "个"}, {3});
+  expect_among(people, "谢谢@Tom.ok", {"谢谢@Tom.ok"}, {});
+}
+
+// Each thread also replaces the list now and then, while the others may still be reading the old one.
+static void threads_share_a_list_and_replace_it() {
+  auto make = [](uint64_t id) { return std::make_shared<const People>(tables, std::vector<comments::Person>{{id, "小美"}}); };
+  std::mutex mutex;
+  std::pair<uint64_t, std::shared_ptr<const People>> latest = {0, make(0)};
+  std::vector<std::jthread> threads;
+  for (int thread = 0; thread < 4; thread++) {
+    threads.emplace_back([&] {
+      for (int i = 0; i < 20000; i++) {
+        std::unique_lock lock(mutex);
+        if (i % 100 == 0) latest = {latest.first + 1, make(latest.first + 1)};
+        auto [id, people] = latest;
+        lock.unlock();
+
+        Comment comment(tables, show, *people, "@小美好", 40);
+        people.reset();
+        EXPECT(notified(comment) == Ids{id}, "a shared list");
+      }
+    });
+  }
+}
+
+// These would take hours if each name were tried, or a long one were followed to its end.
+static void huge_comments_are_handled_in_a_full_room() {
+  std::vector<comments::Person> listed;
+  for (uint64_t id = 0; id < 100000; id++) listed.push_back({id, "观众" + std::to_string(id)});
+  std::string everyone;
+  Ids ids;
+  for (const comments::Person &person : listed) {
+    everyone += "@" + person.name;
+    ids.push_back(person.id);
+  }
+
+  const std::string_view parts[] = {"@", "@a", "a", "@[", "0", "@#0", "@ ", "👩\u200d", "\u0600", "@\u1160"};
+  for (std::string_view part : parts) listed.push_back({0, repeat(part, 100000) + "!"});
+  People people(tables, listed);
+  EXPECT(notified(Comment(tables, show, people, everyone + everyone, 40)) == ids, everyone);
+  for (std::string_view part : parts) {
+    std::string raw = repeat("@", 30) + "[" + repeat(part, (1 << 20) / part.size()) + "]@观众7";
+    EXPECT(notified(Comment(tables, show, people, raw, 40)) == Ids{7}, raw);
+  }
+}
+
 int main() {
   every_emoji_is_kept_whole();
   cleaning_changes_no_emoji();
@@ -348,4 +482,13 @@ int main() {
   empty_arguments_are_accepted();
   threads_share_the_tables_and_the_show();
   huge_comments_are_handled();
+  a_listed_name_is_found_in_any_form();
+  the_longest_name_of_whole_characters_wins();
+  part_of_a_word_or_an_address_is_nobody();
+  no_name_captures_an_emote_or_a_link();
+  a_person_is_shown_whole_or_not_at_all_and_notified_once();
+  any_bytes_are_a_name_and_any_number_an_id();
+  the_limits_of_a_list_in_the_readme_hold();
+  threads_share_a_list_and_replace_it();
+  huge_comments_are_handled_in_a_full_room();
 }
