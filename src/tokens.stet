@@ -31,9 +31,11 @@ pub fn token_at(
   claim is_as_typed(show, text, characters, at, result)
 
   found = match symbol_at(characters, at) {
+    some('[') => emote_at(show, text, characters, at)
     some('@') if people is some(listed) => person_at(show, listed, text, characters, at)
     some('@') => mention_at(show, text, characters, at)
-    else => emote_or_link_at(show, text, characters, at)
+    some('#' | '0'..='9') => product_at(show, characters, at)
+    else => none
   }
 
   proof if found is some(link) and link.token is :product(number) {
@@ -43,6 +45,7 @@ pub fn token_at(
   found else Match { token: :text, end: at + 1 }
 }
 
+// `token_at` has these cases written out, since calling this there slows every comment.
 fn emote_or_link_at(show: Show, text: Str, characters: [Cluster], at: Size) -> Match? {
   proved require spell(characters, text)
 
@@ -54,7 +57,7 @@ fn emote_or_link_at(show: Show, text: Str, characters: [Cluster], at: Size) -> M
 }
 
 // Matches "[name]".
-fn emote_at(show: Show, text: Str, characters: [Cluster], at: Size) -> Match? {
+inline fn emote_at(show: Show, text: Str, characters: [Cluster], at: Size) -> Match? {
   proved require spell(characters, text), is_symbol(characters, at, '[')
   claim if result is some(found) {
     found.token is :emote(_) and is_as_typed(show, text, characters, at, found)
@@ -112,7 +115,7 @@ fn person_at(show: Show, people: People, text: Str, characters: [Cluster], at: S
 
 // Returns where a name ends, going by its characters alone. Chinese has no spaces, so it also ends
 // where a product link begins.
-fn name_end(show: Show, characters: [Cluster], start: Size) -> Size {
+inline fn name_end(show: Show, characters: [Cluster], start: Size) -> Size {
   require start <= characters.size
   claim start <= result <= characters.size
 
@@ -125,7 +128,7 @@ fn name_end(show: Show, characters: [Cluster], start: Size) -> Size {
 }
 
 // Whether the @ at `at`, whose name runs up to `end`, seems to be part of an email address.
-fn is_email_address(text: Str, characters: [Cluster], at: Size, end: Size) -> Bool {
+inline fn is_email_address(text: Str, characters: [Cluster], at: Size, end: Size) -> Bool {
   proved require spell(characters, text), at < end <= characters.size
 
   end > at + 1
