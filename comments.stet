@@ -8,10 +8,11 @@ import ./src/char_tables { Tables }
 import ./src/cleaning { clean }
 import ./src/clusters
 import ./src/code_points { chars_between, chars_of }
-import ./src/people { People }
+import ./src/people { People, Person, comparable, is_name, names_are_as_listed }
 import ./src/pieces { Line, Piece, is_well_formed }
 import ./src/scanning { are_as_typed, are_measured, links_only_to, scan }
 import ./src/shows { Show }
+import ./src/token_rules { typed_between }
 import ./src/trimming { ellipsis, is_cut_safely, keeps_all_that_fits, trim }
 
 part src/proofs/comments
@@ -62,7 +63,7 @@ fn make_comment(
   // Each link, emote and mention is the one that was typed, and an emote is as wide as its picture.
   // No link is part of a longer number or of a decimal. `is_cut_safely`, below, says that the
   // trimmed line has the very same tokens.
-  claim are_as_typed(show, result.full.text, visible, result.full.pieces)
+  claim are_as_typed(show, people, result.full.text, visible, result.full.pieces)
 
   // Text, mentions and links, whole or cut, are exactly as wide as their visible characters.
   claim are_measured(visible, result.full.pieces) and are_measured(visible, result.trimmed.pieces)
@@ -88,6 +89,9 @@ fn make_comment(
 
   claim every piece in result.trimmed.pieces { is_break(tables, result.full.text, piece.start) }
 
+  // Just the people who are mentioned are notified, whatever the width.
+  claim result.to_notify == first_mentions(result.full.pieces)
+
   // No comment can hang the server.
   claim terminates
 
@@ -100,8 +104,12 @@ fn make_comment(
 }
 
 fn mentioned_ids(all: [Piece]) -> List<u64> {
+  claim result == first_mentions(all)
+
   var ids = Set<u64>()
-  for piece in all {
+  for i, piece in all {
+    invariant ids.keys() == first_mentions(all[..i])
+
     if piece.token is :person(id) { ids.add(id) }
   }
 

@@ -2,7 +2,10 @@
 
 import ./char_tables { Tables }
 import ./cleaning { clean }
-import ./folding { fold_char }
+import ./code_points { chars_of }
+import ./folding { fold_char, ordinary_forms, ordinary_text }
+
+part proofs/people
 
 // One of a person's names. Viewers choose their own, so it may be any bytes.
 pub data Person { id: u64, name: List<u8> }
@@ -13,8 +16,22 @@ pub type People { ids: Map<Text, u64> }
 // Builds a list, for use with these tables. An id may be listed under several names. Where names
 // compare equal, the first wins.
 export fn People.new(tables: Tables, listed: [Person]) -> People {
+  claim every key, id in result.ids {
+    any person in listed {
+      person.id == id and is_name(clean(tables, person.name), utf8_chars(key))
+    }
+  }
+
+  claim terminates
+
   var ids = Map<Text, u64>()
   for person in listed {
+    invariant every key, id in ids {
+      any other in listed {
+        other.id == id and is_name(clean(tables, other.name), utf8_chars(key))
+      }
+    }
+
     key = listed_key(tables, person.name)
     if not key.is_empty() and not ids.has(key) { ids[key] = person.id }
   }
@@ -26,14 +43,25 @@ pub fn People.id_of(self, key: Str) -> u64? { @ids.get(key) }
 
 // A name's key is the form that it's compared in. This adds some more of the name to it.
 pub fn add_to_key(edit key: Text, text: Str) {
+  claim utf8_chars(key) == utf8_chars(old key) + comparable(ordinary_text(text))
+
+  spec var seen: [Char] = []
   for c in text.chars {
+    invariant seen + chars_of(_rest) == chars_of(text)
+    invariant utf8_chars(key) == utf8_chars(old key) + comparable(ordinary_forms(seen))
+
+    proof one_more_is_comparable(seen, c)
+    spec seen += [c]
     if c != '\u{fe0f}' { key.push_char(fold_char(c).lower_ascii()) }
   }
 }
 
 // The spaces are dropped last, since U+3000 becomes one, and a U+FE0F may follow one.
 fn listed_key(tables: Tables, name: [u8]) -> Text {
+  claim result.is_empty() or is_name(clean(tables, name), utf8_chars(result))
+
   var key = ""
   add_to_key(edit key, clean(tables, name))
+  proof trimming_drops_end_spaces(key)
   key.trim_chars(" ")
 }

@@ -5,7 +5,8 @@ import ./people { People }
 import ./pieces { Line, Piece, is_well_formed, tile, total_width }
 import ./shows { Show }
 import ./token_rules {
-  has_no_part_of_decimal, is_whole_number, spells_emote, spells_link, spells_mention, typed_between,
+  has_no_part_of_decimal, is_whole_number, spells_emote, spells_link, spells_mention, spells_person,
+  typed_between,
 }
 import ./tokens { token_at }
 
@@ -14,7 +15,7 @@ pub fn scan(show: Show, people: read People?, take text: Text, characters: [Clus
   claim result.text == old text and is_well_formed(result)
   claim links_only_to(show, result.pieces)
   claim end_at_edges(characters, result.pieces) and are_measured(characters, result.pieces)
-  claim are_as_typed(show, result.text, characters, result.pieces)
+  claim are_as_typed(show, people, result.text, characters, result.pieces)
 
   var found = List<Piece>(), width = 0, at: Size = 0
   while at < characters.size {
@@ -23,7 +24,7 @@ pub fn scan(show: Show, people: read People?, take text: Text, characters: [Clus
     invariant 0 <= width <= max_width_per_byte * start_of(characters, at)
     invariant links_only_to(show, found) and end_at_edges(characters, found)
     invariant are_measured(characters, found)
-    invariant are_as_typed(show, text, characters, found)
+    invariant are_as_typed(show, people, text, characters, found)
 
     next = token_at(show, people, text, characters, at)
     proof clusters.offsets_rise(characters, at, next.end)
@@ -49,7 +50,13 @@ pub spec fn links_only_to(show: Show, found: [Piece]) -> Bool {
 }
 
 // Each token is the one that its piece of the text spells, and an emote is as wide as its picture.
-pub spec fn are_as_typed(show: Show, text: Str, characters: [Cluster], found: [Piece]) -> Bool {
+pub spec fn are_as_typed(
+  show: Show,
+  people: read People?,
+  text: Str,
+  characters: [Cluster],
+  found: [Piece],
+) -> Bool {
   every piece in found {
     typed = typed_between(text, piece.start, piece.end)
     match piece.token {
@@ -58,7 +65,8 @@ pub spec fn are_as_typed(show: Show, text: Str, characters: [Cluster], found: [P
         and has_no_part_of_decimal(characters, piece.start, piece.end)
       :emote(id) => spells_emote(show, typed, id, piece.width)
       :mention(name) => spells_mention(typed, name)
-      :text | :person(_) => true
+      :person(id) => spells_person(people, typed, id)
+      :text => true
       :ellipsis => false
     }
   }

@@ -4,6 +4,7 @@
 import ./clusters { Cluster }
 import ./code_points { chars_between }
 import ./folding { ordinary_form, ordinary_forms, ordinary_text }
+import ./people { People }
 import ./shows { Show }
 
 // The code points between two byte offsets, in their ordinary forms.
@@ -26,6 +27,10 @@ pub spec fn spells_mention(typed: [Int], name: Str) -> Bool {
   opaque
 
   typed == [Int('@')] + utf8_chars(name)
+}
+
+pub spec fn spells_person(people: read People?, typed: [Int], id: Int) -> Bool {
+  people is some(listed) and listed.is_mentioned_by(id, typed)
 }
 
 // It's "#12", "12号链接" or "#12号链接", with this number's digits.

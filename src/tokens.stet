@@ -4,12 +4,12 @@
 import ./clusters { Cluster, spell, start_of }
 import ./code_points
 import ./folding { fold, fold_char, ordinary_form, ordinary_text }
-import ./people { People, add_to_key }
+import ./people { People, add_to_key, comparable }
 import ./pieces { Token }
 import ./shows { Show }
 import ./token_rules {
   ends_with_suffix, has_no_part_of_decimal, is_whole_number, read_as_decimal, spells_emote,
-  spells_link, spells_mention, spells_number, starts_with_hash, typed_between,
+  spells_link, spells_mention, spells_number, spells_person, starts_with_hash, typed_between,
 }
 
 part proofs/tokens
@@ -28,7 +28,7 @@ pub fn token_at(
   proved require spell(characters, text)
   require at < characters.size
   claim at < result.end <= characters.size
-  claim is_as_typed(show, text, characters, at, result)
+  claim is_as_typed(show, people, text, characters, at, result)
 
   found = match symbol_at(characters, at) {
     some('[') => emote_at(show, text, characters, at)
@@ -60,7 +60,7 @@ fn emote_or_link_at(show: Show, text: Str, characters: [Cluster], at: Size) -> M
 inline fn emote_at(show: Show, text: Str, characters: [Cluster], at: Size) -> Match? {
   proved require spell(characters, text), is_symbol(characters, at, '[')
   claim if result is some(found) {
-    found.token is :emote(_) and is_as_typed(show, text, characters, at, found)
+    found.token is :emote(_) and is_as_typed(show, none, text, characters, at, found)
   }
 
   for close in at + 1..characters.size {
@@ -80,7 +80,7 @@ inline fn emote_at(show: Show, text: Str, characters: [Cluster], at: Size) -> Ma
 fn mention_at(show: Show, text: Str, characters: [Cluster], at: Size) -> Match? {
   proved require spell(characters, text), is_symbol(characters, at, '@')
   claim if result is some(found) {
-    found.token is :mention(_) and is_as_typed(show, text, characters, at, found)
+    found.token is :mention(_) and is_as_typed(show, none, text, characters, at, found)
   }
 
   end = name_end(show, characters, at + 1)
@@ -95,15 +95,24 @@ const max_name_size = 32
 // Matches an @ and the longest listed name that fits.
 fn person_at(show: Show, people: People, text: Str, characters: [Cluster], at: Size) -> Match? {
   proved require spell(characters, text), is_symbol(characters, at, '@')
+  claim if result is some(found) {
+    found.token is :person(_) and is_as_typed(show, people, text, characters, at, found)
+  }
 
   if is_email_address(text, characters, at, name_end(show, characters, at + 1)) { return none }
 
   var key = "", longest: Match? = none
   for last in at + 1..min(at + 1 + max_name_size, characters.size) {
+    invariant utf8_chars(key) == comparable(typed_as(text, characters, at + 1, last))
+    invariant if longest is some(found) {
+      found.token is :person(_) and is_as_typed(show, people, text, characters, at, found)
+    }
+
     // Otherwise a viewer could capture an emote or a link by their choice of name.
     if emote_or_link_at(show, text, characters, last) is not none { break }
 
     end = last + 1
+    proof name_goes_on(text, characters, at, last)
     add_to_key(edit key, clusters.text_between(text, characters, last, end))
     if not is_inside_word(characters, end) and people.id_of(key) is some(id) {
       longest = Match { token: :person(id), end }

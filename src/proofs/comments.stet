@@ -48,6 +48,59 @@ pub proof fn no_joined_emoji_is_split(
   if start < shown < end { emoji_goes_on(tables, chars, start, end, shown) }
 }
 
+// A person is mentioned or notified only if one of the names that the host listed for them was
+// typed just after an @.
+pub proof fn nobody_is_mentioned_unless_named(
+  tables: Tables,
+  show: Show,
+  listed: [Person],
+  raw: [u8],
+  max_width: Int,
+  id: u64,
+) {
+  spec comment = tokenize_with_people(tables, show, People.new(tables, listed), raw, max_width)
+
+  require comment.to_notify.has(id)
+    or mentions(comment.full.pieces, id)
+    or mentions(comment.trimmed.pieces, id)
+
+  claim mentions(comment.full.pieces, id)
+  claim every piece in comment.full.pieces {
+    if piece.token == :person(id) {
+      typed = typed_between(comment.full.text, piece.start, piece.end)
+      typed.first() == Int('@') and any person in listed {
+        person.id == id and is_name(clean(tables, person.name), comparable(typed[1..]))
+      }
+    }
+  } by {
+    names_are_as_listed(
+      tables,
+      listed,
+      id,
+      typed_between(comment.full.text, piece.start, piece.end),
+    )
+  }
+}
+
+spec fn mentions(all: [Piece], id: u64) -> Bool {
+  any piece in all { piece.token == :person(id) }
+}
+
+// The people whom the pieces mention, once each, in order of first mention.
+spec fn first_mentions(all: [Piece]) -> [u64] {
+  claim every id: u64 {
+    result.count_of(id) == if mentions(all, id) { 1 } else { 0 }
+  }
+
+  last = all.last() else return []
+  before = all[..all.size - 1]
+  if last.token is :person(id) and not mentions(before, id) {
+    first_mentions(before) + [id]
+  } else {
+    first_mentions(before)
+  }
+}
+
 // How many of the cleaned comment's code points the trimmed line shows.
 spec fn shown_count(comment: Comment) -> Int {
   last = comment.trimmed.pieces.last() else return 0

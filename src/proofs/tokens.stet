@@ -1,12 +1,20 @@
 part of tokens
 
 // The match is the token that was typed from position `at`. Only an emote has a picture.
-spec fn is_as_typed(show: Show, text: Str, characters: [Cluster], at: Size, found: Match) -> Bool {
+spec fn is_as_typed(
+  show: Show,
+  people: read People?,
+  text: Str,
+  characters: [Cluster],
+  at: Size,
+  found: Match,
+) -> Bool {
   if not at < found.end <= characters.size { return false }
 
   typed = typed_as(text, characters, at, found.end)
   match (found.token, found.picture_width) {
-    (:text | :person(_), none) => true
+    (:text, none) => true
+    (:person(id), none) => spells_person(people, typed, id)
     (:emote(id), some(width)) => spells_emote(show, typed, id, width)
     (:mention(name), none) => spells_mention(typed, name)
     (:product(number), none) =>
@@ -69,6 +77,21 @@ proof fn name_is_as_typed(text: Str, characters: [Cluster], at: Size, end: Size)
 
   typed_parts_join(text, characters, at, at + 1, end)
   clusters.offsets_rise(characters, at + 1, end)
+}
+
+// The name after the symbol at `at` gains the character at `last`.
+proof fn name_goes_on(text: Str, characters: [Cluster], at: Size, last: Size) {
+  require spell(characters, text), at < last < characters.size, characters[at].is_bare
+
+  spec name = typed_as(text, characters, at + 1, last + 1)
+  spec added = ordinary_text(clusters.text_between(text, characters, last, last + 1))
+
+  claim comparable(name) == comparable(typed_as(text, characters, at + 1, last)) + comparable(added)
+  claim typed_as(text, characters, at, last + 1) == [ordinary_form(characters[at].base)] + name
+
+  typed_parts_join(text, characters, at, at + 1, last + 1)
+  typed_parts_join(text, characters, at + 1, last, last + 1)
+  prove typed_as(text, characters, last, last + 1) == added
 }
 
 // What `product_at` can tell from the characters alone.
