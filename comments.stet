@@ -10,7 +10,9 @@ import ./src/clusters
 import ./src/code_points { chars_between, chars_of }
 import ./src/people { People, Person, comparable, is_name, names_are_as_listed }
 import ./src/pieces { Line, Piece, is_well_formed }
-import ./src/scanning { are_as_typed, are_measured, links_only_to, scan }
+import ./src/scanning {
+  are_as_typed, are_measured, emotes_and_links, found_without_mentions, links_only_to, scan,
+}
 import ./src/shows { Show }
 import ./src/token_rules { typed_between }
 import ./src/trimming { ellipsis, is_cut_safely, keeps_all_that_fits, trim }
@@ -88,6 +90,11 @@ fn make_comment(
   claim every piece in result.full.pieces { is_break(tables, result.full.text, piece.end) }
 
   claim every piece in result.trimmed.pieces { is_break(tables, result.full.text, piece.start) }
+
+  // No listed name captures an emote or a link.
+  claim people is none
+    or emotes_and_links(result.full.pieces)
+      == found_without_mentions(show, result.full.text, visible, 0)
 
   // Just the people who are mentioned are notified, whatever the width.
   claim result.to_notify == first_mentions(result.full.pieces)

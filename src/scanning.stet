@@ -2,13 +2,15 @@
 
 import ./clusters { Cluster, is_edge, max_width_per_byte, spell, start_of, width_within }
 import ./people { People }
-import ./pieces { Line, Piece, is_well_formed, tile, total_width }
+import ./pieces { Line, Piece, Token, is_well_formed, tile, total_width }
 import ./shows { Show }
 import ./token_rules {
   has_no_part_of_decimal, is_whole_number, spells_emote, spells_link, spells_mention, spells_person,
   typed_between,
 }
-import ./tokens { token_at }
+import ./tokens { emote_or_link_at, start_no_emote_or_link, token_at }
+
+part proofs/scanning
 
 pub fn scan(show: Show, people: read People?, take text: Text, characters: [Cluster]) -> Line {
   proved require spell(characters, text)
@@ -16,6 +18,8 @@ pub fn scan(show: Show, people: read People?, take text: Text, characters: [Clus
   claim links_only_to(show, result.pieces)
   claim end_at_edges(characters, result.pieces) and are_measured(characters, result.pieces)
   claim are_as_typed(show, people, result.text, characters, result.pieces)
+  claim people is none
+    or emotes_and_links(result.pieces) == found_without_mentions(show, result.text, characters, 0)
 
   var found = List<Piece>(), width = 0, at: Size = 0
   while at < characters.size {
@@ -25,9 +29,14 @@ pub fn scan(show: Show, people: read People?, take text: Text, characters: [Clus
     invariant links_only_to(show, found) and end_at_edges(characters, found)
     invariant are_measured(characters, found)
     invariant are_as_typed(show, people, text, characters, found)
+    invariant people is none
+      or emotes_and_links(found) + found_without_mentions(show, text, characters, at)
+        == found_without_mentions(show, text, characters, 0)
 
     next = token_at(show, people, text, characters, at)
     proof clusters.offsets_rise(characters, at, next.end)
+    spec rest = found_without_mentions(show, text, characters, next.end)
+    proof nothing_is_skipped(show, text, characters, at, next.end)
     piece = Piece {
       token: next.token,
       start: characters[at].start,
@@ -35,8 +44,12 @@ pub fn scan(show: Show, people: read People?, take text: Text, characters: [Clus
       width: next.picture_width else clusters.width_between(characters, at, next.end),
     }
 
+    prove people is none
+      or found_without_mentions(show, text, characters, at) == emotes_and_links([piece]) + rest
+    spec after = emotes_and_links(found) + emotes_and_links([piece])
     width += piece.width
     append(edit found, piece)
+    prove emotes_and_links(found) == after
     at = next.end
   }
 

@@ -29,6 +29,7 @@ pub fn token_at(
   require at < characters.size
   claim at < result.end <= characters.size
   claim is_as_typed(show, people, text, characters, at, result)
+  claim people is none or leaves_emotes_and_links(show, text, characters, at, result)
 
   found = match symbol_at(characters, at) {
     some('[') => emote_at(show, text, characters, at)
@@ -46,8 +47,14 @@ pub fn token_at(
 }
 
 // `token_at` has these cases written out, since calling this there slows every comment.
-fn emote_or_link_at(show: Show, text: Str, characters: [Cluster], at: Size) -> Match? {
+pub fn emote_or_link_at(show: Show, text: Str, characters: [Cluster], at: Size) -> Match? {
   proved require spell(characters, text)
+  claim if result is some(found) {
+    at < found.end <= characters.size and found.token is :emote(_) | :product(_)
+  }
+
+  claim never panics
+  claim terminates
 
   match symbol_at(characters, at) {
     some('[') => emote_at(show, text, characters, at)
@@ -96,7 +103,9 @@ const max_name_size = 32
 fn person_at(show: Show, people: People, text: Str, characters: [Cluster], at: Size) -> Match? {
   proved require spell(characters, text), is_symbol(characters, at, '@')
   claim if result is some(found) {
-    found.token is :person(_) and is_as_typed(show, people, text, characters, at, found)
+    found.token is :person(_)
+      and is_as_typed(show, people, text, characters, at, found)
+      and start_no_emote_or_link(show, text, characters, at + 1, found.end)
   }
 
   if is_email_address(text, characters, at, name_end(show, characters, at + 1)) { return none }
@@ -105,8 +114,12 @@ fn person_at(show: Show, people: People, text: Str, characters: [Cluster], at: S
   for last in at + 1..min(at + 1 + max_name_size, characters.size) {
     invariant utf8_chars(key) == comparable(typed_as(text, characters, at + 1, last))
     invariant if longest is some(found) {
-      found.token is :person(_) and is_as_typed(show, people, text, characters, at, found)
+      found.token is :person(_)
+        and is_as_typed(show, people, text, characters, at, found)
+        and found.end <= last
     }
+
+    invariant start_no_emote_or_link(show, text, characters, at + 1, last)
 
     // Otherwise a viewer could capture an emote or a link by their choice of name.
     if emote_or_link_at(show, text, characters, last) is not none { break }

@@ -82,6 +82,21 @@ pub proof fn nobody_is_mentioned_unless_named(
   }
 }
 
+// Whichever names are listed, a comment's full line has the same text, emotes and product links.
+pub proof fn no_list_changes_an_emote_or_a_link(
+  tables: Tables,
+  show: Show,
+  people: People,
+  others: People,
+  raw: [u8],
+  max_width: Int,
+) {
+  spec line = tokenize_with_people(tables, show, people, raw, max_width).full
+  spec other = tokenize_with_people(tables, show, others, raw, max_width).full
+
+  claim line.text == other.text and emotes_and_links(line.pieces) == emotes_and_links(other.pieces)
+}
+
 spec fn mentions(all: [Piece], id: u64) -> Bool {
   any piece in all { piece.token == :person(id) }
 }

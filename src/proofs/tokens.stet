@@ -23,6 +23,31 @@ spec fn is_as_typed(
   }
 }
 
+// The match is the emote or link that starts at `at`, if one does. Otherwise none starts inside it.
+pub spec fn leaves_emotes_and_links(
+  show: Show,
+  text: Str,
+  characters: [Cluster],
+  at: Size,
+  found: Match,
+) -> Bool {
+  match emote_or_link_at(show, text, characters, at) {
+    some(expected) => found == expected
+    none => found.token is :text | :person(_)
+      and start_no_emote_or_link(show, text, characters, at + 1, found.end)
+  }
+}
+
+pub spec fn start_no_emote_or_link(
+  show: Show,
+  text: Str,
+  characters: [Cluster],
+  first: Int,
+  end: Int,
+) -> Bool {
+  every i in first..end { emote_or_link_at(show, text, characters, i) is none }
+}
+
 // What was typed for `characters[first..end]`, in ordinary forms.
 spec fn typed_as(text: Str, characters: [Cluster], first: Int, end: Int) -> [Int] {
   if not 0 <= first <= end <= characters.size { return [] }

@@ -1,0 +1,48 @@
+part of scanning
+
+// A piece, with numbers that have no limit.
+pub spec data Placed { token: Token, start: Int, end: Int, width: Int }
+
+pub spec fn emotes_and_links(all: [Piece]) -> [Placed] {
+  all.filter(piece => piece.token is :emote(_) | :product(_)).map(piece => Placed {
+    token: piece.token,
+    start: piece.start,
+    end: piece.end,
+    width: piece.width,
+  })
+}
+
+// The emotes and links from a position on, if every @ is text. No list of people comes into it.
+pub spec fn found_without_mentions(
+  show: Show,
+  text: Str,
+  characters: [Cluster],
+  at: Int,
+) -> [Placed] {
+  require spell(characters, text)
+  decreases characters.size - at
+
+  if not 0 <= at < characters.size { return [] }
+  next = emote_or_link_at(show, text, characters, at)
+    else return found_without_mentions(show, text, characters, at + 1)
+  (start, end) = (characters[at].start, characters[next.end - 1].end)
+  width = if next.picture_width is some(picture) {
+    Int(picture)
+  } else {
+    width_within(characters, start, end)
+  }
+
+  [Placed { token: next.token, start, end, width }]
+    + found_without_mentions(show, text, characters, next.end)
+}
+
+proof fn nothing_is_skipped(show: Show, text: Str, characters: [Cluster], at: Size, end: Size) {
+  require spell(characters, text), at <= end <= characters.size
+  decreases end - at
+  claim if start_no_emote_or_link(show, text, characters, at, end) {
+    found_without_mentions(show, text, characters, at)
+      == found_without_mentions(show, text, characters, end)
+  }
+
+  if at < end { nothing_is_skipped(show, text, characters, at + 1, end) }
+}
