@@ -32,6 +32,9 @@ pub data Comment {
 // Cleans a comment, divides it into pieces, and trims it to `max_width` columns. It accepts any
 // bytes and any width.
 export fn tokenize(tables: Tables, show: Show, raw: [u8], max_width: Int) -> Comment {
+  claim result == make_comment(tables, show, none, raw, max_width) and result.to_notify.is_empty()
+  claim terminates
+
   make_comment(tables, show, none, raw, max_width)
 }
 
@@ -43,9 +46,18 @@ export fn tokenize_with_people(
   raw: [u8],
   max_width: Int,
 ) -> Comment {
+  claim result == make_comment(tables, show, people, raw, max_width)
+  claim terminates
+
+  // Part of a name would be somebody else's.
+  claim every piece in result.trimmed.pieces {
+    if piece.token is :person(_) { result.full.pieces.has(piece) }
+  }
+
   make_comment(tables, show, people, raw, max_width)
 }
 
+// These claims hold of both calls above.
 fn make_comment(
   tables: Tables,
   show: Show,
