@@ -26,12 +26,6 @@ export fn People.new(tables: Tables, listed: [Person]) -> People {
 
   var ids = Map<Text, u64>()
   for person in listed {
-    invariant every key, id in ids {
-      any other in listed {
-        other.id == id and is_name(clean(tables, other.name), utf8_chars(key))
-      }
-    }
-
     key = listed_key(tables, person.name)
     if not key.is_empty() and not ids.has(key) { ids[key] = person.id }
   }

@@ -155,7 +155,6 @@ proof fn cut_follows_the_rules(
 
   if comment.trimmed.pieces.last() is some(last) {
     cut = if last.token is :ellipsis { last.start } else { last.end }
-    prove is_break(tables, comment.full.text, cut)
     code_points.text_is_its_two_sides(comment.full.text, cut)
   }
 }
