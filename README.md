@@ -5,7 +5,7 @@ mentions and product links, and trims it to a display width.
 | Piece | Typed as | Its token holds |
 |-|-|-|
 | Emote of this show | `[doge]`, `［ｄｏｇｅ］`, `【doge】` | the emote's id |
-| Mention | `@小美`, `＠小美` | the name |
+| Mention | `@小美`, `＠小美` | the name, or with a list of people, the person's id |
 | Link to a product in this show | `#12`, `＃１２`, `12号链接` | the number |
 
 Cleaning replaces malformed bytes with U+FFFD and tabs and line breaks with spaces, removes controls,
@@ -65,23 +65,59 @@ int main() {
   a microsecond. Time and memory grow in proportion to size, and a comment that's all tokens can
   take about 130 times its size in memory.
 
+## Mention the people who are in the room
+Pass a list with the comment, and an `@` mentions the person with the longest listed name that fits. If none
+does, the `@` is text. Such a piece's kind is `person`, and not `mention`.
+
+```cpp
+#include <iostream>
+
+#include "icu_tables.hpp"
+
+int main() {
+  const comments::Tables tables = comments::icu_tables();
+  const comments::Show show(tables, {{1, "doge", 2}}, {1, 3, 12});
+  const comments::People people(tables, {{1, "主播"}, {1, "琦琦"}, {4, "Lily Wang"}});  // Ids and names.
+
+  comments::Comment comment(tables, show, people, "@主播这个多少钱＠lily wang", 20);
+  const comments::Line &line = comment.trimmed();
+  std::cout << comments::view(line.text) << "\n";  // @主播这个多少钱…
+  for (const comments::Piece &piece : comments::pieces(line)) {
+    if (piece.token.kind == comments_Token_person) std::cout << piece.token.person << "\n";  // 1
+  }
+  for (uint64_t id : comment.to_notify()) std::cout << id << "\n";  // 1, and 4, who was trimmed away.
+}
+```
+
+- **A name is any bytes.** It's cleaned, loses the spaces at its ends, and is compared in ordinary forms,
+  ignoring the case of A to Z and U+FE0F. The first of equal names wins, so list the host and staff first.
+- **Threads may share** a `People`. As people come and go, build another with the same tables, and keep the
+  old one until the calls that use it have returned, as a `shared_ptr` does.
+- **A room may be large.** A list of 100,000 names takes about 50 ms to build. Each `@` then costs at most
+  32 lookups in a hash table, whoever is listed. Time still grows in proportion to a comment's size, and one
+  that's all `@` takes about 1.5 microseconds a byte.
+
 ## Limits
 - **Cleaning** removes every direction control, even a matched pair, and any accent after a character's
   fourth. Other marks that have a width aren't piles, so only the line's width limits them.
-- **Trimming** may cut a mention. The part that's shown still carries the whole name, however long.
-- **A name** takes every letter, so `@主播这个多少钱` mentions 主播这个多少钱.
+- **Without a list,** a name takes every letter, so `@主播这个多少钱` mentions 主播这个多少钱. Trimming may
+  cut such a mention. The part that's shown still carries the whole name, however long.
+- **With a list,** nothing says where a Chinese name ends. `@小美丽` mentions 小美 if only she is listed, and a
+  viewer called 主播这 takes `@主播这个`.
+- **A listed name** has to be typed in at most 32 whole visible characters. It can't end between two ASCII
+  letters or digits, so `@Tommy` isn't Tom, and it can't take any part of an emote or a link.
 - **Links** need digits, and `#` or `号链接`, so `三号链接` and `12號鏈接` are text. `#12月大促#`, `C#12` and
   `a.cn/p#12` link to 12, and `#1𝟐` links to 1.
 - **A single dot** between two digits makes both numbers text, as in `#9.9包邮`. So `1.3号链接` is text even
   in a numbered list. `。` isn't a dot, so `#9。9` links to 9.
 - **An email address** is only a guess: an `@` after a letter, a digit, `_`, `-` or `+`, and then an ASCII
   name, a dot and an ASCII letter or digit. So `张三@qq.com` is text, but so is `谢谢@Tom.ok`, and
-  `li@中文.cn` mentions 中文.
+  `li@中文.cn` mentions 中文. What's taken for an address mentions nobody, whoever is listed.
 - **The tables from ICU** give a stray Hangul vowel or final no width, and a bare keycap (`1⃣`, with no
   variation selector) one column. Check those against your own font, since wider ones would overflow.
 
 ## What's proved
-These hold for any bytes, tables, show and width.
+These hold for any bytes, tables, show and width, with any list of people or none.
 
 **Cleaning**
 - Cleaning an already cleaned comment changes nothing.
@@ -100,18 +136,25 @@ These hold for any bytes, tables, show and width.
   full-width digits, and no other ASCII letter or digit of either form is drawn right up against it.
 - No part of a decimal number is a link. Where a digit, a dot and a digit are drawn side by side, in either
   form, neither digit is in one.
-- An emote is the one that the host listed under the name that was typed, in either form. A mention
-  carries the name that was typed.
+- An emote is the one that the host listed under the name that was typed, in either form. Without a list,
+  a mention carries the name that was typed.
 - An emote is exactly as wide as its picture. Any other piece, whole or cut, is exactly as wide as the
   tables make its visible characters.
+
+**People**
+- A person is mentioned or notified only if one of the names that the host listed for them was typed just
+  after an `@`.
+- Whichever names are listed, a comment's full line has the same text, emotes and product links.
+- The ids to notify are just the people in the full line, once each, in order of first mention. There are
+  none without a list.
 
 **Trimming**
 - A trimmed comment's pieces, with the ellipsis, are no wider than the width that was asked for. A comment
   that fits isn't changed.
 - One that doesn't fit becomes its own start and an ellipsis, or nothing if the ellipsis doesn't fit. The
-  cut is just before a character, an emote or a link that wouldn't have fitted.
-- The cut is never inside an emote, a product link or a visible character. Visible characters are those of
-  Unicode's rules (UAX #29), as src/break_rules.stet writes them out.
+  cut is just before a character, an emote, a link or a listed person's mention that wouldn't have fitted.
+- The cut is never inside an emote, a product link, a listed person's mention or a visible character. Visible
+  characters are those of Unicode's rules (UAX #29), as src/break_rules.stet writes them out.
 - A flag or a joined emoji is shown whole or not at all. That's stated apart from those rules.
 
 **The library**
@@ -129,6 +172,10 @@ These hold for any bytes, tables, show and width.
 - That no token is missed, where a mention's name ends, what's an email address, where the accents end up
   in a comment that needs cleaning, and which emotes a show refuses. Those are compared with a slow, plain
   version in tests/model.tests, on generated comments, tables and shows.
+- Which listed name is chosen: that it's the longest that fits and the first of equal ones, and that it's
+  within 32 characters and doesn't end inside a word. The same plain version checks those, on generated lists.
+- That time grows in proportion to a comment's size. Huge, hostile comments are tried, without a list and in
+  a room of 100,000.
 - That src/break_rules.stet says what Unicode does. The library is compared with ICU and with a second
   implementation of Unicode's rules, and tried on every emoji sequence that ICU lists.
 - That cleaning changes no emoji that Unicode lists. Each one that ICU has is tried.
