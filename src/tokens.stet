@@ -46,7 +46,8 @@ pub fn token_at(
   found else Match { token: :text, end: at + 1 }
 }
 
-// `token_at` has these cases written out, since calling this there slows every comment.
+// `token_at` has these cases written out, since calling this there slows every comment. The
+// helpers that both kinds of mention reach are `inline` for speed too.
 pub fn emote_or_link_at(show: Show, text: Str, characters: [Cluster], at: Size) -> Match? {
   proved require spell(characters, text)
   claim if result is some(found) {
