@@ -1,6 +1,8 @@
 # Notes
 ## Open questions about the spec
-None.
+Should a long run be shortened inside an emote, a product link or a listed person's mention? The ticket on
+repeats says every run, but rules 2 and 11 keep those whole, so for now it isn't. Otherwise a link to
+10000000000 would read `#1000`, and a shortened name could be somebody else's.
 
 ## Rules that must always hold
 1. A trimmed comment is never wider than the room it was given, counting its ellipsis.
@@ -18,6 +20,8 @@ None.
 9. A person is mentioned or notified only if one of their listed names was typed just after an `@`.
 10. Whichever names are listed, a comment's full line has the same text, emotes and product links.
 11. Trimming never splits the mention of a listed person, and the line still fits.
+12. A comment that fits is shown unchanged, however it repeats.
+13. Shortening drops only repeats from a run of ten or more, and never adds or reorders a character.
 
 ## Other rules
 - A bare `12号` is text, since it's often a date.
@@ -50,6 +54,12 @@ None.
 - An emote is as wide as its picture, and an emoji sequence that the tables list is two columns. Any
   other character, even a made-up flag or joined emoji, is as wide as its code points together.
   A sequence has at least two code points, so listing a lone one doesn't change its width.
+- A run is counted across pieces. It keeps its first three characters, and any others that are in an emote, a
+  product link or a listed person's mention. So ten `#` and `12` is the text `###` and the link `#12`.
+- Without a list, a mention's `@` may be a repeat too. Ten `@` and `小美` is the text `@@@` and a mention
+  that's shown as `小美`.
+- Shortening makes no new token, so text that comes to read `#1000` or `[哈哈哈]` is still text. A piece with
+  nothing left is dropped.
 - Trimming stops at the first thing that doesn't fit, even if something after it would.
 - A negative width gives an empty line.
 - Accents at the very start are removed. Any other visible code point of no width counts as an accent.
