@@ -102,7 +102,7 @@ fn pieces_that_fit(all: [Piece], characters: [Cluster], room: Size) -> List<Piec
   var kept = List<Piece>(), left = room
   for piece in all {
     if piece.width > left {
-      if may_be_cut(piece.token) and shortened(piece, characters, left) is some(part) {
+      if may_be_cut(piece.token) and part_that_fits(piece, characters, left) is some(part) {
         kept.push(part)
       }
 
@@ -123,7 +123,7 @@ table may_be_cut(token: Token) -> Bool {
 
 // Returns as many of the piece's characters as fit, short of all of them, or none if the first
 // doesn't.
-fn shortened(piece: Piece, characters: [Cluster], room: Size) -> Piece? {
+fn part_that_fits(piece: Piece, characters: [Cluster], room: Size) -> Piece? {
   proved require are_adjacent(characters), piece.start == 0 or is_edge(characters, piece.start)
   proved require piece.start < piece.end, is_edge(characters, piece.end)
   proved require room < width_within(characters, piece.start, piece.end)
