@@ -10,6 +10,7 @@ import ./src/clusters
 import ./src/code_points { chars_between, chars_of }
 import ./src/people { People, Person, comparable, is_name, names_are_as_listed }
 import ./src/pieces { Line, Piece, is_well_formed }
+import ./src/repeats { shorten }
 import ./src/scanning {
   are_as_typed, are_measured, emotes_and_links, found_without_mentions, links_only_to, scan,
 }
@@ -22,8 +23,8 @@ part src/proofs/comments
 pub data Comment {
   // The whole cleaned comment.
   full: Line,
-  // As much of it as fits, which ends in an ellipsis if anything was left out. It's empty if not
-  // even the ellipsis fits.
+  // The same if it fits. Otherwise its long repeats are shortened, and if it's still too wide, it's
+  // cut and ends in an ellipsis. It's empty if not even the ellipsis fits.
   trimmed: Line,
   // The id of each listed person that the full line mentions, once, in order of first mention.
   to_notify: List<u64>,
@@ -117,7 +118,12 @@ fn make_comment(
   text = clean(tables, raw)
   characters = clusters.split(tables, text)
   full = scan(show, people, text, characters)
-  trimmed = trim(full, characters, max_width, tables.traits(ellipsis).width)
+  shortened = if full.width > max_width { shorten(full, characters) } else { none }
+  trimmed = match shortened {
+    some(short) => trim(short.line, short.characters, max_width, tables.traits(ellipsis).width)
+    none => trim(full, characters, max_width, tables.traits(ellipsis).width)
+  }
+
   to_notify = if people is none { List<u64>() } else { mentioned_ids(full.pieces) }
   Comment { full, trimmed, to_notify }
 }

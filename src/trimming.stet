@@ -116,7 +116,7 @@ fn pieces_that_fit(all: [Piece], characters: [Cluster], room: Size) -> List<Piec
   kept
 }
 
-table may_be_cut(token: Token) -> Bool {
+pub table may_be_cut(token: Token) -> Bool {
   :text or :mention(_)                                => true
   :emote(_) or :product(_) or :person(_) or :ellipsis => false
 }

@@ -7,7 +7,8 @@ make -s -j4 -C hosts/cpp
 
 dist/tests
 
-printf '%s\n' '＠小美 ３号链接还有吗【比心】#99 🇨🇳🇨🇳' '太好看了买买买买买买买买买买买买买 #12 冲冲冲' | dist/overlay 38 > dist/overlay.txt
+printf '%s\n' '＠小美 ３号链接还有吗【比心】#99 🇨🇳🇨🇳' '太好看了买买买买买买买买买买买买买 #12 冲冲冲' \
+  '太好看了买它买它买它买它买它买它买 #12 冲冲冲' | dist/overlay 38 > dist/overlay.txt
 diff -u - dist/overlay.txt <<'END'
 ＠小美 ３号链接还有吗【比心】#99 🇨🇳🇨🇳  (31 columns)
   mention 小美: "＠小美"
@@ -16,7 +17,11 @@ diff -u - dist/overlay.txt <<'END'
   text: "还有吗"
   emote 2: "【比心】"
   text: "#99 🇨🇳🇨🇳"
-太好看了买买买买买买买买买买买买买 …  (37 columns)
-  text: "太好看了买买买买买买买买买买买买买 "
+太好看了买买买 #12 冲冲冲  (25 columns)
+  text: "太好看了买买买 "
+  product 12: "#12"
+  text: " 冲冲冲"
+太好看了买它买它买它买它买它买它买 …  (37 columns)
+  text: "太好看了买它买它买它买它买它买它买 "
   ellipsis: "…"
 END

@@ -305,7 +305,27 @@ fn plain_line(units: [Unit]) -> Line {
   line
 }
 
-fn plain_trimmed(host: Host, units: [Unit], max_width: Int) -> Line {
+// An emote, a link or a person is one unit, and is never dropped.
+fn plain_shortened(host: Host, units: [Unit]) -> List<Unit> {
+  characters = plain_characters(host, plain_line(units).text)
+  var is_extra = List<Bool>()  // For each byte.
+  for run in characters.chunks_by(character => copy character) {
+    for i, character in run { is_extra.grow_by(character.size, run.size >= 10 and i >= 3) }
+  }
+
+  var kept = List<Unit>(), offset = 0
+  for unit in units {
+    if not (is_extra[offset] and unit.token is :text | :mention(_)) { kept.push(unit) }
+    offset += unit.text.size
+  }
+
+  kept
+}
+
+fn plain_trimmed(host: Host, all: [Unit], max_width: Int) -> Line {
+  if plain_line(all).width <= max_width { return plain_line(all) }
+
+  units = plain_shortened(host, all)
   if plain_line(units).width <= max_width { return plain_line(units) }
 
   ellipsis = Unit { token: :ellipsis, text: "…", width: plain_width(host, "…"), starts_token: true }
@@ -387,6 +407,10 @@ type Part =
   // The fragment's first code point gets these traits.
   | changed(Fragment, Traits)
   | pile(Fragment, Traits)
+  | run(Fragment, RunSize)
+
+// With its neighbors, a run may be just short enough to stay, or just too long.
+type RunSize = Int where 7 <= it <= 12
 
 // A name that's the first `size` code points of a phrase. There are few ids, so that names share
 // them.
@@ -437,6 +461,7 @@ fn Host.add(edit self, part: Part) -> Text {
       @changed[fragments[i].char_list()[0]] = traits
       fragments[i].repeat(if part is :pile(_, _) { 9 } else { 1 })
     }
+    :run(i, size) => fragments[i].repeat(size)
   }
 }
 
@@ -480,6 +505,11 @@ fn check_with_own_host(typed: [Part], ellipsis: Traits, has_list: Bool = false) 
   if has_list { host.people = List<Person>() }
   host.changed['…'] = ellipsis
   for part in typed { raw.add(host.add(part)) }
+  check_with_host(host, raw)
+}
+
+fn check_with_host(take host: Host, raw: Str) {
+  ellipsis = host.traits('…')
   names = (host.people else []).map(person => person.name.utf8_lossy()).join(" ")
   all_text = raw + names + host.emotes.map(emote => emote.name).join("") + "[]… "
   tables = host.tables_for(all_text + ordinary(all_text))
@@ -522,6 +552,27 @@ test "every two fragments after an @, with each start of them listed, agree with
     for b in 0..fragments.size {
       typed: Parts = [:plain([letter]), :mention([a, b], listings), :plain([letter])]
       check_with_own_host(typed, sample_host.traits('…'), has_list: true)
+    }
+  }
+}
+
+test "a run in or beside any token agrees with the plain version" {
+  set_time_limit(120s)
+  typed =
+    each("[doge]", "[好]", "#10", "10号链接", "@好", "@好好a", "@@", "a@b.c", "#1.5").char_list()
+  has_list = each(false, true)
+  for i, c in typed {
+    for size in [8, 9, 10, 14] {
+      raw = Text.from_chars(typed[..i]) + "{c}".repeat(size) + Text.from_chars(typed[i + 1..])
+      var host = copy sample_host
+      host.emotes.push(Emote { id: 4, name: "好".repeat(10), width: 2 })
+      host.products += [10, 10_000_000_000, 1000]
+      if has_list {
+        names = ["好", "好好a", "@", "好好好好好好好好好好"]
+        host.people = names.map(name => Person { id: u64(name.size), name: name.bytes })
+      }
+
+      check_with_host(host, raw + raw)
     }
   }
 }
