@@ -462,6 +462,75 @@ static void huge_comments_are_handled_in_a_full_room() {
   }
 }
 
+static void expect_trimmed(const std::string &raw, int64_t max_width, const std::vector<std::string> &expected,
+                           int64_t width) {
+  Comment comment(tables, room_show, raw, max_width);
+  EXPECT(describe(comment.trimmed()) == expected && comment.trimmed().width == width, raw);
+  EXPECT(view(comment.full().text) == comments::clean(tables, raw), raw);
+}
+
+static void a_long_run_is_shortened_only_in_a_comment_that_is_too_wide() {
+  std::string question = repeat("哈", 30) + "3号链接还有吗";
+  expect_trimmed(question, 40, {"哈哈哈", "product 3: 3号链接", "还有吗"}, 19);
+  EXPECT(Comment(tables, room_show, question, 40).full().width == 73, question);
+
+  std::string laugh = repeat("哈", 20);
+  expect_trimmed(laugh, 40, {laugh}, 40);
+  for (int64_t width = 6; width <= 39; width++) expect_trimmed(laugh, width, {"哈哈哈"}, 6);
+  for (int64_t width : {4, 5}) expect_trimmed(laugh, width, {"哈", "ellipsis: …"}, 4);
+  expect_trimmed(laugh, 1, {}, 0);
+
+  std::string request = repeat("哈", 12) + "主播看看这件";
+  expect_trimmed(request, 18, {"哈哈哈主播看看这件"}, 18);
+  for (int64_t width : {16, 17}) expect_trimmed(request, width, {"哈哈哈主播看看", "ellipsis: …"}, 16);
+
+  expect_trimmed("18888888888", 11, {"18888888888"}, 11);
+  expect_trimmed("18888888888", 10, {"1888"}, 4);
+}
+
+static void a_long_run_is_ten_of_one_visible_character_after_cleaning() {
+  expect_trimmed(repeat("哈", 10) + "好看", 20, {"哈哈哈好看"}, 10);
+  expect_trimmed(repeat("哈", 9) + "好看", 20, {repeat("哈", 9), "ellipsis: …"}, 20);
+  expect_trimmed(repeat("\n", 50) + "你好", 40, {"   你好"}, 7);
+  expect_trimmed(repeat(" ", 5) + "\u202e" + repeat("\t", 5) + "你好", 10, {"   你好"}, 7);
+  expect_trimmed(repeat("🇨🇳", 25) + "[doge]", 40, {"🇨🇳🇨🇳🇨🇳", "emote 1: [doge]"}, 8);
+  expect_trimmed(repeat("👍", 12) + repeat("👍🏽", 12), 40, {"👍👍👍👍🏽👍🏽👍🏽"}, 12);
+  expect_trimmed(repeat("6６", 20), 40, {repeat("6６", 12) + "6", "ellipsis: …"}, 39);
+  expect_trimmed(repeat("好看", 20), 40, {repeat("好看", 9) + "好", "ellipsis: …"}, 40);
+
+  std::vector<std::string> emotes(19, "emote 1: [doge]");
+  emotes.push_back("ellipsis: …");
+  expect_trimmed(repeat("[doge]", 21), 40, emotes, 40);
+
+  for (const std::string &one : comments::icu_emoji()) expect_trimmed(repeat(one, 10), 19, {repeat(one, 3)}, 6);
+}
+
+static void shortening_changes_no_name_and_nobody_to_notify() {
+  std::string raw = repeat("6", 40) + "@主播" + repeat("!", 10);
+  Comment comment(tables, room_show, People(tables, {{1, "主播"}}), raw, 40);
+  std::vector<std::string> expected = {"666", "person 1: @主播", "!!!"};
+  EXPECT(describe(comment.trimmed()) == expected && notified(comment) == Ids{1}, raw);
+
+  std::string name = "小美" + repeat("啊", 30);
+  expect_trimmed("@" + name, 40, {"mention " + name + ": @小美啊啊啊"}, 11);
+}
+
+// These would take hours if each run or piece cost a pass over the comment.
+static void huge_comments_are_shortened() {
+  const size_t count = 200000;
+  const std::string chain = repeat("👩\u200d", count / 10) + "👩", nines = repeat("666666666#3 ", count);
+  std::pair<std::string, std::string> cases[] = {
+      {repeat("6", 10 * count), "666"},
+      {repeat("6666666666#3 ", count), repeat("666#3 ", count)},
+      {"@" + repeat("aaaaaaaaaab", count), "@" + repeat("aaab", count)},
+      {nines + repeat("!", 10), nines + "!!!"},
+      {repeat(chain, 20), repeat(chain, 3)}};
+  for (const auto &[raw, shown] : cases) {
+    int64_t width = Comment(tables, show, raw, 0).full().width;
+    EXPECT(view(Comment(tables, show, raw, width - 1).trimmed().text) == shown, raw);
+  }
+}
+
 int main() {
   every_emoji_is_kept_whole();
   cleaning_changes_no_emoji();
@@ -491,4 +560,8 @@ int main() {
   the_limits_of_a_list_in_the_readme_hold();
   threads_share_a_list_and_replace_it();
   huge_comments_are_handled_in_a_full_room();
+  a_long_run_is_shortened_only_in_a_comment_that_is_too_wide();
+  a_long_run_is_ten_of_one_visible_character_after_cleaning();
+  shortening_changes_no_name_and_nobody_to_notify();
+  huge_comments_are_shortened();
 }
