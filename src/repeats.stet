@@ -43,11 +43,11 @@ pub fn shorten(line: Line, characters: [Cluster]) -> Shortened? {
   Shortened { line: Line { text, pieces: found, width }, characters: kept }
 }
 
+// Every comment that's too wide pays for this. A long run has at least seven extra characters in a
+// row, so it's enough to try every seventh.
 fn has_long_run(text: Str, characters: [Cluster]) -> Bool {
-  var first: Size = 0
-  for at in 1..characters.size {
-    if not are_same(text, characters, at - 1, at) { first = at }
-    if at + 1 - first == long_run_size { return true }
+  for at in long_run_size - 1..characters.size by long_run_size - kept_run_size {
+    if is_extra(text, characters, at) { return true }
   }
 
   false
