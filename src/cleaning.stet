@@ -60,7 +60,7 @@ export fn clean(tables: Tables, raw: [u8]) -> Text {
     cleaned.push_char(c)
   }
 
-  proof same_chars_are_same_text(cleaned, text)
+  proof code_points.same_chars_are_same_text(cleaned, text)
   cleaned
 }
 

@@ -6,7 +6,7 @@ import ./break_rules {
   stay_together,
 }
 import ./char_tables { Category, Tables }
-import ./code_points { chars_between, is_span }
+import ./code_points { bytes_between, chars_between, is_span }
 
 part proofs/clusters
 
@@ -48,11 +48,14 @@ pub fn split(tables: Tables, text: Str) -> List<Cluster> {
 
 // The clusters are the text's visible characters, each with its true width and base.
 pub spec fn are_characters_of(tables: Tables, text: Str, clusters: [Cluster]) -> Bool {
-  covers(clusters, text, text.size) and every cluster in clusters {
-    is_one_character(tables, text, cluster.start, cluster.end)
-      and cluster.width == character_width(tables, text, cluster.start, cluster.end)
-      and has_true_base(tables, text, cluster)
-  }
+  covers(clusters, text, text.size)
+    and every cluster in clusters { is_character_of(tables, text, cluster) }
+}
+
+pub spec fn is_character_of(tables: Tables, text: Str, cluster: Cluster) -> Bool {
+  is_one_character(tables, text, cluster.start, cluster.end)
+    and cluster.width == character_width(tables, text, cluster.start, cluster.end)
+    and has_true_base(tables, text, cluster)
 }
 
 // The base is the first code point that isn't a prepended mark, if there is one.

@@ -9,6 +9,10 @@ pub spec fn chars_between(text: Str, start: Int, end: Int) -> [Char] {
   if is_span(text, start, end) { chars_of(text[start..end]) } else { [] }
 }
 
+pub spec fn bytes_between(text: Str, start: Int, end: Int) -> [u8] {
+  if 0 <= start <= end <= text.size { text.bytes[start..end] } else { [] }
+}
+
 pub spec fn is_span(text: Str, start: Int, end: Int) -> Bool {
   start <= end and text.is_boundary(start) and text.is_boundary(end)
 }
@@ -19,6 +23,12 @@ pub proof fn spans_join(text: Str, start: Int, middle: Int, end: Int) {
     == chars_between(text, start, middle) + chars_between(text, middle, end)
 
   texts_join(text[start..end], text[start..middle], text[middle..end])
+}
+
+pub proof fn bytes_join(text: Str, start: Int, middle: Int, end: Int) {
+  require 0 <= start <= middle <= end <= text.size
+  claim bytes_between(text, start, end)
+    == bytes_between(text, start, middle) + bytes_between(text, middle, end)
 }
 
 pub proof fn text_is_its_two_sides(text: Str, at: Int) {
@@ -45,4 +55,15 @@ pub spec fn is_char_at(text: Str, at: Int, c: Char) -> Bool {
 pub proof fn first_char_of_rest(text: Str, at: Int, c: Char) {
   require text.is_boundary(at), chars_of(text[at..]).first() == c
   claim is_char_at(text, at, c)
+}
+
+proof fn chars_match_code_points(text: Str) {
+  claim chars_of(text).map(c => Int(u32(c))) == utf8_chars(text)
+}
+
+pub proof fn same_chars_are_same_text(a: Str, b: Str) {
+  claim if chars_of(a) == chars_of(b) { a == b }
+
+  utf8_back(a, b)
+  chars_match_code_points(a)
 }

@@ -1,8 +1,20 @@
 // Shortens the long runs of one visible character that come from holding a key down.
 
-import ./clusters { Cluster, text_between }
-import ./pieces { Line, Piece }
+import ./break_rules { is_break }
+import ./char_tables { Tables }
+import ./clusters {
+  Cluster, are_characters_of, count_up_to, covers, is_character_of, is_copy, is_edge,
+  max_width_per_byte, spell, start_of, width_up_to, width_within,
+}
+import ./code_points { bytes_between, is_span }
+import ./pieces { Line, Piece, end_of, is_well_formed, tile, total_width }
+import ./repeat_rules {
+  character_at, come_from, is_dropped, is_repeat, kept_positions, kept_text, starts_long_run,
+}
+import ./scanning { are_measured, end_at_edges }
 import ./trimming { may_be_cut }
+
+part proofs/repeats
 
 // A shorter run stays, since prices have them.
 const long_run_size = 10
@@ -15,38 +27,126 @@ pub data Shortened { line: Line, characters: List<Cluster> }
 // run. What trimming can't cut stays whole here too, or a link to 10000000000 would read "#1000".
 // For the same reason the pieces keep their tokens, and the new text is never scanned.
 pub fn shorten(line: Line, characters: [Cluster]) -> Shortened? {
+  proved require is_well_formed(line), spell(characters, line.text)
+  proved require end_at_edges(characters, line.pieces), are_measured(characters, line.pieces)
+  claim (result is none)
+    == every at in 0..characters.size { not starts_long_run(line.text, characters, at) }
+  claim if result is some(short) {
+    short.line.text.bytes == kept_text(line, characters, characters.size)
+      and come_from(line, characters, short.line.text, short.line.pieces)
+      and are_kept(line, characters, characters.size, short.line.text, short.characters)
+      and is_well_formed(short.line)
+      and end_at_edges(short.characters, short.line.pieces)
+      and are_measured(short.characters, short.line.pieces)
+  }
+
   if not has_long_run(line.text, characters) { return none }
 
   var text = "", kept = List<Cluster>(), found = List<Piece>(), at: Size = 0
-  for piece in line.pieces {
+  for i, piece in line.pieces {
+    invariant at <= characters.size and start_of(characters, at) == end_of(line.pieces, i)
+    invariant text.bytes == kept_text(line, characters, at)
+    invariant are_kept(line, characters, at, text, kept)
+    invariant come_from(line, characters, text, found)
+    invariant tile(found, text.size) and total_width(found) <= total_width(line.pieces[..i])
+    invariant every done in found { done.end <= text.size }
+    invariant end_at_edges(kept, found) and are_measured(kept, found)
+
     start = text.size
-    var width = piece.width
-    while at < characters.size and characters[at].end <= piece.end {
-      cluster = characters[at]
-      if may_be_cut(piece.token) and is_extra(line.text, characters, at) {
-        width -= cluster.width
-      } else {
-        offset = text.size
-        text.add(line.text[cluster.start..cluster.end])
-        kept.push(Cluster { ..cluster, start: offset, end: text.size })
-      }
-
-      at += 1
-    }
-
+    proof clusters.count_of_first(characters, at)
+    width = add_kept(line, characters, piece, edit at, edit text, edit kept)
+    proof clusters.count_of_first(characters, at)
     if start < text.size {
       found.push(Piece { token: piece.token, start, end: text.size, width })
     }
   }
 
+  proof clusters.offsets_rise(characters, at, characters.size)
   width = found.sum(piece => piece.width)
   Shortened { line: Line { text, pieces: found, width }, characters: kept }
+}
+
+// Adds what stays of a piece to `text` and `kept`, and returns its width. `at` moves from the
+// piece's first character to the next piece's.
+fn add_kept(
+  line: Line,
+  characters: [Cluster],
+  piece: Piece,
+  edit at: Size,
+  edit text: Text,
+  edit kept: List<Cluster>,
+) -> Size {
+  proved require is_well_formed(line), spell(characters, line.text), line.pieces.has(piece)
+  proved require at <= characters.size, start_of(characters, at) == piece.start
+  proved require is_edge(characters, piece.end), are_measured(characters, line.pieces)
+  proved require text.bytes == kept_text(line, characters, at),
+    are_kept(line, characters, at, text, kept)
+  claim at <= characters.size and start_of(characters, at) == piece.end
+  claim text.bytes == kept_text(line, characters, at) and are_kept(line, characters, at, text, kept)
+  claim extends(old text, old kept, text, kept)
+  claim result <= piece.width
+  claim piece.token is :emote(_) | :ellipsis
+    or result == width_within(kept, old text.size, text.size)
+  claim may_be_cut(piece.token)
+    or (result == piece.width
+      and text.bytes == (old text).bytes + bytes_between(line.text, piece.start, piece.end))
+
+  var width: Int = piece.width
+  while at < characters.size and characters[at].end <= piece.end {
+    spec done = start_of(characters, at)
+
+    invariant at <= characters.size and piece.start <= done <= piece.end
+    invariant text.bytes == kept_text(line, characters, at)
+    invariant are_kept(line, characters, at, text, kept)
+    invariant extends(old text, old kept, text, kept)
+    invariant -max_width_per_byte * done <= width <= piece.width
+    invariant width_within(kept, old text.size, text.size) >= 0
+    invariant piece.token is :emote(_) | :ellipsis
+      or width
+        == width_within(kept, old text.size, text.size) + width_within(characters, done, piece.end)
+    invariant may_be_cut(piece.token)
+      or (width == piece.width
+        and text.bytes == (old text).bytes + bytes_between(line.text, piece.start, done))
+
+    cluster = characters[at]
+    proof clusters.width_of_one(characters, at)
+    proof only_its_piece_counts(line, characters, piece, at)
+    if may_be_cut(piece.token) and is_extra(line.text, characters, at) {
+      width -= cluster.width
+    } else {
+      add_copy(line.text, cluster, edit text, edit kept)
+    }
+
+    at += 1
+  }
+
+  proof clusters.clusters_are_in_order(characters)
+  width
+}
+
+fn add_copy(original: Str, cluster: Cluster, edit text: Text, edit kept: List<Cluster>) {
+  proved require is_span(original, cluster.start, cluster.end), covers(kept, text, text.size)
+  claim text.bytes == (old text).bytes + bytes_between(original, cluster.start, cluster.end)
+  claim kept.size == old kept.size + 1 and is_copy(original, cluster, text, kept[kept.size - 1])
+  claim covers(kept, text, text.size) and extends(old text, old kept, text, kept)
+  claim width_within(kept, old text.size, text.size) == cluster.width
+
+  start = text.size
+  text.add(original[cluster.start..cluster.end])
+  moved = Cluster { ..cluster, start, end: text.size }
+  proof clusters.widths_after_adding(kept, moved)
+  kept.push(moved)
 }
 
 // Every comment that's too wide pays for this. A long run has at least seven extra characters in a
 // row, so it's enough to try every seventh.
 fn has_long_run(text: Str, characters: [Cluster]) -> Bool {
+  proved require spell(characters, text)
+  claim result == any first in 0..characters.size { starts_long_run(text, characters, first) }
+
   for at in long_run_size - 1..characters.size by long_run_size - kept_run_size {
+    invariant every first in 0..at - 9 { not starts_long_run(text, characters, first) }
+
     if is_extra(text, characters, at) { return true }
   }
 
@@ -56,8 +156,17 @@ fn has_long_run(text: Str, characters: [Cluster]) -> Bool {
 // Whether a character is in a long run, and comes after its first few. It looks at no more of the
 // run than it has to, so that a huge one doesn't take quadratic time.
 fn is_extra(text: Str, characters: [Cluster], at: Size) -> Bool {
+  proved require spell(characters, text), at < characters.size
+  claim result == is_repeat(text, characters, at)
+
   var first = at, end = at + 1
   while end - first < long_run_size {
+    spec repeated = character_at(text, characters, at)
+
+    invariant 0 <= first <= at < end <= characters.size and end - first <= long_run_size
+    invariant every i in first..end { character_at(text, characters, i) == repeated }
+    invariant end == at + 1 or first == 0 or character_at(text, characters, first - 1) != repeated
+
     if first > 0 and are_same(text, characters, first - 1, at) {
       first -= 1
     } else if end < characters.size and are_same(text, characters, end, at) {
@@ -67,14 +176,17 @@ fn is_extra(text: Str, characters: [Cluster], at: Size) -> Bool {
     }
   }
 
+  prove starts_long_run(text, characters, first)
   at - first >= kept_run_size
 }
 
 // Whether the characters at two positions have the same code points.
 inline fn are_same(text: Str, characters: [Cluster], a: Size, b: Size) -> Bool {
-  if characters[a].is_bare and characters[b].is_bare {
-    return characters[a].base == characters[b].base
-  }
+  proved require spell(characters, text), a < characters.size, b < characters.size
+  claim result == (character_at(text, characters, a) == character_at(text, characters, b))
 
-  text_between(text, characters, a, a + 1) == text_between(text, characters, b, b + 1)
+  (one, other) = (characters[a], characters[b])
+  proof code_points.same_chars_are_same_text(text[one.start..one.end], text[other.start..other.end])
+  if one.is_bare and other.is_bare { return one.base == other.base }
+  text.bytes[one.start..one.end] == text.bytes[other.start..other.end]
 }

@@ -153,7 +153,7 @@ fn part_that_fits(piece: Piece, characters: [Cluster], room: Size) -> Piece? {
   if end == piece.start { none } else { Piece { ..piece, end, width } }
 }
 
-proof fn pieces_are_in_order(all: [Piece]) {
+pub proof fn pieces_are_in_order(all: [Piece]) {
   require tile(all, end_of(all, all.size))
   claim every j in 0..all.size {
     every i in 0..j { all[i].end <= all[j].start }

@@ -200,14 +200,3 @@ proof fn prefix_is_clean(tables: Tables, chars: [Char], size: Int) {
   require 0 <= size <= chars.size
   claim if is_clean(tables, chars) { is_clean(tables, chars[..size]) }
 }
-
-proof fn chars_match_code_points(text: Str) {
-  claim chars_of(text).map(c => Int(u32(c))) == utf8_chars(text)
-}
-
-proof fn same_chars_are_same_text(a: Str, b: Str) {
-  claim if chars_of(a) == chars_of(b) { a == b }
-
-  utf8_back(a, b)
-  chars_match_code_points(a)
-}

@@ -65,3 +65,124 @@ pub proof fn clusters_are_in_order(clusters: [Cluster]) {
     every i in 0..j { clusters[i].end <= clusters[j].start }
   }
 }
+
+// How many visible characters end at or before a byte offset.
+pub spec fn count_up_to(clusters: [Cluster], offset: Int) -> Int {
+  opaque
+
+  clusters.count(cluster => cluster.end <= offset)
+}
+
+pub proof fn count_of_first(clusters: [Cluster], count: Int) {
+  require 0 <= count <= clusters.size, are_adjacent(clusters)
+
+  spec offset = start_of(clusters, count)
+  claim count_up_to(clusters, offset) == count
+
+  clusters_are_in_order(clusters)
+  prove every cluster in clusters[..count] { cluster.end <= offset }
+  prove every cluster in clusters[count..] { cluster.end > offset }
+  prove clusters == clusters[..count] + clusters[count..]
+}
+
+pub proof fn widths_after_adding(clusters: [Cluster], next: Cluster) {
+  require are_adjacent(clusters), next.start == start_of(clusters, clusters.size)
+  claim every offset in 0..=next.start {
+    width_up_to(clusters + [next], offset) == width_up_to(clusters, offset)
+  }
+
+  claim width_within(clusters + [next], next.start, next.end) == next.width
+
+  clusters_are_in_order(clusters)
+  prove every cluster in clusters { cluster.end <= next.start }
+}
+
+// They're the same visible character, in two texts.
+pub spec fn is_copy(text: Str, cluster: Cluster, other_text: Str, other: Cluster) -> Bool {
+  other.end <= other_text.size
+    and bytes_between(text, cluster.start, cluster.end)
+      == bytes_between(other_text, other.start, other.end)
+    and (cluster.width, cluster.base, cluster.is_bare) == (other.width, other.base, other.is_bare)
+}
+
+// What comes before a break makes no difference to the breaks after it.
+pub proof fn same_text_has_same_breaks(
+  tables: Tables,
+  text: Str,
+  start: Int,
+  other: Str,
+  other_start: Int,
+  size: Int,
+  offset: Int,
+) {
+  require is_span(text, start, start + size), is_span(other, other_start, other_start + size)
+  require bytes_between(text, start, start + size)
+    == bytes_between(other, other_start, other_start + size)
+  require is_break(tables, text, start), is_break(tables, other, other_start), 0 < offset < size
+  claim is_break(tables, text, start + offset) == is_break(tables, other, other_start + offset)
+
+  break_is_local(tables, text, start, start + size, offset)
+  break_is_local(tables, other, other_start, other_start + size, offset)
+  prove text[start..start + size] == other[other_start..other_start + size]
+}
+
+proof fn break_is_local(tables: Tables, text: Str, start: Int, end: Int, offset: Int) {
+  require is_span(text, start, end), is_break(tables, text, start), 0 < offset < end - start
+
+  spec at = start + offset
+  spec part = text[start..end]
+  claim is_break(tables, text, at) == is_break(tables, part, offset)
+
+  prove text.is_boundary(at) == part.is_boundary(offset)
+  if text.is_boundary(at) {
+    prove chars_between(part, 0, offset) == chars_between(text, start, at)
+    prove chars_between(part, offset, part.size) == chars_between(text, at, end)
+    prove chars_between(text, start, at).size > 0 and chars_between(text, at, end).size > 0
+    code_points.spans_join(text, 0, start, at)
+    code_points.spans_join(text, start, at, text.size)
+    code_points.spans_join(text, at, end, text.size)
+    state_starts_afresh(tables, chars_between(text, 0, start), chars_between(text, start, at))
+    next = chars_between(text, at, end)[0]
+    joins_follows_the_rules(tables, chars_between(text, 0, at), next)
+    joins_follows_the_rules(tables, chars_between(text, start, at), next)
+  }
+}
+
+proof fn state_starts_afresh(tables: Tables, before: [Char], chars: [Char]) {
+  require chars.size > 0, not stay_together(tables, before, chars[0])
+  claim state_after(tables, before + chars) == state_after(tables, chars)
+
+  (most, last) = (chars[..chars.size - 1], chars[chars.size - 1])
+  prove most + [last] == chars and (before + most) + [last] == before + chars
+  next_state_follows_the_rules(tables, before + most, last)
+  next_state_follows_the_rules(tables, most, last)
+  if chars.size > 1 { state_starts_afresh(tables, before, most) }
+}
+
+// A copy of a visible character is one too, if it's between two breaks.
+pub proof fn copy_is_a_character(
+  tables: Tables,
+  text: Str,
+  cluster: Cluster,
+  other_text: Str,
+  other: Cluster,
+) {
+  require is_character_of(tables, text, cluster), is_copy(text, cluster, other_text, other)
+  require is_break(tables, other_text, other.start), is_break(tables, other_text, other.end)
+  claim is_character_of(tables, other_text, other)
+
+  prove text[cluster.start..cluster.end] == other_text[other.start..other.end]
+  prove chars_between(text, cluster.start, cluster.end)
+    == chars_between(other_text, other.start, other.end)
+  prove every at in other.start + 1..other.end { not is_break(tables, other_text, at) } by {
+    same_text_has_same_breaks(
+      tables,
+      text,
+      cluster.start,
+      other_text,
+      other.start,
+      other.end - other.start,
+      at - other.start,
+    )
+  }
+}

@@ -1,0 +1,68 @@
+// States what shortening keeps of a line. Only claims use it, and it shares nothing with
+// repeats.stet, so that one slip can't change both.
+
+import ./clusters { Cluster, count_up_to }
+import ./code_points { bytes_between }
+import ./pieces { Line, Piece }
+
+pub spec fn character_at(text: Str, characters: [Cluster], at: Int) -> [u8] {
+  cluster = characters.get(at) else return []
+  bytes_between(text, cluster.start, cluster.end)
+}
+
+// The ten visible characters from this position on are all the same.
+pub spec fn starts_long_run(text: Str, characters: [Cluster], first: Int) -> Bool {
+  0 <= first <= characters.size - 10 and every at in first..first + 10 {
+    character_at(text, characters, at) == character_at(text, characters, first)
+  }
+}
+
+// It's in a run of ten or more, and isn't one of the first three.
+pub spec fn is_repeat(text: Str, characters: [Cluster], at: Int) -> Bool {
+  any first in 0..characters.size {
+    starts_long_run(text, characters, first) and first + 3 <= at < first + 10
+  }
+}
+
+// A repeat is dropped unless it's in an emote, a link or a listed person's mention.
+pub spec fn is_dropped(line: Line, characters: [Cluster], at: Int) -> Bool {
+  opaque
+
+  cluster = characters.get(at) else return false
+  is_repeat(line.text, characters, at) and every piece in line.pieces {
+    if piece.start <= cluster.start < piece.end { piece.token is :text | :mention(_) }
+  }
+}
+
+// Which of the first `count` characters stay.
+pub spec fn kept_positions(line: Line, characters: [Cluster], count: Int) -> [Int] {
+  if count <= 0 { return [] }
+
+  before = kept_positions(line, characters, count - 1)
+  if is_dropped(line, characters, count - 1) { before } else { before + [count - 1] }
+}
+
+// The text of those that stay.
+pub spec fn kept_text(line: Line, characters: [Cluster], count: Int) -> [u8] {
+  kept_positions(line, characters, count).flat_map(at => character_at(line.text, characters, at))
+}
+
+// Each piece of the shortened text is what's left of one of the line's, and has its token. An
+// emote, a link or a listed person's mention also has the same text and width.
+pub spec fn come_from(line: Line, characters: [Cluster], text: Str, found: [Piece]) -> Bool {
+  every piece in found {
+    any original in line.pieces {
+      piece.token == original.token
+        and piece.start == kept_text(line, characters, count_up_to(characters, original.start)).size
+        and piece.end == kept_text(line, characters, count_up_to(characters, original.end)).size
+        and (piece.token is :text | :mention(_) or looks_the_same(line.text, original, text, piece))
+    }
+  }
+}
+
+pub spec fn looks_the_same(text: Str, piece: Piece, other_text: Str, other: Piece) -> Bool {
+  piece.token == other.token
+    and piece.width == other.width
+    and bytes_between(text, piece.start, piece.end)
+      == bytes_between(other_text, other.start, other.end)
+}
