@@ -6,13 +6,15 @@ must not panic
 import ./src/break_rules { is_break, stay_together }
 import ./src/char_tables { Tables }
 import ./src/cleaning { clean }
-import ./src/clusters
+import ./src/clusters { are_characters_of }
 import ./src/code_points { chars_between, chars_of }
 import ./src/people { People, Person, comparable, is_name, names_are_as_listed }
 import ./src/pieces { Line, Piece, is_well_formed }
-import ./src/repeats { shorten }
+import ./src/repeat_rules { come_from, kept_text, looks_the_same, starts_long_run }
+import ./src/repeats { Shortened, shorten }
 import ./src/scanning {
-  are_as_typed, are_measured, emotes_and_links, found_without_mentions, links_only_to, scan,
+  are_as_typed, are_measured, emotes_and_links, end_at_edges, found_without_mentions, links_only_to,
+  scan,
 }
 import ./src/shows { Show }
 import ./src/token_rules { typed_between }
@@ -50,11 +52,6 @@ export fn tokenize_with_people(
   claim result == make_comment(tables, show, people, raw, max_width)
   claim terminates
 
-  // Part of a name would be somebody else's.
-  claim every piece in result.trimmed.pieces {
-    if piece.token is :person(_) { result.full.pieces.has(piece) }
-  }
-
   make_comment(tables, show, people, raw, max_width)
 }
 
@@ -74,35 +71,60 @@ fn make_comment(
 
   // The claim on `split` says exactly what these characters and their widths are.
   spec visible = clusters.split(tables, result.full.text)
+  claim end_at_edges(visible, result.full.pieces)
 
   // Each link, emote and mention is the one that was typed, and an emote is as wide as its picture.
-  // No link is part of a longer number or of a decimal. `is_cut_safely`, below, says that the
-  // trimmed line has the very same tokens.
+  // No link is part of a longer number or of a decimal. `come_from` and `is_cut_safely`, below, say
+  // that the trimmed line has the very same tokens.
   claim are_as_typed(show, people, result.full.text, visible, result.full.pieces)
 
+  // Only a comment that's too wide and has a long run is shortened, and it loses only repeats.
+  spec uncut = before_cut(tables, result.full, max_width)
+  spec has_long_run = any at in 0..visible.size { starts_long_run(result.full.text, visible, at) }
+  claim if result.full.width > max_width and has_long_run {
+    uncut.line.text.bytes == kept_text(result.full, visible, visible.size)
+      and come_from(result.full, visible, uncut.line.text, uncut.line.pieces)
+  } else {
+    uncut.line == result.full and uncut.characters == visible
+  }
+
+  claim is_well_formed(uncut.line) and are_characters_of(tables, uncut.line.text, uncut.characters)
+
   // Text, mentions and links, whole or cut, are exactly as wide as their visible characters.
-  claim are_measured(visible, result.full.pieces) and are_measured(visible, result.trimmed.pieces)
+  claim are_measured(visible, result.full.pieces)
+    and are_measured(uncut.characters, uncut.line.pieces)
+  claim are_measured(uncut.characters, result.trimmed.pieces)
 
   // The trimmed line fits, counting its ellipsis, and a comment that fits is left alone.
   claim is_well_formed(result.trimmed) and result.trimmed.width <= max(max_width, 0)
   claim if result.full.width <= max_width { result.trimmed == result.full }
+  claim if uncut.line.width <= max_width { result.trimmed == uncut.line }
+
+  // Part of a number or a name would be another product's, or somebody else's.
+  claim every piece in result.trimmed.pieces {
+    if piece.token is :emote(_) | :product(_) | :person(_) {
+      any typed in result.full.pieces {
+        looks_the_same(result.full.text, typed, result.trimmed.text, piece)
+      }
+    }
+  }
 
   // Trimming never splits a visible character, an emote, a link or a listed person's mention.
   spec ellipsis_width = tables.traits('…').width
-  claim if max_width < min(result.full.width, ellipsis_width) { result.trimmed.text.is_empty() }
-  claim if ellipsis_width <= max_width < result.full.width {
-    is_cut_safely(result.full, result.trimmed, visible, ellipsis_width)
+  claim if max_width < min(uncut.line.width, ellipsis_width) { result.trimmed.text.is_empty() }
+  claim if ellipsis_width <= max_width < uncut.line.width {
+    is_cut_safely(uncut.line, result.trimmed, uncut.characters, ellipsis_width)
   }
 
   // Nor does it leave out more than it has to.
-  claim if ellipsis_width <= max_width < result.full.width {
-    keeps_all_that_fits(result.full, result.trimmed, visible, max_width)
+  claim if ellipsis_width <= max_width < uncut.line.width {
+    keeps_all_that_fits(uncut.line, result.trimmed, uncut.characters, max_width)
   }
 
   // Each piece, and so the cut, ends where Unicode's rules allow a break.
   claim every piece in result.full.pieces { is_break(tables, result.full.text, piece.end) }
 
-  claim every piece in result.trimmed.pieces { is_break(tables, result.full.text, piece.start) }
+  claim every piece in result.trimmed.pieces { is_break(tables, uncut.line.text, piece.start) }
 
   // No listed name captures an emote or a link.
   claim people is none
@@ -119,13 +141,31 @@ fn make_comment(
   characters = clusters.split(tables, text)
   full = scan(show, people, text, characters)
   shortened = if full.width > max_width { shorten(full, characters) } else { none }
+  proof if shortened is some(short) {
+    repeats.kept_are_characters(tables, full, characters, short.line.text, short.characters)
+  }
+
   trimmed = match shortened {
     some(short) => trim(short.line, short.characters, max_width, tables.traits(ellipsis).width)
     none => trim(full, characters, max_width, tables.traits(ellipsis).width)
   }
 
+  spec source = before_cut(tables, full, max_width)
+  proof cut_keeps_pieces(tables, source.line, source.characters, trimmed)
   to_notify = if people is none { List<u64>() } else { mentioned_ids(full.pieces) }
   Comment { full, trimmed, to_notify }
+}
+
+// The line that's cut to fit. Only claims use this.
+fn before_cut(tables: Tables, full: Line, max_width: Int) -> Shortened {
+  spec visible = clusters.split(tables, full.text)
+  proved require is_well_formed(full),
+    end_at_edges(visible, full.pieces),
+    are_measured(visible, full.pieces)
+
+  characters = clusters.split(tables, full.text)
+  if full.width > max_width and shorten(full, characters) is some(short) { return short }
+  Shortened { line: full, characters }
 }
 
 fn mentioned_ids(all: [Piece]) -> List<u64> {

@@ -36,6 +36,10 @@ pub spec fn is_dropped(line: Line, characters: [Cluster], at: Int) -> Bool {
 
 // Which of the first `count` characters stay.
 pub spec fn kept_positions(line: Line, characters: [Cluster], count: Int) -> [Int] {
+  // Nothing is added or reordered, and only a repeat is left out.
+  claim every i, at in result { 0 <= at < count and (i == 0 or result[i - 1] < at) }
+  claim every at in 0..count { result.has(at) or is_repeat(line.text, characters, at) }
+
   if count <= 0 { return [] }
 
   before = kept_positions(line, characters, count - 1)

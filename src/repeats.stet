@@ -42,13 +42,14 @@ pub fn shorten(line: Line, characters: [Cluster]) -> Shortened? {
 
   if not has_long_run(line.text, characters) { return none }
 
-  var text = "", kept = List<Cluster>(), found = List<Piece>(), at: Size = 0
+  var text = "", kept = List<Cluster>(), found = List<Piece>(), line_width: Size = 0, at: Size = 0
   for i, piece in line.pieces {
     invariant at <= characters.size and start_of(characters, at) == end_of(line.pieces, i)
     invariant text.bytes == kept_text(line, characters, at)
     invariant are_kept(line, characters, at, text, kept)
     invariant come_from(line, characters, text, found)
-    invariant tile(found, text.size) and total_width(found) <= total_width(line.pieces[..i])
+    invariant tile(found, text.size) and line_width == total_width(found)
+    invariant line_width <= total_width(line.pieces[..i])
     invariant every done in found { done.end <= text.size }
     invariant end_at_edges(kept, found) and are_measured(kept, found)
 
@@ -58,12 +59,12 @@ pub fn shorten(line: Line, characters: [Cluster]) -> Shortened? {
     proof clusters.count_of_first(characters, at)
     if start < text.size {
       found.push(Piece { token: piece.token, start, end: text.size, width })
+      line_width += width
     }
   }
 
   proof clusters.offsets_rise(characters, at, characters.size)
-  width = found.sum(piece => piece.width)
-  Shortened { line: Line { text, pieces: found, width }, characters: kept }
+  Shortened { line: Line { text, pieces: found, width: line_width }, characters: kept }
 }
 
 // Adds what stays of a piece to `text` and `kept`, and returns its width. `at` moves from the

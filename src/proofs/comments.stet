@@ -13,8 +13,9 @@ pub proof fn no_flag_is_split(
   end: Size,
 ) {
   spec comment = make_comment(tables, show, people, raw, max_width)
-  spec chars = chars_of(comment.full.text)
-  spec shown = shown_count(comment)
+  spec text = before_cut(tables, comment.full, max_width).line.text
+  spec chars = chars_of(text)
+  spec shown = shown_count(text, comment.trimmed)
 
   require start <= shown < end <= chars.size
   require every c in chars[start..end] { tables.traits(c).category is :regional_indicator }
@@ -37,8 +38,9 @@ pub proof fn no_joined_emoji_is_split(
   end: Size,
 ) {
   spec comment = make_comment(tables, show, people, raw, max_width)
-  spec chars = chars_of(comment.full.text)
-  spec shown = shown_count(comment)
+  spec text = before_cut(tables, comment.full, max_width).line.text
+  spec chars = chars_of(text)
+  spec shown = shown_count(text, comment.trimmed)
 
   require is_joined_emoji(tables, chars, start, end)
 
@@ -46,6 +48,36 @@ pub proof fn no_joined_emoji_is_split(
 
   cut_follows_the_rules(tables, show, people, raw, max_width)
   if start < shown < end { emoji_goes_on(tables, chars, start, end, shown) }
+}
+
+// Shortening keeps or drops whole visible characters, and none ends inside a flag or a joined
+// emoji.
+pub proof fn no_character_ends_inside_an_emoji(
+  tables: Tables,
+  text: Str,
+  at: Size,
+  start: Size,
+  end: Size,
+) {
+  spec visible = clusters.split(tables, text)
+
+  require at < visible.size
+
+  spec chars = chars_of(text)
+  spec edge = chars_between(text, 0, visible[at].end).size
+
+  require start < edge < end <= chars.size
+
+  claim not is_joined_emoji(tables, chars, start, end)
+  claim if (every c in chars[start..end] { tables.traits(c).category is :regional_indicator })
+      and (start == 0 or tables.traits(chars[start - 1]).category is not :regional_indicator) {
+    (edge - start) % 2 == 0
+  } by {
+    flag_letters_are_counted(tables, chars, start, edge)
+  }
+
+  code_points.text_is_its_two_sides(text, visible[at].end)
+  if is_joined_emoji(tables, chars, start, end) { emoji_goes_on(tables, chars, start, end, edge) }
 }
 
 // A person is mentioned or notified only if one of the names that the host listed for them was
@@ -116,14 +148,10 @@ spec fn first_mentions(all: [Piece]) -> [u64] {
   }
 }
 
-// How many of the cleaned comment's code points the trimmed line shows.
-spec fn shown_count(comment: Comment) -> Int {
-  last = comment.trimmed.pieces.last() else return 0
-  chars_between(
-    comment.full.text,
-    0,
-    if last.token is :ellipsis { last.start } else { last.end },
-  ).size
+// How many code points the trimmed line shows of the text that it was cut from.
+spec fn shown_count(text: Str, trimmed: Line) -> Int {
+  last = trimmed.pieces.last() else return 0
+  chars_between(text, 0, if last.token is :ellipsis { last.start } else { last.end }).size
 }
 
 // `chars[start..end]` is pictographs with a joiner between each and the next. Each may have a skin
@@ -140,6 +168,27 @@ spec fn is_joined_emoji(tables: Tables, chars: [Char], start: Int, end: Int) -> 
     }
 }
 
+proof fn cut_keeps_pieces(
+  tables: Tables,
+  line: Line,
+  characters: [clusters.Cluster],
+  trimmed: Line,
+) {
+  require is_well_formed(line), is_well_formed(trimmed)
+  require are_characters_of(tables, line.text, characters), end_at_edges(characters, line.pieces)
+  require trimmed == line
+    or trimmed.text.is_empty()
+    or is_cut_safely(line, trimmed, characters, tables.traits('…').width)
+  claim every piece in trimmed.pieces { is_break(tables, line.text, piece.start) }
+  claim every piece in trimmed.pieces {
+    if piece.token is :emote(_) | :product(_) | :person(_) {
+      line.pieces.has(piece) and looks_the_same(line.text, piece, trimmed.text, piece)
+    }
+  }
+
+  trimming.pieces_are_in_order(trimmed.pieces)
+}
+
 proof fn cut_follows_the_rules(
   tables: Tables,
   show: Show,
@@ -148,14 +197,15 @@ proof fn cut_follows_the_rules(
   max_width: Int,
 ) {
   spec comment = make_comment(tables, show, people, raw, max_width)
-  spec chars = chars_of(comment.full.text)
-  spec shown = shown_count(comment)
+  spec text = before_cut(tables, comment.full, max_width).line.text
+  spec chars = chars_of(text)
+  spec shown = shown_count(text, comment.trimmed)
 
   claim if shown < chars.size { not stay_together(tables, chars[..shown], chars[shown]) }
 
   if comment.trimmed.pieces.last() is some(last) {
     cut = if last.token is :ellipsis { last.start } else { last.end }
-    code_points.text_is_its_two_sides(comment.full.text, cut)
+    code_points.text_is_its_two_sides(text, cut)
   }
 }
 
