@@ -36,8 +36,6 @@ pub fn split(tables: Tables, text: Str) -> List<Cluster> {
   var clusters = List<Cluster>(), at: Size = 0
   clusters.reserve(text.char_count())
   while at < text.size {
-    invariant is_break(tables, text, at)
-
     cluster = cluster_at(tables, text, at)
     clusters.push(cluster)
     at = cluster.end

@@ -25,12 +25,6 @@ pub proof fn spans_join(text: Str, start: Int, middle: Int, end: Int) {
   texts_join(text[start..end], text[start..middle], text[middle..end])
 }
 
-pub proof fn bytes_join(text: Str, start: Int, middle: Int, end: Int) {
-  require 0 <= start <= middle <= end <= text.size
-  claim bytes_between(text, start, end)
-    == bytes_between(text, start, middle) + bytes_between(text, middle, end)
-}
-
 pub proof fn text_is_its_two_sides(text: Str, at: Int) {
   require text.is_boundary(at)
   claim chars_of(text) == chars_between(text, 0, at) + chars_between(text, at, text.size)

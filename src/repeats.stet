@@ -164,8 +164,9 @@ fn is_extra(text: Str, characters: [Cluster], at: Size) -> Bool {
   while end - first < long_run_size {
     spec repeated = character_at(text, characters, at)
 
-    invariant 0 <= first <= at < end <= characters.size and end - first <= long_run_size
     invariant every i in first..end { character_at(text, characters, i) == repeated }
+
+    // It only looks ahead once it has found where the run starts.
     invariant end == at + 1 or first == 0 or character_at(text, characters, first - 1) != repeated
 
     if first > 0 and are_same(text, characters, first - 1, at) {

@@ -79,7 +79,6 @@ pub proof fn count_of_first(clusters: [Cluster], count: Int) {
   spec offset = start_of(clusters, count)
   claim count_up_to(clusters, offset) == count
 
-  clusters_are_in_order(clusters)
   prove every cluster in clusters[..count] { cluster.end <= offset }
   prove every cluster in clusters[count..] { cluster.end > offset }
   prove clusters == clusters[..count] + clusters[count..]
@@ -92,9 +91,6 @@ pub proof fn widths_after_adding(clusters: [Cluster], next: Cluster) {
   }
 
   claim width_within(clusters + [next], next.start, next.end) == next.width
-
-  clusters_are_in_order(clusters)
-  prove every cluster in clusters { cluster.end <= next.start }
 }
 
 // They're the same visible character, in two texts.
@@ -123,7 +119,6 @@ pub proof fn same_text_has_same_breaks(
 
   break_is_local(tables, text, start, start + size, offset)
   break_is_local(tables, other, other_start, other_start + size, offset)
-  prove text[start..start + size] == other[other_start..other_start + size]
 }
 
 proof fn break_is_local(tables: Tables, text: Str, start: Int, end: Int, offset: Int) {
@@ -133,10 +128,7 @@ proof fn break_is_local(tables: Tables, text: Str, start: Int, end: Int, offset:
   spec part = text[start..end]
   claim is_break(tables, text, at) == is_break(tables, part, offset)
 
-  prove text.is_boundary(at) == part.is_boundary(offset)
   if text.is_boundary(at) {
-    prove chars_between(part, 0, offset) == chars_between(text, start, at)
-    prove chars_between(part, offset, part.size) == chars_between(text, at, end)
     prove chars_between(text, start, at).size > 0 and chars_between(text, at, end).size > 0
     code_points.spans_join(text, 0, start, at)
     code_points.spans_join(text, start, at, text.size)
@@ -153,7 +145,6 @@ proof fn state_starts_afresh(tables: Tables, before: [Char], chars: [Char]) {
   claim state_after(tables, before + chars) == state_after(tables, chars)
 
   (most, last) = (chars[..chars.size - 1], chars[chars.size - 1])
-  prove most + [last] == chars and (before + most) + [last] == before + chars
   next_state_follows_the_rules(tables, before + most, last)
   next_state_follows_the_rules(tables, most, last)
   if chars.size > 1 { state_starts_afresh(tables, before, most) }
@@ -171,9 +162,6 @@ pub proof fn copy_is_a_character(
   require is_break(tables, other_text, other.start), is_break(tables, other_text, other.end)
   claim is_character_of(tables, other_text, other)
 
-  prove text[cluster.start..cluster.end] == other_text[other.start..other.end]
-  prove chars_between(text, cluster.start, cluster.end)
-    == chars_between(other_text, other.start, other.end)
   prove every at in other.start + 1..other.end { not is_break(tables, other_text, at) } by {
     same_text_has_same_breaks(
       tables,

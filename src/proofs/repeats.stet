@@ -45,7 +45,6 @@ pub proof fn kept_are_characters(
 
   positions = kept_positions(line, characters, characters.size)
   prove every i in 0..kept.size { is_character_of(tables, text, kept[i]) } by {
-    break_is_kept(tables, line, characters, text, kept, i)
     break_is_kept(tables, line, characters, text, kept, i + 1)
     clusters.copy_is_a_character(tables, line.text, characters[positions[i]], text, kept[i])
   }
@@ -69,14 +68,9 @@ proof fn break_is_kept(
     neighbor_is_the_same(line, characters, characters.size, i)
     at = kept_positions(line, characters, characters.size)[i]
     (left, right) = (kept[i - 1], kept[i])
-    (before, after) = (characters[at - 1], characters[at])
-    prove before.end == after.start and left.end == right.start
+    before = characters[at - 1]
     prove bytes_between(line.text, before.start, before.end)
       == bytes_between(text, left.start, left.end)
-    prove bytes_between(line.text, after.start, after.end)
-      == bytes_between(text, right.start, right.end)
-    code_points.bytes_join(line.text, before.start, before.end, after.end)
-    code_points.bytes_join(text, left.start, left.end, right.end)
     clusters.same_text_has_same_breaks(
       tables,
       line.text,
