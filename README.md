@@ -12,6 +12,11 @@ Cleaning replaces malformed bytes with U+FFFD and tabs and line breaks with spac
 and keeps at most four accents on a character. It also keeps at most eight *invisibles*, such as joiners,
 variation selectors and tags, after each code point that has a width. NOTES.md has the finer rules.
 
+When a comment is too wide, every run of ten or more of the same visible character is first shortened to its
+first three, so thirty `哈` and `3号链接还有吗` shows as `哈哈哈3号链接还有吗`. It's cut, with an ellipsis, only if
+it's still too wide. Characters are the same if they have the same code points after cleaning, so `6` and `６`
+differ. This is only for the trimmed line, and doesn't change the cleaned text, the full line or the ids to notify.
+
 ## Try it
 The demo needs make, g++ with C++20, and ICU 70 or later. The library itself doesn't use ICU.
 
@@ -57,13 +62,13 @@ int main() {
   sequences that your font draws as one picture. hosts/cpp/icu_tables.hpp fills them in from ICU. A
   width is only as true as the tables.
 - **Draw from the pieces,** and escape their text if you draw HTML. Don't tokenize trimmed text again,
-  since `#123456` may have been cut to `#12…`.
+  since `#123456` may have been cut to `#12…`, or `#10000000000` shortened to `#1000`.
 - **Draw each comment on its own,** apart from the sender's name. Otherwise right-to-left letters can
   reorder the line around them, and a skin tone or a vowel sign at the start can attach to the name.
 - **Threads may share** a `Tables` and a `Show`. When the products change, build a new `Show`.
 - **Limit a comment's size in the server.** The library sets no limit. A typical comment takes about
   a microsecond. Time and memory grow in proportion to size, and a comment that's all tokens can
-  take about 130 times its size in memory.
+  take about 130 times its size in memory, or about 215 if it's shortened.
 
 ## Mention the people who are in the room
 Pass a list with the comment, and an `@` mentions the person with the longest listed name that fits. If none
@@ -100,8 +105,11 @@ int main() {
 ## Limits
 - **Cleaning** removes every direction control, even a matched pair, and any accent after a character's
   fourth. Other marks that have a width aren't piles, so only the line's width limits them.
+- **Nothing marks a shortened run,** so in a comment that's too wide, the phone number `18888888888` shows as
+  `1888`. Only one character repeated is a run, so `好看好看好看` isn't. An emote, a product link or a listed
+  person's mention is never shortened.
 - **Without a list,** a name takes every letter, so `@主播这个多少钱` mentions 主播这个多少钱. Trimming may
-  cut such a mention. The part that's shown still carries the whole name, however long.
+  shorten or cut such a mention. The part that's shown still carries the whole name, however long.
 - **With a list,** nothing says where a Chinese name ends. `@小美丽` mentions 小美 if only she is listed, and a
   viewer called 主播这 takes `@主播这个`.
 - **A listed name** has to be typed in at most 32 whole visible characters. It can't end between two ASCII
@@ -131,15 +139,15 @@ These hold for any bytes, tables, show and width, with any list of people or non
   controls and accents. Valid text that has no control and is within these limits is left alone.
 
 **Pieces**
-- The pieces cover the cleaned comment in order, with nothing lost or repeated.
+- The full line's pieces cover the cleaned comment in order, with nothing lost or repeated.
 - Every product link is to a product in this show. Its number is the one that was typed, in ordinary or
   full-width digits, and no other ASCII letter or digit of either form is drawn right up against it.
 - No part of a decimal number is a link. Where a digit, a dot and a digit are drawn side by side, in either
   form, neither digit is in one.
 - An emote is the one that the host listed under the name that was typed, in either form. Without a list,
   a mention carries the name that was typed.
-- An emote is exactly as wide as its picture. Any other piece, whole or cut, is exactly as wide as the
-  tables make its visible characters.
+- An emote is exactly as wide as its picture. Any other piece, whole, shortened or cut, is exactly as wide as
+  the tables make its visible characters.
 
 **People**
 - A person is mentioned or notified only if one of the names that the host listed for them was typed just
@@ -150,9 +158,14 @@ These hold for any bytes, tables, show and width, with any list of people or non
 
 **Trimming**
 - A trimmed comment's pieces, with the ellipsis, are no wider than the width that was asked for. A comment
-  that fits isn't changed.
-- One that doesn't fit becomes its own start and an ellipsis, or nothing if the ellipsis doesn't fit. The
-  cut is just before a character, an emote, a link or a listed person's mention that wouldn't have fitted.
+  that fits isn't changed, however it repeats.
+- One that doesn't fit is shortened. That drops just the characters after the third of each run of ten or more,
+  apart from those in an emote, a link or a listed person's mention. It never adds, reorders, joins or divides
+  a visible character, and what's left of a piece keeps its token.
+- If it then fits, that's the trimmed line. Otherwise it becomes its own start and an ellipsis, or nothing if
+  the ellipsis doesn't fit. The cut is just before a character, an emote, a link or a listed person's mention
+  that wouldn't have fitted.
+- Each emote, link and listed person's mention that's shown has the text and width that it has in the full line.
 - The cut is never inside an emote, a product link, a listed person's mention or a visible character. Visible
   characters are those of Unicode's rules (UAX #29), as src/break_rules.stet writes them out.
 - A flag or a joined emoji is shown whole or not at all. That's stated apart from those rules.
