@@ -125,7 +125,8 @@ int main() {
   variation selector) one column. Check those against your own font, since wider ones would overflow.
 
 ## What's proved
-These hold for any bytes, tables, show and width, with any list of people or none.
+These hold for any bytes, tables, show and width, with any list of people or none. *Typed* means as the comment
+reads after cleaning, so `#1`, a removed control and `2` is `#12`.
 
 **Cleaning**
 - Cleaning an already cleaned comment changes nothing.
@@ -133,26 +134,27 @@ These hold for any bytes, tables, show and width, with any list of people or non
 - No letter or symbol keeps more than four accents, whatever widths the tables give the accents, and no
   accent comes before the first character.
 - No cleaned comment has more than twelve code points of no width in a row, or starts with one.
-- Cleaning keeps just the first eight invisibles of a run, whatever controls and accents are among them,
-  and none of a run at the start.
-- It replaces tabs, line breaks and malformed bytes, and keeps everything else in order, apart from
-  controls and accents. Valid text that has no control and is within these limits is left alone.
+- After each code point that has a width, cleaning keeps just the first eight invisibles, whatever controls
+  and accents are among them. It keeps none at the start of a comment.
+- It replaces tabs, line breaks and malformed bytes. Everything else that isn't a control, an accent or an
+  invisible is kept, in order.
+- Valid text that has no control and is within these limits is left alone.
 
 **Pieces**
 - The full line's pieces cover the cleaned comment in order, with nothing lost or repeated.
 - Every product link is to a product in this show. Its number is the one that was typed, in ordinary or
   full-width digits, and no other ASCII letter or digit of either form is drawn right up against it.
 - No part of a decimal number is a link. Where a digit, a dot and a digit are drawn side by side, in either
-  form, neither digit is in one.
+  form, neither digit is in one. Only a dot counts, so `#1,299` links to 1.
 - An emote is the one that the host listed under the name that was typed, in either form. Without a list,
   a mention carries the name that was typed.
 - An emote is exactly as wide as its picture. Any other piece, whole, shortened or cut, is exactly as wide as
-  the tables make its visible characters.
+  the tables make its visible characters. An emoji sequence that they list is always two columns.
 
 **People**
 - A person is mentioned or notified only if one of the names that the host listed for them was typed just
   after an `@`.
-- Whichever names are listed, a comment's full line has the same text, emotes and product links.
+- With any two lists of people, a comment's full line has the same text, emotes and product links.
 - The ids to notify are just the people in the full line, once each, in order of first mention. There are
   none without a list.
 
@@ -162,29 +164,34 @@ These hold for any bytes, tables, show and width, with any list of people or non
 - One that doesn't fit is shortened. That drops just the characters after the third of each run of ten or more,
   apart from those in an emote, a link or a listed person's mention. It never adds, reorders, joins or divides
   a visible character, and what's left of a piece keeps its token.
-- If it then fits, that's the trimmed line. Otherwise it becomes its own start and an ellipsis, or nothing if
-  the ellipsis doesn't fit. The cut is just before a character, an emote, a link or a listed person's mention
-  that wouldn't have fitted.
+- If it then fits, that's the trimmed line. Otherwise it's cut just before the first character, emote, link or
+  listed person's mention that wouldn't leave room for an ellipsis, and the ellipsis is added. If not even the
+  ellipsis fits, the line is empty.
 - Each emote, link and listed person's mention that's shown has the text and width that it has in the full line.
 - The cut is never inside an emote, a product link, a listed person's mention or a visible character. Visible
   characters are those of Unicode's rules (UAX #29), as src/break_rules.stet writes them out.
-- A flag or a joined emoji is shown whole or not at all. That's stated apart from those rules.
+- A flag or a joined emoji is shown whole or not at all.
 
 **The library**
-- The tables and a show hold just what the host listed. Tables are refused only for a bad range.
+- The tables and a show hold just what the host listed. A code point that the tables leave out is an ordinary
+  character, one column wide. Tables are refused only for a bad range.
 - Tokenizing always ends, and never panics. It can still run out of memory.
 
 ## Where the proofs stop
 - They take the host's word for each code point's category and width. Tables that don't mark flag letters
-  or joiners let a flag or an emoji be split, and tables that understate a width let a line overflow.
-- They say that each token that's found is spelled as it was typed, but not that each one that's typed is
-  found, or that a mention has the whole name and isn't part of an email address.
+  or joiners let a flag or an emoji be split, tables that leave out an accent let it pile up, and tables that
+  understate a width let a line overflow.
+- They cover the emotes, links and mentions that were found. Finding them all is only tested. One that was
+  missed would be text, so it could be shortened or cut, and would notify nobody.
 - They end at the values that the library returns, and don't cover the C++ or the drawing.
 
 ## What's only tested
-- That no token is missed, where a mention's name ends, what's an email address, where the accents end up
-  in a comment that needs cleaning, and which emotes a show refuses. Those are compared with a slow, plain
-  version in tests/model.tests, on generated comments, tables and shows.
+- That no token is missed, where a mention's name ends, what's an email address, and which emotes a show
+  refuses. Those are compared with a slow, plain version in tests/model.tests, on generated comments, tables
+  and shows.
+- That each character keeps its first four accents when anything in the comment needs cleaning. The same plain
+  version checks that, and the emotes and links that are found without a list, which no proof compares with
+  those found with one.
 - Which listed name is chosen: that it's the longest that fits and the first of equal ones, and that it's
   within 32 characters and doesn't end inside a word. The same plain version checks those, on generated lists.
 - That time grows in proportion to a comment's size. Huge, hostile comments are tried, without a list and in
