@@ -190,8 +190,9 @@ reads after cleaning, so `#1`, a removed control and `2` is `#12`.
   refuses. Those are compared with a slow, plain version in tests/model.tests, on generated comments, tables
   and shows.
 - That each character keeps its first four accents when anything in the comment needs cleaning. The same plain
-  version checks that, and the emotes and links that are found without a list, which no proof compares with
-  those found with one.
+  version checks that.
+- That a comment has the same emotes and links with a list of people as without one. Each way is compared with
+  the plain version.
 - Which listed name is chosen: that it's the longest that fits and the first of equal ones, and that it's
   within 32 characters and doesn't end inside a word. The same plain version checks those, on generated lists.
 - That time grows in proportion to a comment's size. Huge, hostile comments are tried, without a list and in
