@@ -3,7 +3,7 @@ DIST := ../../dist
 CXXFLAGS := -std=c++20 -O2 -Wall -Wextra -Werror -isystem $(DIST)/c
 LIBRARY := $(DIST)/comments_rt.o $(DIST)/comments_try.o $(DIST)/c/libcomments.a
 
-all: $(DIST)/overlay $(DIST)/tests
+all: $(DIST)/overlay $(DIST)/tests $(DIST)/memory_tests
 
 $(DIST)/%: %.cpp $(wildcard *.hpp) $(LIBRARY)
 	$(CXX) $(CXXFLAGS) $< $(LIBRARY) -licuuc -pthread -o $@

@@ -3,13 +3,13 @@
 #include <unicode/brkiter.h>
 #include <unicode/normalizer2.h>
 
-#include <iostream>
 #include <memory>
 #include <mutex>
 #include <random>
 #include <thread>
 
 #include "icu_tables.hpp"
+#include "test_helpers.hpp"
 
 using comments::Comment;
 using comments::People;
@@ -18,23 +18,9 @@ using comments::view;
 static const comments::Tables tables = comments::icu_tables();
 static const comments::Show show(tables, {{1, "doge", 2}, {2, "比心", 3}}, {1, 3, 9, 11, 12});
 
-#define EXPECT(condition, input) expect(condition, #condition, __LINE__, input)
-
-static void expect(bool is_true, const char *condition, int line, std::string_view input) {
-  if (is_true) return;
-  std::cerr << "tests.cpp:" << line << ": " << condition << " is false for: " << input.substr(0, 200) << "\n";
-  std::_Exit(1);
-}
-
 static std::string utf8(UChar32 c) {
   std::string text;
   return icu::UnicodeString(c).toUTF8String(text);
-}
-
-static std::string repeat(std::string_view part, size_t count) {
-  std::string text;
-  while (count--) text += part;
-  return text;
 }
 
 // Returns the byte offset after each visible character.
@@ -130,24 +116,6 @@ static void a_character_keeps_only_eight_joiners() {
       {"a" + repeat("\u200d\u0301", 20), "a" + repeat("\u200d\u0301", 4) + repeat("\u200d", 4)},
       {"\u200d\ufe0f好", "好"}, {"\u200d", ""}, {flags, flags}};
   for (const auto &[raw, cleaned] : cases) EXPECT(comments::clean(tables, raw) == cleaned, raw);
-}
-
-// Writes each piece as it was typed, with its token in front unless it's text.
-static std::vector<std::string> describe(const comments::Line &line) {
-  std::vector<std::string> found;
-  for (const comments::Piece &piece : comments::pieces(line)) {
-    std::string &text = found.emplace_back();
-    switch (piece.token.kind) {
-      case comments_Token_text: break;
-      case comments_Token_emote: text = "emote " + std::to_string(piece.token.emote) + ": "; break;
-      case comments_Token_mention: text = "mention " + std::string(view(piece.token.mention)) + ": "; break;
-      case comments_Token_person: text = "person " + std::to_string(piece.token.person) + ": "; break;
-      case comments_Token_product: text = "product " + std::to_string(piece.token.product) + ": "; break;
-      case comments_Token_ellipsis: text = "ellipsis: "; break;
-    }
-    text += comments::text_of(line, piece);
-  }
-  return found;
 }
 
 static void expect_pieces(const std::string &raw, const std::vector<std::string> &expected) {
