@@ -2,6 +2,7 @@
 // allocator here, which counts it and can refuse it.
 #include <atomic>
 #include <cstring>
+#include <thread>
 
 #include "icu_tables.hpp"
 #include "test_helpers.hpp"
@@ -13,8 +14,8 @@ using comments::Tables;
 
 static std::atomic<size_t> bytes_taken = 0;
 
-// This only limits the thread that sets it.
-static thread_local size_t max_bytes_taken = SIZE_MAX;
+// These only limit the thread that sets them.
+static thread_local size_t max_bytes_taken = SIZE_MAX, allocations_left = SIZE_MAX;
 
 struct alignas(std::max_align_t) Header {
   size_t size;
@@ -23,7 +24,8 @@ struct alignas(std::max_align_t) Header {
 static void *resize(void *block, size_t size) {
   Header *header = block ? static_cast<Header *>(block) - 1 : nullptr;
   size_t old_size = header ? header->size : 0;
-  if (bytes_taken - old_size + size > max_bytes_taken) return nullptr;
+  if (bytes_taken - old_size + size > max_bytes_taken || allocations_left == 0) return nullptr;
+  allocations_left--;
 
   header = static_cast<Header *>(std::realloc(header, sizeof(Header) + size));
   EXPECT(header, "the machine's own memory");
@@ -88,10 +90,100 @@ static void a_huge_comment_costs_no_memory_for_good(const Tables &tables, bool h
   max_bytes_taken = SIZE_MAX;
 }
 
+// Has memory run out at each of a call's allocations in turn, until there's room for them all. Returns
+// whether it ran out at all.
+template <typename Call>
+static bool run_out_at_each_allocation(Call call, auto after_each) {
+  for (size_t count = 0;; count++) {
+    allocations_left = count;
+    bool ran_out = runs_out(call);
+    allocations_left = SIZE_MAX;
+    after_each();
+    if (!ran_out) return count > 0;
+  }
+}
+
+static void expect_keeps_nothing(std::string_view name, auto call) {
+  const size_t before = bytes_taken;
+  EXPECT(run_out_at_each_allocation(call, [&] { EXPECT(bytes_taken == before, name); }), name);
+}
+
+static void no_call_keeps_anything_wherever_memory_runs_out(const Tables &tables) {
+  const std::vector<comments::CharRange> ranges = comments::icu_ranges();
+  std::vector<std::string> emoji = comments::icu_emoji();
+  emoji.resize(200);
+  std::vector<comments::Emote> emotes;
+  std::vector<uint64_t> products;
+  std::vector<comments::Person> listed;
+  std::string tokens;
+  for (uint64_t id = 0; id < 50; id++) {
+    std::string name = "观众" + std::to_string(id);
+    emotes.push_back({id, name, 2});
+    products.push_back(id);
+    listed.push_back({id, name + "\xff"});
+    tokens += "@" + name + "\xff[" + name + "]#" + std::to_string(id) + repeat("哈", id);
+  }
+
+  expect_keeps_nothing("tables", [&] { Tables(ranges, emoji); });
+  expect_keeps_nothing("a show", [&] { Show(tables, emotes, products); });
+  expect_keeps_nothing("a list", [&] { People(tables, listed); });
+
+  const Show show(tables, emotes, products);
+  const People people(tables, listed);
+  for (const std::string &raw : {std::string("好"), tokens, repeat(tokens, 4)}) {
+    expect_keeps_nothing("cleaning", [&] { comments::clean(tables, raw); });
+    for (int64_t width : {int64_t(40), INT64_MAX}) {
+      expect_keeps_nothing("a comment", [&] { Comment(tables, show, raw, width); });
+      expect_keeps_nothing("a comment with a list", [&] { Comment(tables, show, people, raw, width); });
+    }
+  }
+
+  emotes.push_back(emotes.front());
+  expect_keeps_nothing("a show that's refused", [&] {
+    try {
+      Show(tables, emotes, products);
+      EXPECT(false, "a duplicate emote");
+    } catch (const std::invalid_argument &) {
+    }
+  });
+}
+
+// A thread makes the values and ends. Four others share them, and keep running out of memory as each
+// tries to replace a comment.
+static void running_out_harms_nothing_made_before_on_any_thread(const Tables &tables) {
+  const std::string raw = repeat("@小美 3号链接[doge]", 20);
+  const size_t before = bytes_taken;
+  {
+    std::unique_ptr<Show> show;
+    std::unique_ptr<People> people;
+    std::vector<Comment> earlier;
+    std::jthread([&] {
+      show.reset(new Show(tables, {{1, "doge", 2}}, {3}));
+      people.reset(new People(tables, {{1, "小美"}}));
+      for (int i = 0; i < 4; i++) earlier.emplace_back(tables, *show, *people, raw, 40);
+    }).join();
+    const std::vector<std::string> expected = describe(earlier[0].full());
+    EXPECT(expected.size() == 80, raw);
+
+    std::vector<std::jthread> threads;
+    for (Comment &comment : earlier) {
+      threads.emplace_back([&] {
+        for (int i = 0; i < 200; i++) {
+          run_out_at_each_allocation([&] { comment = Comment(tables, *show, *people, raw, 40); },
+                                     [&] { EXPECT(describe(comment.full()) == expected, raw); });
+        }
+      });
+    }
+  }
+  EXPECT(bytes_taken == before, raw);
+}
+
 int main() {
   static const comments_Allocator allocator = {allocate, allocate_zeros, resize, release};
   comments_use_allocator(&allocator);
 
   const Tables tables = comments::icu_tables();
+  no_call_keeps_anything_wherever_memory_runs_out(tables);
+  running_out_harms_nothing_made_before_on_any_thread(tables);
   for (bool has_list : {false, true}) a_huge_comment_costs_no_memory_for_good(tables, has_list);
 }
