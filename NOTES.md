@@ -22,6 +22,7 @@ repeats says every run, but rules 2 and 11 keep those whole, so for now it isn't
 11. Trimming never splits the mention of a listed person, and the line still fits.
 12. A comment that fits is shown unchanged, however it repeats.
 13. Shortening drops only repeats from a run of ten or more, and never adds or reorders a character.
+14. A call that runs out of memory gives back all that it took, and harms nothing that was made before.
 
 ## Other rules
 - A bare `12号` is text, since it's often a date.

@@ -68,7 +68,11 @@ int main() {
 - **Threads may share** a `Tables` and a `Show`. When the products change, build a new `Show`.
 - **Limit a comment's size in the server.** The library sets no limit. A typical comment takes about
   a microsecond. Time and memory grow in proportion to size, and a comment that's all tokens can
-  take about 130 times its size in memory, or about 215 if it's shortened.
+  take about 130 times its size in memory, or about 215 if it's shortened. A short one holds 1 to 4 KB
+  for as long as you keep its `Comment`.
+- **A call that runs out of memory throws,** a `std::runtime_error` or a `std::bad_alloc`, and gives back all
+  that it took. Whatever was made before stays usable. hosts/cpp/comments.hpp sees to that by giving each
+  call a heap of its own, so do the same if you call the C functions yourself.
 
 ## Mention the people who are in the room
 Pass a list with the comment, and an `@` mentions the person with the longest listed name that fits. If none
@@ -201,6 +205,8 @@ reads after cleaning, so `#1`, a removed control and `2` is `#12`.
   implementation of Unicode's rules, and tried on every emoji sequence that ICU lists.
 - That cleaning changes no emoji that Unicode lists. Each one that ICU has is tried.
 - That the full-width forms are the ones that Unicode lists. Each one that ICU has is tried.
+- That a call that runs out of memory keeps none, and harms nothing that was made before. Memory runs out at
+  each allocation in turn, in samples of each call.
 - All of the C++ in hosts/cpp, including the tables from ICU, and calls from several threads.
   test/hosts.sh builds and runs it.
 

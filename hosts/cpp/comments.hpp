@@ -1,13 +1,14 @@
 // C++20 owners for the library's values. Tables, Show and People never change once they're built, so
-// any number of threads may share them.
+// any number of threads may share them. A call that throws keeps no memory, and harms no other value.
 #pragma once
 
 #include <cstdint>
+#include <memory>
 #include <span>
 #include <stdexcept>
 #include <string>
 #include <string_view>
-#include <utility>
+#include <type_traits>
 #include <vector>
 
 // Otherwise the C types are hidden, and g++ warns about every class that holds one.
@@ -54,10 +55,28 @@ inline comments_Bytes bytes(std::string_view raw) {
 // The C type has no const, but the library never writes to a list that's only lent.
 inline comments_U8List lend_bytes(std::string_view raw) { return {const_cast<uint8_t *>(bytes(raw).data), raw.size(), 0}; }
 
-// A call stops if memory runs out, or if a table or an emote has bad UTF-8 or an unknown category.
-inline void check(comments_TryStatus status) {
-  if (status != comments_RETURNED) throw std::runtime_error(comments_stopped());
-}
+// Owns all the memory of one call and its result. A call that stops leaks if it has no heap, and
+// otherwise frees all that's in its heap. So every call needs one, and no two values may share one.
+class Heap {
+ public:
+  // A call stops if memory runs out, or if a table or an emote has bad UTF-8 or an unknown category.
+  template <typename... Parameters>
+  void call(comments_TryStatus (*function)(comments_Heap *, Parameters...),
+            std::type_identity_t<Parameters>... arguments) {
+    if (function(heap_.get(), arguments...) != comments_RETURNED) throw std::runtime_error(comments_stopped());
+  }
+
+ private:
+  struct Free {
+    void operator()(comments_Heap *heap) const {
+      comments_free_heap(heap);
+      delete heap;
+    }
+  };
+
+  // The library keeps its address, so it stays put when its owner moves.
+  std::unique_ptr<comments_Heap, Free> heap_{new comments_Heap{}};
+};
 
 [[noreturn]] inline void refuse(const char *problem, int64_t index) {
   throw std::invalid_argument(std::string(problem) + " at index " + std::to_string(index));
@@ -73,18 +92,17 @@ class Tables {
     for (const std::string &sequence : emoji) lent.push_back(detail::lend(sequence));
 
     comments_TablesOrTablesError made;
-    detail::check(comments_try_Tables_new(nullptr, {ranges.data(), ranges.size()},
-                                          {lent.data(), lent.size()}, &made));
+    heap_.call(comments_try_Tables_new, {ranges.data(), ranges.size()}, {lent.data(), lent.size()}, &made);
     if (made.kind == comments_TablesOrTablesError_failed) detail::refuse("bad range", made.failed.bad_range);
     handle_ = made.ok;
   }
   Tables(const Tables &) = delete;
   Tables &operator=(const Tables &) = delete;
-  ~Tables() { comments_drop_Tables(&handle_); }
 
   const comments_Tables *handle() const { return &handle_; }
 
  private:
+  detail::Heap heap_;
   comments_Tables handle_;
 };
 
@@ -98,14 +116,13 @@ class Show {
     }
 
     comments_ShowOrShowError made;
-    detail::check(comments_try_Show_new(nullptr, tables.handle(), {lent.data(), lent.size()},
-                                        {products.data(), products.size()}, &made));
+    heap_.call(comments_try_Show_new, tables.handle(), {lent.data(), lent.size()},
+               {products.data(), products.size()}, &made);
     if (made.kind == comments_ShowOrShowError_failed) refuse(made.failed);
     handle_ = made.ok;
   }
   Show(const Show &) = delete;
   Show &operator=(const Show &) = delete;
-  ~Show() { comments_drop_Show(&handle_); }
 
   const comments_Show *handle() const { return &handle_; }
 
@@ -119,6 +136,7 @@ class Show {
     throw std::logic_error("unknown ShowError");
   }
 
+  detail::Heap heap_;
   comments_Show handle_;
 };
 
@@ -129,15 +147,15 @@ class People {
     std::vector<comments_Person> lent;
     for (const Person &person : listed) lent.push_back({.id = person.id, .name = detail::lend_bytes(person.name)});
 
-    detail::check(comments_try_People_new(nullptr, tables.handle(), {lent.data(), lent.size()}, &handle_));
+    heap_.call(comments_try_People_new, tables.handle(), {lent.data(), lent.size()}, &handle_);
   }
   People(const People &) = delete;
   People &operator=(const People &) = delete;
-  ~People() { comments_drop_People(&handle_); }
 
   const comments_People *handle() const { return &handle_; }
 
  private:
+  detail::Heap heap_;
   comments_People handle_;
 };
 
@@ -145,22 +163,12 @@ class People {
 class Comment {
  public:
   Comment(const Tables &tables, const Show &show, std::string_view raw, int64_t max_width) {
-    detail::check(comments_try_tokenize(nullptr, tables.handle(), show.handle(), detail::bytes(raw),
-                                        max_width, &value_));
+    heap_.call(comments_try_tokenize, tables.handle(), show.handle(), detail::bytes(raw), max_width, &value_);
   }
   // With a list, an @ mentions only a person who's in it.
   Comment(const Tables &tables, const Show &show, const People &people, std::string_view raw, int64_t max_width) {
-    detail::check(comments_try_tokenize_with_people(nullptr, tables.handle(), show.handle(), people.handle(),
-                                                    detail::bytes(raw), max_width, &value_));
-  }
-  Comment(Comment &&other) noexcept : value_(other.value_), is_owner_(std::exchange(other.is_owner_, false)) {}
-  Comment &operator=(Comment &&other) noexcept {
-    std::swap(value_, other.value_);
-    std::swap(is_owner_, other.is_owner_);
-    return *this;
-  }
-  ~Comment() {
-    if (is_owner_) comments_drop_Comment(&value_);
+    heap_.call(comments_try_tokenize_with_people, tables.handle(), show.handle(), people.handle(),
+               detail::bytes(raw), max_width, &value_);
   }
 
   const Line &full() const { return value_.full; }
@@ -170,18 +178,15 @@ class Comment {
   std::span<const uint64_t> to_notify() const { return {value_.to_notify.data, value_.to_notify.size}; }
 
  private:
+  detail::Heap heap_;
   comments_Comment value_;
-  bool is_owner_ = true;
 };
 
 // Returns just the cleaned text, as for moderation or a log.
 inline std::string clean(const Tables &tables, std::string_view raw) {
+  detail::Heap heap;
   comments_Text text;
-  detail::check(comments_try_clean(nullptr, tables.handle(), detail::bytes(raw), &text));
-  struct Owner {
-    comments_Text *text;
-    ~Owner() { comments_drop_Text(text); }
-  } owner{&text};
+  heap.call(comments_try_clean, tables.handle(), detail::bytes(raw), &text);
   return std::string(view(text));
 }
 
