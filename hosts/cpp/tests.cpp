@@ -499,6 +499,27 @@ static void huge_comments_are_shortened() {
   }
 }
 
+static void an_invisible_on_its_end_leaves_a_link_or_an_emote_whole() {
+  const std::string link = "3号链接\ufe0f", emote = "[doge]\ufe0f", start = repeat("好看", 8) + "呀";
+  expect_trimmed(link, 40, {"product 3: " + link}, 7);
+  expect_trimmed("＃１２\u200c\u200d", 40, {"product 12: ＃１２\u200c\u200d"}, 6);
+  expect_trimmed(emote + "好", 40, {"emote 1: " + emote, "好"}, 4);
+  expect_pieces("#12\ufe0f号链接", {"product 12: #12\ufe0f", "号链接"});
+
+  EXPECT(Comment(tables, room_show, start + link, 40).full().width == 41, link);
+  expect_trimmed(start + link, 40, {start, "ellipsis: …"}, 36);
+  expect_trimmed(start + "呀" + emote + "好", 40, {start + "呀", "emote 1: " + emote, "好"}, 40);
+
+  expect_pieces("@主播" + link, {"mention 主播: @主播", "product 3: " + link});
+  People people(tables, {{1, "主播"}, {2, "主播3号链接"}});
+  expect_among(people, "@主播" + link, {"person 1: @主播", "product 3: " + link}, {1});
+
+  for (std::string raw : {"#1\ufe0f\u20e3", "[doge]\ufe0f\u0301", "3号链接🏽", "3\ufe0f号链接", "#12\ufe0f3",
+                          "#12\ufe0f.5", "#99\ufe0f"}) {
+    expect_pieces(raw, {raw});
+  }
+}
+
 int main() {
   every_emoji_is_kept_whole();
   cleaning_changes_no_emoji();
@@ -532,4 +553,5 @@ int main() {
   a_long_run_is_ten_of_one_visible_character_after_cleaning();
   shortening_changes_no_name_and_nobody_to_notify();
   huge_comments_are_shortened();
+  an_invisible_on_its_end_leaves_a_link_or_an_emote_whole();
 }
