@@ -47,6 +47,10 @@ fn Host.traits(self, c: Char) -> Traits { @changed.get(c) else samples.tables.tr
 
 fn Host.is_sequence(self, text: Text) -> Bool { text.char_count() > 1 and @emoji.has(text) }
 
+fn Host.is_invisible(self, c: Char) -> Bool {
+  @traits(c) is Traits { category: :extend | :joiner, width: 0, .. }
+}
+
 fn plain_clean(host: Host, raw: Str) -> Text {
   var kept = "", accents = 4, invisibles = 8
   for c in raw.replace("\n", " ").replace("\u{202e}", "").chars {
@@ -118,6 +122,8 @@ fn ordinary(text: Str) -> Text {
 data Character {
   text: Text = "",
   base: Text = "",
+  // Just the base if the rest is invisibles after it, and otherwise all of the text.
+  seen_as: Text = "",
   is_letter: Bool = false,
   has_width: Bool = false,
 }
@@ -127,7 +133,14 @@ fn plain_character(host: Host, typed: Text) -> Character {
   base = chars.first_where(c => host.traits(c).category is not :prepend) else chars[chars.size - 1]
   is_letter = host.traits(base).is_letter and not host.is_sequence(typed)
   has_width = plain_width(host, typed) > 0
-  Character { text: ordinary(typed), base: ordinary("{base}"), is_letter, has_width }
+  looks_like_base = chars[0] == base and chars[1..].all(c => host.is_invisible(c))
+  Character {
+    text: ordinary(typed),
+    base: ordinary("{base}"),
+    seen_as: ordinary(if looks_like_base { "{base}" } else { typed }),
+    is_letter,
+    has_width,
+  }
 }
 
 fn Character.is_alphanumeric(self) -> Bool {
@@ -158,8 +171,14 @@ fn is_joined_by_dot(outward: [Character]) -> Bool {
 
 fn text_of(characters: [Character]) -> Text { characters.map(character => character.text).join("") }
 
+// The last character of an emote or a link may have invisibles attached.
+fn token_text(characters: [Character]) -> Text {
+  last = characters.size - 1
+  text_of(characters[..last]) + characters[last].seen_as
+}
+
 fn plain_product(host: Host, characters: [Character], start: Int, end: Int) -> Token? {
-  typed = text_of(characters[start..end])
+  typed = token_text(characters[start..end])
   digits = typed.trim_prefix("#").trim_suffix("号链接")
   number = try digits.to_u64()
   if digits == typed or typed.char_count() != end - start { return none }
@@ -177,8 +196,8 @@ fn plain_product(host: Host, characters: [Character], start: Int, end: Int) -> T
 
 fn plain_emote(host: Host, characters: [Character]) -> Token? {
   [open, .., close] = characters else return none
-  if open.text != "[" or close.text != "]" { return none }
-  found = try host.emotes.first_where(emote => "[{ordinary(emote.name)}]" == text_of(characters))
+  if open.text != "[" or close.seen_as != "]" { return none }
+  found = try host.emotes.first_where(emote => "[{ordinary(emote.name)}]" == token_text(characters))
   :emote(found.id)
 }
 
@@ -359,6 +378,27 @@ type Fragments = List<Fragment> where it.size <= 16
 
 test "generated comments agree with the plain version" (typed: Fragments) {
   check_at_every_width(words(typed))
+}
+
+type Invisible = Int where 0 <= it < 5
+type Invisibles = List<Invisible> where 1 <= it.size <= 10
+
+// What a viewer can tell of each piece.
+fn looks(line: Line) -> List<(Token, Size)> { line.pieces.map(piece => (piece.token, piece.width)) }
+
+// This doesn't use the plain version, which could share a mistake about what a token is.
+test "invisibles on the end of every emote and link change nothing that's seen" (
+  typed: Fragments,
+  attached: Invisibles,
+) {
+  invisibles = Text.from_chars(attached.map(i => seven_invisibles.char_list()[i]))
+  line = tokenize(samples.tables, sample_show, words(typed), 0).full
+  padded = line.pieces.map(piece => {
+    ending = if piece.token is :emote(_) | :product(_) { invisibles } else { "" }
+    line.text[piece.start..piece.end] + ending
+  })
+
+  expect looks(tokenize(samples.tables, sample_show, padded.join(""), 0).full) == looks(line)
 }
 
 test "every three fragments in a row agree with the plain version" {
@@ -586,6 +626,18 @@ test "any fragment may have any category, with or without a width" {
         traits = Traits { category, width: u8(width), is_letter }
         check_with_own_host([:plain([mention]), :pile(i, traits), :link(7, :hash)], traits)
       }
+    }
+  }
+}
+
+test "what's attached to any character of an emote or a link may have any traits" {
+  typed = each("[doge]", "#12", "3号链接", "#12号链接", "@a#12", "#12.5").char_list()
+  traits = Traits { category: each(Category.all), width: each(0, 1), is_letter: false }
+  for i in 1..=typed.size {
+    var host = copy sample_host
+    host.changed['~'] = traits
+    for attached in ["~", "\u{fe0f}~", "~\u{fe0f}"] {
+      check_with_host(host, Text.from_chars(typed[..i]) + attached + Text.from_chars(typed[i..]))
     }
   }
 }

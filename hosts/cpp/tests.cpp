@@ -520,6 +520,21 @@ static void an_invisible_on_its_end_leaves_a_link_or_an_emote_whole() {
   }
 }
 
+// Unicode's own properties say what attaches to a character, and which of those can't be seen.
+static void only_what_is_unseen_may_be_attached_to_a_link_or_an_emote() {
+  UErrorCode status = U_ZERO_ERROR;
+  icu::UnicodeSet attached(u"[[:GCB=Extend:][:GCB=ZWJ:][:GCB=SpacingMark:]]", status), unseen(u"[:DI:]", status);
+  EXPECT(U_SUCCESS(status) && attached.containsSome(unseen), "ICU's sets");
+  std::pair<std::string, std::string> tokens[] = {
+      {"emote 1: ", "[doge]"}, {"product 12: ", "#12"}, {"product 3: ", "3号链接"}};
+  for (icu::UnicodeSetIterator each(attached); each.next();) {
+    for (const auto &[token, typed] : tokens) {
+      std::string raw = typed + utf8(each.getCodepoint());
+      expect_pieces(raw, {unseen.contains(each.getCodepoint()) ? token + raw : raw});
+    }
+  }
+}
+
 int main() {
   every_emoji_is_kept_whole();
   cleaning_changes_no_emoji();
@@ -554,4 +569,5 @@ int main() {
   shortening_changes_no_name_and_nobody_to_notify();
   huge_comments_are_shortened();
   an_invisible_on_its_end_leaves_a_link_or_an_emote_whole();
+  only_what_is_unseen_may_be_attached_to_a_link_or_an_emote();
 }
