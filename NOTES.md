@@ -23,13 +23,16 @@ repeats says every run, but rules 2 and 11 keep those whole, so for now it isn't
 12. A comment that fits is shown unchanged, however it repeats.
 13. Shortening drops only repeats from a run of ten or more, and never adds or reorders a character.
 14. A call that runs out of memory gives back all that it took, and harms nothing that was made before.
+15. An emote or a product link is still one, and is trimmed whole, when only invisibles are attached to its end.
 
 ## Other rules
 - A bare `12号` is text, since it's often a date.
 - Pieces keep the forms that were typed. Only a mention's name is given in ordinary forms.
 - Emote names are case-sensitive, and the two brackets may be in different forms.
 - A show is refused if an emote has no width, a name that no comment could match, or another's name.
-- A token is made of whole visible characters, so `#1️⃣`, or `#12` with an accent on the 2, is text.
+- A token is made of whole visible characters. The last character of an emote or a link may have invisibles
+  attached, which belong to its piece. Anything else on it makes it text, as in `#1️⃣`, or `#12` with an accent
+  on the 2. `#12`, U+FE0F, `号链接` is a link and then the text `号链接`.
 - A product number may have leading zeros. It's text if it touches an ASCII letter or digit of either
   form, as in `#1st` or `A12号链接`, even across a character of no width. `#12号链接` is one link.
 - A number is also text when a single dot, just before or just after it, joins it to another digit. The dot

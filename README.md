@@ -10,7 +10,8 @@ mentions and product links, and trims it to a display width.
 
 Cleaning replaces malformed bytes with U+FFFD and tabs and line breaks with spaces, removes controls,
 and keeps at most four accents on a character. It also keeps at most eight *invisibles*, such as joiners,
-variation selectors and tags, after each code point that has a width. NOTES.md has the finer rules.
+variation selectors and tags, after each code point that has a width. Invisibles on the end of an emote or a
+link are part of its piece. NOTES.md has the finer rules.
 
 When a comment is too wide, every run of ten or more of the same visible character is first shortened to its
 first three, so thirty `哈` and `3号链接还有吗` shows as `哈哈哈3号链接还有吗`. It's cut, with an ellipsis, only if
@@ -130,7 +131,8 @@ int main() {
 
 ## What's proved
 These hold for any bytes, tables, show and width, with any list of people or none. *Typed* means as the comment
-reads after cleaning, so `#1`, a removed control and `2` is `#12`.
+reads after cleaning, so `#1`, a removed control and `2` is `#12`. Invisibles on the end of an emote or a link
+don't count.
 
 **Cleaning**
 - Cleaning an already cleaned comment changes nothing.
@@ -193,6 +195,8 @@ reads after cleaning, so `#1`, a removed control and `2` is `#12`.
 - That no token is missed, where a mention's name ends, what's an email address, and which emotes a show
   refuses. Those are compared with a slow, plain version in tests/model.tests, on generated comments, tables
   and shows.
+- That an emote or a link is still found with invisibles on its end. Generated comments are compared with and
+  without them, and each invisible that ICU has is tried.
 - That each character keeps its first four accents when anything in the comment needs cleaning. The same plain
   version checks that.
 - That a comment has the same emotes and links with a list of people as without one. Each way is compared with

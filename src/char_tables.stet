@@ -37,6 +37,9 @@ pub data Traits {
   is_letter: Bool,
 }
 
+// Whether it's attached, takes no room and isn't an accent, like a joiner or a variation selector.
+pub fn Traits.is_invisible(self) -> Bool { @category is :extend | :joiner and @width == 0 }
+
 // The code points from `first` to `last`, both included.
 pub data CharRange { first: u32, last: u32, traits: Traits }
 

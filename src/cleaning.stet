@@ -71,9 +71,8 @@ type Role = control | accent | invisible | attached | base
 fn role(tables: Tables, c: Char) -> Role {
   traits = tables.traits(c)
   if is_always_removed(c) or traits.category is :control { return :control }
-  if traits.category is :extend | :joiner {
-    return if traits.width == 0 { :invisible } else { :attached }
-  }
+  if traits.is_invisible() { return :invisible }
+  if traits.category is :extend | :joiner { return :attached }
 
   // Whatever is drawn without taking any room piles up just as accents do.
   if traits.category is :accent | :linker or traits.width == 0 { return :accent }

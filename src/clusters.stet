@@ -26,6 +26,8 @@ pub data Cluster {
   base: Char,
   // Whether the base is all there is.
   is_bare: Bool,
+  // Whether it's all there is apart from any invisibles after it.
+  looks_bare: Bool,
   is_letter: Bool,
 } where start < end <= max_text_size and width <= max_width_per_byte * (end - start)
 
@@ -59,7 +61,15 @@ pub spec fn is_character_of(tables: Tables, text: Str, cluster: Cluster) -> Bool
 // The base is the first code point that isn't a prepended mark, if there is one.
 spec fn has_true_base(tables: Tables, text: Str, cluster: Cluster) -> Bool {
   chars = chars_between(text, cluster.start, cluster.end)
-  cluster.is_bare == (chars == [cluster.base]) and base_of(tables, chars) == cluster.base
+  base_of(tables, chars) == cluster.base
+    and cluster.is_bare == (chars == [cluster.base])
+    and cluster.looks_bare == is_base_and_invisibles(tables, chars, cluster.base)
+}
+
+spec fn is_base_and_invisibles(tables: Tables, chars: [Char], base: Char) -> Bool {
+  chars.first() == base and every c in chars[1..] {
+    tables.traits(c).width == 0 and tables.traits(c).category is :extend | :joiner
+  }
 }
 
 spec fn base_of(tables: Tables, chars: [Char]) -> Char? {
@@ -164,7 +174,7 @@ fn cluster_at(tables: Tables, text: Str, start: Size) -> Cluster {
   claim result.width == character_width(tables, text, start, result.end)
 
   // Starting as if after a prepended mark makes the first code point join, and become the base.
-  var state = State.prepended, end = start, width = 0, base = ' '
+  var state = State.prepended, end = start, width = 0, base = ' ', looks_bare = false
   for c in text[start..].chars {
     spec seen = chars_between(text, start, end)
 
@@ -176,6 +186,7 @@ fn cluster_at(tables: Tables, text: Str, start: Size) -> Cluster {
     invariant width == seen.sum(part => tables.traits(part).width)
     invariant (state is :prepended) == seen.all(part => tables.traits(part).category is :prepend)
     invariant seen.is_empty() or base_of(tables, seen) == base
+    invariant looks_bare == is_base_and_invisibles(tables, seen, base)
     invariant match seen {
       [] => end == start
       [only] => only == base and end - start == base.utf8_size()
@@ -192,7 +203,13 @@ fn cluster_at(tables: Tables, text: Str, start: Size) -> Cluster {
 
     traits = tables.traits(c)
     if not joins(state, traits.category) { break }
-    if state is :prepended { base = c }
+    if state is :prepended {
+      base = c
+      looks_bare = end == start
+    } else if not traits.is_invisible() {
+      looks_bare = false
+    }
+
     state = next_state(state, c, traits.category)
     width += traits.width
     end += c.utf8_size()
@@ -207,6 +224,7 @@ fn cluster_at(tables: Tables, text: Str, start: Size) -> Cluster {
     width: if is_emoji { emoji_width } else { width },
     base,
     is_bare,
+    looks_bare,
     is_letter: not is_emoji and tables.traits(base).is_letter,
   }
 }

@@ -6,7 +6,7 @@ import ./pieces { Line, Piece, Token, is_well_formed, tile, total_width }
 import ./shows { Show }
 import ./token_rules {
   has_no_part_of_decimal, is_whole_number, spells_emote, spells_link, spells_mention, spells_person,
-  typed_between,
+  typed_between, typed_without_invisibles,
 }
 import ./tokens { emote_or_link_at, start_no_emote_or_link, token_at }
 
@@ -72,11 +72,12 @@ pub spec fn are_as_typed(
 ) -> Bool {
   every piece in found {
     typed = typed_between(text, piece.start, piece.end)
+    seen = typed_without_invisibles(text, characters, piece.start, piece.end)
     match piece.token {
-      :product(number) => spells_link(typed, number)
-        and is_whole_number(characters, typed, piece.start, piece.end)
+      :product(number) => spells_link(seen, number)
+        and is_whole_number(characters, seen, piece.start, piece.end)
         and has_no_part_of_decimal(characters, piece.start, piece.end)
-      :emote(id) => spells_emote(show, typed, id, piece.width)
+      :emote(id) => spells_emote(show, seen, id, piece.width)
       :mention(name) => spells_mention(typed, name)
       :person(id) => spells_person(people, typed, id)
       :text => true

@@ -1,7 +1,7 @@
 // States what has to have been typed for a piece to be a token. Only claims use it, and it reads
 // the comment's own text.
 
-import ./clusters { Cluster }
+import ./clusters { Cluster, count_up_to }
 import ./code_points { chars_between }
 import ./folding { ordinary_form, ordinary_forms, ordinary_text }
 import ./people { People }
@@ -10,6 +10,22 @@ import ./shows { Show }
 // The code points between two byte offsets, in their ordinary forms.
 pub spec fn typed_between(text: Str, start: Int, end: Int) -> [Int] {
   ordinary_forms(chars_between(text, start, end))
+}
+
+// The same, but if the last visible character has only invisibles attached, they're left out.
+pub spec fn typed_without_invisibles(
+  text: Str,
+  characters: [Cluster],
+  start: Int,
+  end: Int,
+) -> [Int] {
+  opaque
+
+  if characters.get(count_up_to(characters, end) - 1) is some(last) and last.looks_bare {
+    typed_between(text, start, last.start) + [ordinary_form(last.base)]
+  } else {
+    typed_between(text, start, end)
+  }
 }
 
 // It's the name, in brackets, of an emote of this show that has this id and a picture this wide.

@@ -10,6 +10,7 @@ import ./shows { Show }
 import ./token_rules {
   ends_with_suffix, has_no_part_of_decimal, is_whole_number, read_as_decimal, spells_emote,
   spells_link, spells_mention, spells_number, spells_person, starts_with_hash, typed_between,
+  typed_without_invisibles,
 }
 
 part proofs/tokens
@@ -74,7 +75,7 @@ inline fn emote_at(show: Show, text: Str, characters: [Cluster], at: Size) -> Ma
   for close in at + 1..characters.size {
     // No name has a bracket, and stopping here keeps a long run of them from taking quadratic time.
     if is_symbol(characters, close, '[') { return none }
-    if is_symbol(characters, close, ']') {
+    if last_symbol_at(characters, close) == ']' {
       emote = try show.emote(clusters.text_between(text, characters, at + 1, close))
       proof name_is_as_typed(text, characters, at, close)
       return Match { token: :emote(emote.id), end: close + 1, picture_width: emote.width }
@@ -174,8 +175,6 @@ fn can_end_mailbox(characters: [Cluster], at: Int) -> Bool {
   cluster.is_letter or symbol_at(characters, at) is some('_' | '-' | '+')
 }
 
-const link_suffix = ['号', '链', '接']
-
 // Matches "#12", "12号链接" or "#12号链接". The number mustn't be part of a longer word, number
 // or decimal, or a viewer could be sent to a product that nobody named.
 fn product_at(show: Show, characters: [Cluster], at: Size) -> Match? {
@@ -194,8 +193,8 @@ fn product_at(show: Show, characters: [Cluster], at: Size) -> Match? {
   (number, end) = try number_at(characters, start)
   if not show.has_product(number) or is_part_of_decimal(characters, start, end) { return none }
 
-  if has_link_suffix(characters, end) {
-    return Match { token: :product(number), end: end + link_suffix.size }
+  if characters[end - 1].is_bare and has_link_suffix(characters, end) {
+    return Match { token: :product(number), end: end + 3 }
   }
 
   if not has_hash or precedes_alphanumeric(characters, end) { return none }
@@ -203,17 +202,17 @@ fn product_at(show: Show, characters: [Cluster], at: Size) -> Match? {
 }
 
 // Returns a number and the position after it, or none if there are no digits or it's too large to
-// be any product's.
+// be any product's. A digit with invisibles attached is the last.
 fn number_at(characters: [Cluster], start: Size) -> (u64, Size)? {
   proved require start <= characters.size
   claim if result is some((number, end)) {
     start < end <= characters.size
-      and are_bare(characters[start..end])
+      and can_spell_token(characters[start..end])
       and spells_number(symbols(characters[start..end]), number)
   }
 
   var number: u64 = 0, end = start
-  while symbol_at(characters, end) is some(c) and c.to_digit(10) is some(digit) {
+  while last_symbol_at(characters, end) is some(c) and c.to_digit(10) is some(digit) {
     // The digits so far spell the number so far.
     invariant start <= end <= characters.size
       and spells_number(symbols(characters[start..end]), number)
@@ -221,6 +220,7 @@ fn number_at(characters: [Cluster], start: Size) -> (u64, Size)? {
     tens = try number.checked_mul(10)
     number = try tens.checked_add(u64(digit))
     end += 1
+    if not characters[end - 1].is_bare { break }
   }
 
   if end == start { none } else { (number, end) }
@@ -229,15 +229,13 @@ fn number_at(characters: [Cluster], start: Size) -> (u64, Size)? {
 fn has_link_suffix(characters: [Cluster], at: Size) -> Bool {
   claim if result {
     at + 3 <= characters.size
-      and are_bare(characters[at..at + 3])
+      and can_spell_token(characters[at..at + 3])
       and ends_with_suffix(symbols(characters[at..at + 3]))
   }
 
-  for i, c in link_suffix {
-    if not is_symbol(characters, at + i, c) { return false }
-  }
-
-  true
+  is_symbol(characters, at, '号')
+    and is_symbol(characters, at + 1, '链')
+    and last_symbol_at(characters, at + 2) == '接'
 }
 
 // Returns the ordinary form of the character at a position. It's none if anything is attached to
@@ -245,6 +243,12 @@ fn has_link_suffix(characters: [Cluster], at: Size) -> Bool {
 fn symbol_at(characters: [Cluster], at: Int) -> Char? {
   cluster = try characters.get(at)
   if cluster.is_bare { fold_char(cluster.base) } else { none }
+}
+
+// Does the same for the last character of an emote or a link, which may have invisibles attached.
+fn last_symbol_at(characters: [Cluster], at: Int) -> Char? {
+  cluster = try characters.get(at)
+  if cluster.looks_bare { fold_char(cluster.base) } else { none }
 }
 
 fn is_symbol(characters: [Cluster], at: Int, symbol: Char) -> Bool {

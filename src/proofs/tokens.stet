@@ -15,7 +15,8 @@ spec fn is_as_typed(
   match (found.token, found.picture_width) {
     (:text, none) => true
     (:person(id), none) => spells_person(people, typed, id)
-    (:emote(id), some(width)) => spells_emote(show, typed, id, width)
+    (:emote(id), some(width)) =>
+      spells_emote(show, seen_as(text, characters, at, found.end), id, width)
     (:mention(name), none) => spells_mention(typed, name)
     (:product(number), none) =>
       show.has_product(number) and is_link(text, characters, at, found.end, number)
@@ -54,6 +55,20 @@ spec fn typed_as(text: Str, characters: [Cluster], first: Int, end: Int) -> [Int
   typed_between(text, start_of(characters, first), start_of(characters, end))
 }
 
+// The same, without any invisibles on the last character.
+spec fn seen_as(text: Str, characters: [Cluster], first: Int, end: Int) -> [Int] {
+  if not 0 <= first <= end <= characters.size { return [] }
+  typed_without_invisibles(text, characters, start_of(characters, first), start_of(characters, end))
+}
+
+proof fn last_is_seen_as_its_base(text: Str, characters: [Cluster], first: Size, last: Size) {
+  require spell(characters, text), first <= last < characters.size, characters[last].looks_bare
+  claim seen_as(text, characters, first, last + 1)
+    == typed_as(text, characters, first, last) + [ordinary_form(characters[last].base)]
+
+  clusters.count_of_first(characters, last + 1)
+}
+
 proof fn typed_parts_join(text: Str, characters: [Cluster], first: Size, middle: Size, end: Size) {
   require spell(characters, text), first <= middle <= end <= characters.size
   claim typed_as(text, characters, first, end)
@@ -69,13 +84,20 @@ proof fn typed_parts_join(text: Str, characters: [Cluster], first: Size, middle:
   )
 }
 
-// The ordinary forms of characters that have nothing attached.
+// The ordinary forms of the characters, without whatever is attached to them.
 spec fn symbols(characters: [Cluster]) -> [Int] {
   characters.map(cluster => ordinary_form(cluster.base))
 }
 
 spec fn are_bare(characters: [Cluster]) -> Bool {
   every cluster in characters { cluster.is_bare }
+}
+
+// Nothing is attached to them, apart from any invisibles on the last.
+spec fn can_spell_token(characters: [Cluster]) -> Bool {
+  characters.last() is some(last)
+    and last.looks_bare
+    and are_bare(characters[..characters.size - 1])
 }
 
 proof fn symbols_are_as_typed(text: Str, characters: [Cluster], first: Size, end: Size) {
@@ -96,8 +118,10 @@ proof fn name_is_as_typed(text: Str, characters: [Cluster], at: Size, end: Size)
   spec typed = typed_as(text, characters, at, end)
 
   claim typed == [ordinary_form(characters[at].base)] + name
-  claim if characters.get(end) is some(close) and close.is_bare {
-    typed_as(text, characters, at, end + 1) == typed + [ordinary_form(close.base)]
+  claim if characters.get(end) is some(close) and close.looks_bare {
+    seen_as(text, characters, at, end + 1) == typed + [ordinary_form(close.base)]
+  } by {
+    last_is_seen_as_its_base(text, characters, at, end)
   }
 
   typed_parts_join(text, characters, at, at + 1, end)
@@ -126,7 +150,7 @@ spec fn symbols_make_link(characters: [Cluster], first: Size, end: Size, number:
   typed = symbols(characters[first..end])
   digits_start = if starts_with_hash(typed) { first + 1 } else { first }
   digits_end = if ends_with_suffix(typed) { end - 3 } else { end }
-  are_bare(characters[first..end])
+  can_spell_token(characters[first..end])
     and spells_link(typed, number)
     and (starts_with_hash(typed) or is_apart_before(characters, first))
     and (ends_with_suffix(typed) or is_apart_after(characters, end))
@@ -182,7 +206,7 @@ spec fn takes_room(characters: [Cluster], first: Int, end: Int) -> Bool {
 }
 
 spec fn is_link(text: Str, characters: [Cluster], first: Int, end: Int, number: Int) -> Bool {
-  typed = typed_as(text, characters, first, end)
+  typed = seen_as(text, characters, first, end)
   0 <= first < end <= characters.size
     and spells_link(typed, number)
     and is_whole_number(characters, typed, characters[first].start, characters[end - 1].end)
@@ -193,7 +217,9 @@ proof fn link_is_as_typed(text: Str, characters: [Cluster], first: Size, end: Si
   require spell(characters, text), symbols_make_link(characters, first, end, number)
   claim is_link(text, characters, first, end, number)
 
-  symbols_are_as_typed(text, characters, first, end)
+  symbols_are_as_typed(text, characters, first, end - 1)
+  last_is_seen_as_its_base(text, characters, first, end - 1)
+  prove seen_as(text, characters, first, end) == symbols(characters[first..end])
   clusters.clusters_are_in_order(characters)
   link_has_no_part_of_decimal(characters, first, end, number)
 }
