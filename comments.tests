@@ -386,6 +386,21 @@ test "a listed name doesn't end between two ASCII letters or digits" {
   expect pieces_among(["Tom", "Tom{clutter}", "小美3"], typed) == [typed]
 }
 
+const latin_names: List<Str> = ["Tom", "José", "Nguy", "小美", "小美é"]
+
+test "a listed name doesn't end inside a word that has accented letters" {
+  typed = each("@Tomás", "@Josée", "@José２", "@Nguyễn", "@Tom\u{1160}ás")
+  comment = among(latin_names, typed)
+  expect describe(comment.full) == [typed] and comment.to_notify.is_empty()
+  expect pieces_among(latin_names, "@小美éa") == ["person 4: @小美", "éa"]
+}
+
+test "a listed name may end before a sign or another script, and a link before an accented letter" {
+  expect pieces_among(latin_names, "@José好") == ["person 2: @José", "好"]
+  expect pieces_among(latin_names, "@Tom×2") == ["person 1: @Tom", "×2"]
+  expect pieces_among(latin_names, "#12é") == ["product 12: #12", "é"]
+}
+
 test "a listed name takes no part of an emote or a link" {
   (token, typed) = each(("product 3", "3号链接"), ("product 12", "#12"), ("emote 1", "[doge]"))
   part = Text.from_chars(typed.char_list().first_items(each(1..=6)))

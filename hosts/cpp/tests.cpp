@@ -345,6 +345,15 @@ static void part_of_a_word_or_an_address_is_nobody() {
   expect_among(room, "@qq.com", {"person 12: @qq.com"}, {12});
 }
 
+static void part_of_a_word_with_accents_is_nobody() {
+  People people(tables, {{1, "Tom"}, {2, "José"}, {3, "Nguy"}, {4, "小美"}, {5, "小美é"}});
+  for (std::string raw : {"@Tomás", "@Josée", "@José２", "@Nguyễn", "@Tom\u1160ás"}) expect_among(people, raw, {raw}, {});
+  expect_among(people, "@José好", {"person 2: @José", "好"}, {2});
+  expect_among(people, "@Tom×2", {"person 1: @Tom", "×2"}, {1});
+  expect_among(people, "@小美éa", {"person 4: @小美", "éa"}, {4});
+  expect_among(people, "#12é", {"product 12: #12", "é"}, {});
+}
+
 static void no_name_captures_an_emote_or_a_link() {
   expect_among(room, "@小美3号链接", {"person 2: @小美", "product 3: 3号链接"}, {2});
   expect_among(room, "@主播3号链接", {"person 1: @主播", "product 3: 3号链接"}, {1});
@@ -558,6 +567,7 @@ int main() {
   a_listed_name_is_found_in_any_form();
   the_longest_name_of_whole_characters_wins();
   part_of_a_word_or_an_address_is_nobody();
+  part_of_a_word_with_accents_is_nobody();
   no_name_captures_an_emote_or_a_link();
   a_person_is_shown_whole_or_not_at_all_and_notified_once();
   any_bytes_are_a_name_and_any_number_an_id();
