@@ -113,6 +113,23 @@ pub spec fn read_as_decimal(characters: [Cluster], left: Cluster, right: Cluster
     }
 }
 
+// A Latin letter or a digit is drawn on each side of this byte offset, as after the m of "Tomás".
+pub spec fn divides_word(characters: [Cluster], offset: Int) -> Bool {
+  opaque
+
+  (any left in characters {
+    is_latin_or_digit(left.base) and are_drawn_together(characters, left.end, offset)
+  })
+    and any right in characters {
+      is_latin_or_digit(right.base) and are_drawn_together(characters, offset, right.start)
+    }
+}
+
+spec fn is_latin_or_digit(c: Char) -> Bool {
+  ordinary_form(c) is 0x30..=0x39 | 0x41..=0x5a | 0x61..=0x7a
+    or Int(c) is 0xc0..=0xd6 | 0xd8..=0xf6 | 0xf8..=0x24f | 0x1e00..=0x1eff
+}
+
 // One byte offset leads to another with nothing between them that takes any room.
 pub spec fn are_drawn_together(characters: [Cluster], left: Int, right: Int) -> Bool {
   left <= right and every cluster in characters {

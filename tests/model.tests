@@ -14,7 +14,7 @@ import /src/shows { Emote, Show }
 
 // What comments are made from, with a | between one fragment and the next.
 const links = "#|＃|1|2|３|0|号链接|号|#12|3号链接|．5|5."
-const mentions = "@|＠|a|Ｂ|好|_|.| |@a|@好"
+const mentions = "@|＠|a|Ｂ|é|好|_|.| |@a|@好"
 const emotes = "[|]|【|】|doge|比心|[doge]|【比心】"
 const emoji = "🇨|🇳|🇨🇳|👍|🏽|{family}|\u{200d}|\u{fe0f}\u{20e3}"
 const clutter = "\u{301}|\u{301}\u{301}\u{301}|\u{1161}|\u{93e}|\u{202e}|\u{200b}|\n"
@@ -147,12 +147,23 @@ fn Character.is_alphanumeric(self) -> Bool {
   @base.get(0) is some(byte) and (byte.is_letter() or byte.is_digit())
 }
 
+fn Character.is_in_word(self) -> Bool {
+  @is_alphanumeric()
+    or (("\u{c0}" <= @base <= "\u{24f}" or "\u{1e00}" <= @base <= "\u{1eff}")
+      and @base is not "×" | "÷")
+}
+
 fn at(characters: [Character], index: Int) -> Character { characters.get(index) else Character {} }
 
 // What a viewer sees beside a number is the nearest character that takes any room.
 fn touches_alphanumeric(outward: [Character]) -> Bool {
   outward.first_where(next => next.has_width or next.is_alphanumeric()) is some(nearest)
     and nearest.is_alphanumeric()
+}
+
+fn touches_word(outward: [Character]) -> Bool {
+  outward.first_where(next => next.has_width or next.is_in_word()) is some(nearest)
+    and nearest.is_in_word()
 }
 
 // Reading outward from a number, a viewer sees a dot and then a digit.
@@ -247,10 +258,7 @@ fn plain_person(
   taken = in_emotes_and_links(host, characters)
   for end in reverse start + 2..min(start + 33, characters.size) + 1 {
     if taken.any(i => start <= i < end) { continue }
-    if touches_alphanumeric(characters[..end].reversed())
-        and touches_alphanumeric(characters[end..]) {
-      continue
-    }
+    if touches_word(characters[..end].reversed()) and touches_word(characters[end..]) { continue }
 
     typed = comparable(text_of(characters[start + 1..end]))
     for person in listed {
@@ -593,6 +601,16 @@ test "every two fragments after an @, with each start of them listed, agree with
       typed: Parts = [:plain([letter]), :mention([a, b], listings), :plain([letter])]
       check_with_own_host(typed, sample_host.traits('…'), has_list: true)
     }
+  }
+}
+
+test "every Latin letter, and those around them, agrees with the plain version beside a name or a link" {
+  (first, last) = each((0xa0, 0x2ff), (0x1df0, 0x1f0f))
+  for code in first..=last {
+    c = Char.of(u32(code)) else panic("it's a character")
+    var host = copy sample_host
+    host.people = ["a", "{c}"].map(name => Person { id: u64(name.size), name: name.bytes })
+    check_with_host(host, "@a{c} @{c}a #1{c}3号链接")
   }
 }
 

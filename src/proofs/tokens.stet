@@ -15,6 +15,7 @@ spec fn is_as_typed(
   match (found.token, found.picture_width) {
     (:text, none) => true
     (:person(id), none) => spells_person(people, typed, id)
+      and not divides_word(characters, start_of(characters, found.end))
     (:emote(id), some(width)) =>
       spells_emote(show, seen_as(text, characters, at, found.end), id, width)
     (:mention(name), none) => spells_mention(typed, name)
