@@ -24,6 +24,8 @@ repeats says every run, but rules 2 and 11 keep those whole, so for now it isn't
 13. Shortening drops only repeats from a run of ten or more, and never adds or reorders a character.
 14. A call that runs out of memory gives back all that it took, and harms nothing that was made before.
 15. An emote or a product link is still one, and is trimmed whole, when only invisibles are attached to its end.
+16. A listed name never ends between two Latin letters or digits. Those are ASCII's, in either form, and U+00C0
+    to U+024F and U+1E00 to U+1EFF, apart from `×` and `÷`.
 
 ## Other rules
 - A bare `12号` is text, since it's often a date.
@@ -50,9 +52,9 @@ repeats says every run, but rules 2 and 11 keep those whole, so for now it isn't
   with U+FE0F on it. A name with nothing left never fits. Of names that compare equal, the first listed wins.
 - With a list, an `@` mentions the person with the longest name that the next 1 to 32 whole visible
   characters spell, and is text if there's none. An `@` with anything attached, even U+FE0F, is always text.
-- A listed name doesn't fit if it would end between two ASCII letters or digits. They may be in either form,
-  whatever is attached to them, and characters of no width don't set them apart. Nor does it fit if it would
-  take any part of an emote or a product link. A shorter name may still fit.
+- A listed name doesn't fit if it would end between two Latin letters or digits, whatever is attached to
+  them, and characters of no width don't set them apart. Nor does it fit if it would take any part of an
+  emote or a product link. A shorter name may still fit.
 - The ids to notify are the people in the full line, once each, in order of first mention. There are none
   without a list.
 - An emote is as wide as its picture, and an emoji sequence that the tables list is two columns. Any

@@ -117,8 +117,8 @@ int main() {
   shorten or cut such a mention. The part that's shown still carries the whole name, however long.
 - **With a list,** nothing says where a Chinese name ends. `@小美丽` mentions 小美 if only she is listed, and a
   viewer called 主播这 takes `@主播这个`.
-- **A listed name** has to be typed in at most 32 whole visible characters. It can't end between two ASCII
-  letters or digits, so `@Tommy` isn't Tom, and it can't take any part of an emote or a link.
+- **A listed name** has to be typed in at most 32 whole visible characters. It can't end between two Latin
+  letters or digits, so `@Tommy` and `@Tomás` aren't Tom, and it can't take any part of an emote or a link.
 - **Links** need digits, and `#` or `号链接`, so `三号链接` and `12號鏈接` are text. `#12月大促#`, `C#12` and
   `a.cn/p#12` link to 12, and `#1𝟐` links to 1.
 - **A single dot** between two digits makes both numbers text, as in `#9.9包邮`. So `1.3号链接` is text even
@@ -160,6 +160,8 @@ don't count.
 **People**
 - A person is mentioned or notified only if one of the names that the host listed for them was typed just
   after an `@`.
+- A listed person's mention never ends between two Latin letters or digits that are drawn side by side. NOTES.md
+  lists those.
 - With any two lists of people, a comment's full line has the same text, emotes and product links.
 - The ids to notify are just the people in the full line, once each, in order of first mention. There are
   none without a list.
@@ -202,7 +204,7 @@ don't count.
 - That a comment has the same emotes and links with a list of people as without one. Each way is compared with
   the plain version.
 - Which listed name is chosen: that it's the longest that fits and the first of equal ones, and that it's
-  within 32 characters and doesn't end inside a word. The same plain version checks those, on generated lists.
+  within 32 characters. The same plain version checks those, on generated lists.
 - That time grows in proportion to a comment's size. Huge, hostile comments are tried, without a list and in
   a room of 100,000.
 - That src/break_rules.stet says what Unicode does. The library is compared with ICU and with a second

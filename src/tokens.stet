@@ -255,11 +255,23 @@ fn is_symbol(characters: [Cluster], at: Int, symbol: Char) -> Bool {
   symbol_at(characters, at) == symbol
 }
 
-// Whether a position is between two ASCII letters or digits.
+// Whether a position is between two Latin letters or digits.
 fn is_inside_word(characters: [Cluster], at: Size) -> Bool {
   require at <= characters.size
+  proved require clusters.are_adjacent(characters)
+  claim result or not divides_word(characters, start_of(characters, at))
 
-  follows_alphanumeric(characters, at) and precedes_alphanumeric(characters, at)
+  proof clusters.clusters_are_in_order(characters)
+  follows(characters, at, i => is_in_word(characters, i))
+    and precedes(characters, at, i => is_in_word(characters, i))
+}
+
+// Unlike the rules for numbers and addresses, this takes in the Latin letters beyond ASCII.
+fn is_in_word(characters: [Cluster], at: Int) -> Bool {
+  cluster = characters.get(at) else return false
+  is_alphanumeric(characters, at)
+    or (cluster.base is '\u{c0}'..='\u{24f}' | '\u{1e00}'..='\u{1eff}'
+      and cluster.base is not '×' | '÷')
 }
 
 fn follows_alphanumeric(characters: [Cluster], at: Size) -> Bool {
