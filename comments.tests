@@ -243,6 +243,22 @@ test "an @ with no name, or in an email address, is text" {
   expect pieces_of(typed) == [typed]
 }
 
+test "a name with no letter or digit is text, and so is an @ directly after it" {
+  typed = each("好贵@_@", "＠＿＿＠", "@-@", "@·", "@_@好贵", "@_@_@好")
+  expect pieces_of(typed) == [typed]
+}
+
+test "an emoticon hides no link, and no mention that comes later" {
+  expect pieces_of("@_3号链接") == ["@_", "product 3: 3号链接"]
+  before = each("@_@ ", "@_@@", "@_@好", "@_ ", "@")
+  expect pieces_of("{before}@小美") == [copy before, "mention 小美: @小美"]
+}
+
+test "one letter or digit anywhere in a name is enough" {
+  expect pieces_of("@_1") == ["mention _1: @_1"]
+  expect pieces_of("@Tom_@小美") == ["mention Tom_: @Tom_", "mention 小美: @小美"]
+}
+
 test "an email address is text even if a sign comes just before its @" {
   typed = each("li_@example.com", "li-@163.com", "li+@gmail.com", "ｌｉ＿＠１６３．ｃｏｍ")
   expect pieces_of(typed) == [typed]
@@ -406,6 +422,11 @@ test "a listed name takes no part of an emote or a link" {
   part = Text.from_chars(typed.char_list().first_items(each(1..=6)))
   expect pieces_among(["主播{part}", "主播{typed}好", "主播"], "@主播{typed}好")
     == ["person 3: @主播", "{token}: {typed}", "好"]
+}
+
+test "with a list, an emoticon is read as any other @ is" {
+  expect pieces_among(["主播"], "@_@主播") == ["@_", "person 1: @主播"]
+  expect pieces_among(["_"], "@_@") == ["person 1: @_", "@"]
 }
 
 test "an email address mentions nobody, whoever is listed" {

@@ -544,6 +544,16 @@ static void only_what_is_unseen_may_be_attached_to_a_link_or_an_emote() {
   }
 }
 
+static void an_emoticon_is_not_a_mention() {
+  for (std::string raw : {"好贵@_@", "＠＿＿＠", "@-@", "@·", "@_@好贵", "@_@_@好"}) expect_pieces(raw, {raw});
+  expect_pieces("@_3号链接", {"@_", "product 3: 3号链接"});
+  expect_pieces("@_@ @小美", {"@_@ ", "mention 小美: @小美"});
+  expect_pieces("@_1", {"mention _1: @_1"});
+  expect_pieces("@Tom_@小美", {"mention Tom_: @Tom_", "mention 小美: @小美"});
+  expect_pieces("@@小美", {"@", "mention 小美: @小美"});
+  expect_among(People(tables, {{1, "主播"}}), "@_@主播", {"@_", "person 1: @主播"}, {1});
+}
+
 int main() {
   every_emoji_is_kept_whole();
   cleaning_changes_no_emoji();
@@ -580,4 +590,5 @@ int main() {
   huge_comments_are_shortened();
   an_invisible_on_its_end_leaves_a_link_or_an_emote_whole();
   only_what_is_unseen_may_be_attached_to_a_link_or_an_emote();
+  an_emoticon_is_not_a_mention();
 }
