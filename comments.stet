@@ -74,9 +74,9 @@ fn make_comment(
   claim end_at_edges(visible, result.full.pieces)
 
   // Each link, emote and mention is the one that was typed, and an emote is as wide as its picture.
-  // No link is part of a longer number or of a decimal, and no listed name ends inside a Latin
-  // word. `come_from` and `is_cut_safely`, below, say that the trimmed line has the very same
-  // tokens.
+  // A mention's name has a letter or digit. No link is part of a longer number or of a decimal, and
+  // no listed name ends inside a Latin word. `come_from` and `is_cut_safely`, below, say that the
+  // trimmed line has the very same tokens.
   claim are_as_typed(show, people, result.full.text, visible, result.full.pieces)
 
   // Only a comment that's too wide and has a long run is shortened, and it loses only repeats.

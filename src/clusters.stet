@@ -62,6 +62,7 @@ pub spec fn is_character_of(tables: Tables, text: Str, cluster: Cluster) -> Bool
 spec fn has_true_base(tables: Tables, text: Str, cluster: Cluster) -> Bool {
   chars = chars_between(text, cluster.start, cluster.end)
   base_of(tables, chars) == cluster.base
+    and (tables.traits(cluster.base).is_letter or not cluster.is_letter)
     and cluster.is_bare == (chars == [cluster.base])
     and cluster.looks_bare == is_base_and_invisibles(tables, chars, cluster.base)
 }

@@ -5,8 +5,8 @@ import ./people { People }
 import ./pieces { Line, Piece, Token, is_well_formed, tile, total_width }
 import ./shows { Show }
 import ./token_rules {
-  divides_word, has_no_part_of_decimal, is_whole_number, spells_emote, spells_link, spells_mention,
-  spells_person, typed_between, typed_without_invisibles,
+  divides_word, has_letter_within, has_no_part_of_decimal, is_whole_number, spells_emote,
+  spells_link, spells_mention, spells_person, typed_between, typed_without_invisibles,
 }
 import ./tokens { emote_or_link_at, start_no_emote_or_link, token_at }
 
@@ -78,7 +78,8 @@ pub spec fn are_as_typed(
         and is_whole_number(characters, seen, piece.start, piece.end)
         and has_no_part_of_decimal(characters, piece.start, piece.end)
       :emote(id) => spells_emote(show, seen, id, piece.width)
-      :mention(name) => spells_mention(typed, name)
+      :mention(name) =>
+        spells_mention(typed, name) and has_letter_within(characters, piece.start, piece.end)
       :person(id) => spells_person(people, typed, id) and not divides_word(characters, piece.end)
       :text => true
       :ellipsis => false

@@ -45,6 +45,14 @@ pub spec fn spells_mention(typed: [Int], name: Str) -> Bool {
   typed == [Int('@')] + utf8_chars(name)
 }
 
+// One of the visible characters after the byte offset `start`, and up to `end`, is a letter or
+// digit.
+pub spec fn has_letter_within(characters: [Cluster], start: Int, end: Int) -> Bool {
+  opaque
+
+  any cluster in characters { start < cluster.start < end and cluster.is_letter }
+}
+
 pub spec fn spells_person(people: read People?, typed: [Int], id: Int) -> Bool {
   people is some(listed) and listed.is_mentioned_by(id, typed)
 }

@@ -8,9 +8,9 @@ import ./people { People, add_to_key, comparable }
 import ./pieces { Token }
 import ./shows { Show }
 import ./token_rules {
-  divides_word, ends_with_suffix, has_no_part_of_decimal, is_whole_number, read_as_decimal,
-  spells_emote, spells_link, spells_mention, spells_number, spells_person, starts_with_hash,
-  typed_between, typed_without_invisibles,
+  divides_word, ends_with_suffix, has_letter_within, has_no_part_of_decimal, is_whole_number,
+  read_as_decimal, spells_emote, spells_link, spells_mention, spells_number, spells_person,
+  starts_with_hash, typed_between, typed_without_invisibles,
 }
 
 part proofs/tokens

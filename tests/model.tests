@@ -14,7 +14,7 @@ import /src/shows { Emote, Show }
 
 // What comments are made from, with a | between one fragment and the next.
 const links = "#|＃|1|2|３|0|号链接|号|#12|3号链接|．5|5."
-const mentions = "@|＠|a|Ｂ|é|好|_|.| |@a|@好"
+const mentions = "@|＠|a|Ｂ|é|好|_|.| |@a|@好|@_"
 const emotes = "[|]|【|】|doge|比心|[doge]|【比心】"
 const emoji = "🇨|🇳|🇨🇳|👍|🏽|{family}|\u{200d}|\u{fe0f}\u{20e3}"
 const clutter = "\u{301}|\u{301}\u{301}\u{301}|\u{1161}|\u{93e}|\u{202e}|\u{200b}|\n"
@@ -223,9 +223,8 @@ fn plain_emote_or_link(host: Host, characters: [Character], start: Int) -> (Toke
   none
 }
 
-fn plain_mention(host: Host, characters: [Character], start: Int) -> (Token, Int)? {
-  if characters[start].text != "@" { return none }
-
+// Returns where the name after the @ at `start` ends, as it's read without a list.
+fn plain_name_end(host: Host, characters: [Character], start: Int) -> Int {
   var end = start + 1
   while end < characters.size
       and plain_emote_or_link(host, characters, end) is not some((:product(_), _)) {
@@ -235,6 +234,22 @@ fn plain_mention(host: Host, characters: [Character], start: Int) -> (Token, Int
     end += 1
   }
 
+  end
+}
+
+// If there's an @ at `start` whose name has no letter or digit, returns where the text that they
+// make ends. That takes in an @ directly after the name.
+fn plain_emoticon_end(host: Host, characters: [Character], start: Int) -> Int? {
+  if host.people is not none or characters[start].text != "@" { return none }
+  end = plain_name_end(host, characters, start)
+  if end == start + 1 or characters[start + 1..end].any(next => next.is_letter) { return none }
+  if at(characters, end).text == "@" { end + 1 } else { end }
+}
+
+fn plain_mention(host: Host, characters: [Character], start: Int) -> (Token, Int)? {
+  if characters[start].text != "@" { return none }
+
+  end = plain_name_end(host, characters, start)
   before = at(characters, start - 1)
   name = text_of(characters[start + 1..end])
   is_email = (before.is_letter or before.text is "_" | "-" | "+")
@@ -288,11 +303,16 @@ data Unit { token: Token, text: Text, width: Size, starts_token: Bool }
 fn plain_units(host: Host, cleaned: Str) -> List<Unit> {
   typed = plain_characters(host, cleaned)
   characters = typed.map(character => plain_character(host, character))
-  var units = List<Unit>(), start = 0
+  var units = List<Unit>(), start = 0, text_end = 0
   while start < typed.size {
-    (token, end) = plain_emote_or_link(host, characters, start)
-      else plain_mention(host, characters, start)
-      else (Token.text, start + 1)
+    if plain_emoticon_end(host, characters, start) is some(end) { text_end = end }
+    found = plain_emote_or_link(host, characters, start) else plain_mention(host, characters, start)
+    (token, end) = if start >= text_end and found is some(both) {
+      both
+    } else {
+      (Token.text, start + 1)
+    }
+
     whole = typed[start..end]
     if token is :text | :mention(_) {
       for i, text in whole {

@@ -98,8 +98,8 @@ pub spec fn is_copy(text: Str, cluster: Cluster, other_text: Str, other: Cluster
   other.end <= other_text.size
     and bytes_between(text, cluster.start, cluster.end)
       == bytes_between(other_text, other.start, other.end)
-    and (cluster.width, cluster.base, cluster.is_bare, cluster.looks_bare)
-      == (other.width, other.base, other.is_bare, other.looks_bare)
+    and (cluster.width, cluster.base, cluster.is_bare, cluster.looks_bare, cluster.is_letter)
+      == (other.width, other.base, other.is_bare, other.looks_bare, other.is_letter)
 }
 
 // What comes before a break makes no difference to the breaks after it.

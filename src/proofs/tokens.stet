@@ -19,6 +19,7 @@ spec fn is_as_typed(
     (:emote(id), some(width)) =>
       spells_emote(show, seen_as(text, characters, at, found.end), id, width)
     (:mention(name), none) => spells_mention(typed, name)
+      and has_letter_within(characters, start_of(characters, at), start_of(characters, found.end))
     (:product(number), none) =>
       show.has_product(number) and is_link(text, characters, at, found.end, number)
     else => false
