@@ -43,6 +43,8 @@ repeats says every run, but rules 2 and 11 keep those whole, so for now it isn't
 - Without a list of people, a mention's name is letters, digits, `_`, `-` and `·`, with their accents and
   whatever else takes no room. It ends at anything else, or where a product link begins, so `@主播3号链接` is
   a mention and a link.
+- Without a list, a name also needs a letter or digit, as the tables say. Where an `@` is followed by a name that
+  has none, both are text, and so is an `@` directly after that name. So `@_@好` and `@_@_@好` mention nobody.
 - An email address isn't a mention. That's an `@` just after a letter or digit of any script, as the tables
   say, or after `_`, `-` or `+`, whose name is all ASCII and is followed by a dot and an ASCII letter or
   digit. Each may be in either form. A keycap such as `1️⃣` is an emoji, and doesn't end a mailbox. The name

@@ -114,7 +114,8 @@ int main() {
   `1888`. Only one character repeated is a run, so `好看好看好看` isn't. An emote, a product link or a listed
   person's mention is never shortened.
 - **Without a list,** a name takes every letter, so `@主播这个多少钱` mentions 主播这个多少钱. Trimming may
-  shorten or cut such a mention. The part that's shown still carries the whole name, however long.
+  shorten or cut such a mention. The part that's shown still carries the whole name, however long. A name needs
+  a letter or digit, so the emoticon `@_@` is text, even in `@_@好贵`.
 - **With a list,** nothing says where a Chinese name ends. `@小美丽` mentions 小美 if only she is listed, and a
   viewer called 主播这 takes `@主播这个`.
 - **A listed name** has to be typed in at most 32 whole visible characters. It can't end between two Latin
@@ -153,7 +154,7 @@ don't count.
 - No part of a decimal number is a link. Where a digit, a dot and a digit are drawn side by side, in either
   form, neither digit is in one. Only a dot counts, so `#1,299` links to 1.
 - An emote is the one that the host listed under the name that was typed, in either form. Without a list,
-  a mention carries the name that was typed.
+  a mention carries the name that was typed, and the tables call some character of that a letter or digit.
 - An emote is exactly as wide as its picture. Any other piece, whole, shortened or cut, is exactly as wide as
   the tables make its visible characters. An emoji sequence that they list is always two columns.
 
@@ -194,9 +195,9 @@ don't count.
 - They end at the values that the library returns, and don't cover the C++ or the drawing.
 
 ## What's only tested
-- That no token is missed, where a mention's name ends, what's an email address, and which emotes a show
-  refuses. Those are compared with a slow, plain version in tests/model.tests, on generated comments, tables
-  and shows.
+- That no token is missed, where a mention's name ends, what's an email address, that the `@` that ends an
+  emoticon is text, and which emotes a show refuses. Those are compared with a slow, plain version in
+  tests/model.tests, on generated comments, tables and shows.
 - That an emote or a link is still found with invisibles on its end. Generated comments are compared with and
   without them, and each invisible that ICU has is tried.
 - That each character keeps its first four accents when anything in the comment needs cleaning. The same plain

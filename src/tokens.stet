@@ -85,18 +85,42 @@ inline fn emote_at(show: Show, text: Str, characters: [Cluster], at: Size) -> Ma
   none
 }
 
-// Matches "@name", when there's no list of people.
+// Matches "@name", when there's no list of people. An emoticon such as "@_@" is matched as text, so
+// that its last @ doesn't start a mention.
 fn mention_at(show: Show, text: Str, characters: [Cluster], at: Size) -> Match? {
   proved require spell(characters, text), is_symbol(characters, at, '@')
   claim if result is some(found) {
-    found.token is :mention(_) and is_as_typed(show, none, text, characters, at, found)
+    found.token is :mention(_) | :text and is_as_typed(show, none, text, characters, at, found)
   }
 
   end = name_end(show, characters, at + 1)
   if end == at + 1 or is_email_address(text, characters, at, end) { return none }
+  if not has_letter(characters[at + 1..end]) {
+    return Match { token: :text, end: emoticon_end(show, characters, end) }
+  }
+
+  proof clusters.clusters_are_in_order(characters)
   proof name_is_as_typed(text, characters, at, end)
   Match { token: :mention(fold(clusters.text_between(text, characters, at + 1, end))), end }
 }
+
+// Returns where an emoticon ends, given the end of its first name that has no letter or digit. It
+// takes the @ after each such name, so "@_@_@" is one.
+fn emoticon_end(show: Show, characters: [Cluster], first_end: Size) -> Size {
+  require first_end <= characters.size
+  claim first_end <= result <= characters.size
+
+  var end = first_end
+  while is_symbol(characters, end, '@') {
+    start = end + 1
+    end = name_end(show, characters, start)
+    if end == start or has_letter(characters[start..end]) { return start }
+  }
+
+  end
+}
+
+fn has_letter(name: [Cluster]) -> Bool { name.any(cluster => cluster.is_letter) }
 
 // The most visible characters that may spell a listed name.
 const max_name_size = 32

@@ -291,7 +291,8 @@ static void threads_share_the_tables_and_the_show() {
 static void huge_comments_are_handled() {
   for (std::string_view part : {"[", "[a", "]", "0", "#", "#0", "@", "@a", "a", "a@", "好0", "#1", "[doge]", "🇨",
                                 "👩\u200d", "\u0301", "\u0600", "\u202e", "\xff", "\u1160", "\u1160#1", "1.",
-                                "#1\u1160.\u1160", "\u200d", "\ufe0f\u0301\u202e"}) {
+                                "#1\u1160.\u1160", "\u200d", "\ufe0f\u0301\u202e", "_", "_@", "_@a", "1\ufe0f",
+                                "#1\ufe0f", "[doge]\ufe0f"}) {
     for (std::string start : {"@", "["}) {
       std::string raw = start + repeat(part, (2 << 20) / part.size()) + "].a";
       Comment comment(tables, show, raw, 40);
