@@ -1,8 +1,6 @@
 # Notes
 ## Open questions about the spec
-Should a long run be shortened inside an emote, a product link or a listed person's mention? The ticket on
-repeats says every run, but rules 2 and 11 keep those whole, so for now it isn't. Otherwise a link to
-10000000000 would read `#1000`, and a shortened name could be somebody else's.
+None.
 
 ## Rules that must always hold
 1. A trimmed comment is never wider than the room it was given, counting its ellipsis.

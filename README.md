@@ -111,17 +111,21 @@ int main() {
 - **Cleaning** removes every direction control, even a matched pair, and any accent after a character's
   fourth. Other marks that have a width aren't piles, so only the line's width limits them.
 - **Nothing marks a shortened run,** so in a comment that's too wide, the phone number `18888888888` shows as
-  `1888`. Only one character repeated is a run, so `好看好看好看` isn't. An emote, a product link or a listed
-  person's mention is never shortened.
+  `1888`, and a shortened price reads as another price. Only one character repeated is a run, so `好看好看好看`
+  isn't. An emote, a product link or a listed person's mention is never shortened.
 - **Without a list,** a name takes every letter, so `@主播这个多少钱` mentions 主播这个多少钱. Trimming may
   shorten or cut such a mention. The part that's shown still carries the whole name, however long. A name needs
   a letter or digit, so the emoticon `@_@` is text, even in `@_@好贵`.
 - **With a list,** nothing says where a Chinese name ends. `@小美丽` mentions 小美 if only she is listed, and a
-  viewer called 主播这 takes `@主播这个`.
+  viewer called 主播这 takes `@主播这个`. A listed name that holds an `@` can take somebody else's mention.
 - **A listed name** has to be typed in at most 32 whole visible characters. It can't end between two Latin
   letters or digits, so `@Tommy` and `@Tomás` aren't Tom, and it can't take any part of an emote or a link.
+  But `@Tom_2` mentions Tom, and a name in another alphabet may end inside a word.
 - **Links** need digits, and `#` or `号链接`, so `三号链接` and `12號鏈接` are text. `#12月大促#`, `C#12` and
-  `a.cn/p#12` link to 12, and `#1𝟐` links to 1.
+  `a.cn/p#12` link to 12, as does `#12:30开抢`. `#1𝟐` links to 1, and `二十3号链接` to 3.
+- **An invisible inside a link or an emote,** as in `3`, U+FE0F, `号链接`, makes it text.
+- **Right-to-left text** can put a digit beside a link, so that `#1و2` looks like `#12`. Draw a link so that it
+  stands out.
 - **A single dot** between two digits makes both numbers text, as in `#9.9包邮`. So `1.3号链接` is text even
   in a numbered list. `。` isn't a dot, so `#9。9` links to 9.
 - **An email address** is only a guess: an `@` after a letter, a digit, `_`, `-` or `+`, and then an ASCII

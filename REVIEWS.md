@@ -70,3 +70,7 @@ These go on from the list above, with the same show and width, and the tables fr
 11. **A link can read as another product's.** `二十3号链接` is the text `二十` and a link to 3. `#1و2` links to 1,
     but FriBidi lays it out with the `2` straight after `#1`, so an overlay that lays out the whole line at once
     would show `#12`. README.md says to draw each comment on its own, but not each piece.
+
+## 2027-01-08, the owner's answers
+None of the cases above is open any longer. Cases 8 and 10 are fixed, and so are the links and emotes of case 9
+and `@Tomás` in case 6. The rest stand as they are.

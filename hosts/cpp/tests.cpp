@@ -141,6 +141,9 @@ static void the_limits_in_the_readme_hold() {
   expect_pieces("C#12", {"C", "product 12: #12"});
   expect_pieces("a.cn/p#12", {"a.cn/p", "product 12: #12"});
   expect_pieces("#1𝟐", {"product 1: #1", "𝟐"});
+  expect_pieces("#12:30开抢", {"product 12: #12", ":30开抢"});
+  expect_pieces("二十3号链接", {"二十", "product 3: 3号链接"});
+  expect_pieces("#1و2", {"product 1: #1", "و2"});
   expect_pieces("#9。9", {"product 9: #9", "。9"});
 
   std::string musical_flags = "a" + repeat("\U0001d16e", 39);
@@ -391,7 +394,10 @@ static void any_bytes_are_a_name_and_any_number_an_id() {
 }
 
 static void the_limits_of_a_list_in_the_readme_hold() {
-  People people(tables, {{1, "主播"}, {2, "小美"}, {3, "主播这"}, {4, "Tom"}});
+  People people(tables, {{1, "主播"}, {2, "小美"}, {3, "主播这"}, {4, "Tom"}, {5, "Иван"}, {6, "小美 @主播"}});
+  expect_among(people, "@Tom_2", {"person 4: @Tom", "_2"}, {4});
+  expect_among(people, "@Иванов", {"person 5: @Иван", "ов"}, {5});
+  expect_among(people, "@小美 @主播", {"person 6: @小美 @主播"}, {6});
   expect_among(people, "@小美丽", {"person 2: @小美", "丽"}, {2});
   expect_among(people, "@主播这个", {"person 3: @主播这", "个"}, {3});
   expect_among(people, "谢谢@Tom.ok", {"谢谢@Tom.ok"}, {});
