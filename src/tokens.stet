@@ -145,6 +145,7 @@ fn person_at(show: Show, people: People, text: Str, characters: [Cluster], at: S
         and found.end <= last
     }
 
+    // No emote or link starts in the name so far.
     invariant start_no_emote_or_link(show, text, characters, at + 1, last)
 
     // Otherwise a viewer could capture an emote or a link by their choice of name.

@@ -127,7 +127,6 @@ proof fn name_is_as_typed(text: Str, characters: [Cluster], at: Size, end: Size)
   }
 
   typed_parts_join(text, characters, at, at + 1, end)
-  clusters.offsets_rise(characters, at + 1, end)
 }
 
 // The name after the symbol at `at` gains the character at `last`.
