@@ -27,3 +27,12 @@ diff -u - dist/overlay.txt <<'END'
   text: "太好看了买它买它买它买它买它买它买 "
   ellipsis: "…"
 END
+
+# The demo takes one width, and nothing else.
+for arguments in '' '-1' '40x' '40 40'; do
+  status=0
+  dist/overlay $arguments < /dev/null > dist/overlay.txt 2> dist/usage.txt || status=$?
+  test "$status" -eq 2
+  test ! -s dist/overlay.txt
+  echo 'usage: overlay WIDTH < comments.txt' | diff -u - dist/usage.txt
+done

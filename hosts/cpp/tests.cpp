@@ -561,6 +561,91 @@ static void an_emoticon_is_not_a_mention() {
   expect_among(People(tables, {{1, "主播"}}), "@_@主播", {"@_", "person 1: @主播"}, {1});
 }
 
+static void a_comment_outlives_all_that_it_was_made_from() {
+  const std::string typed = "＠小美 3号链接[doge]";
+  std::vector<Comment> made;
+  {
+    const comments::Tables own_tables = comments::icu_tables();
+    const comments::Show own_show(own_tables, {{1, "doge", 2}}, {1, 3, 12});
+    const People people(own_tables, {{7, "小美"}});
+    std::string raw = typed;
+    made.emplace_back(own_tables, own_show, raw, 40);
+    made.emplace_back(own_tables, own_show, people, raw, 40);
+    raw.assign(raw.size(), 'x');
+  }
+
+  auto expect_intact = [&](const Comment &comment, const std::string &mention, const Ids &ids) {
+    const std::vector<std::string> expected = {mention, " ", "product 3: 3号链接", "emote 1: [doge]"};
+    for (const comments::Line *line : {&comment.full(), &comment.trimmed()}) {
+      EXPECT(describe(*line) == expected && line->width == 16, typed);
+    }
+    EXPECT(notified(comment) == ids, typed);
+  };
+  expect_intact(made[0], "mention 小美: ＠小美", {});
+  expect_intact(made[1], "person 7: ＠小美", {7});
+
+  const Comment without_list = std::move(made[0]), with_list = std::move(made[1]);
+  made.clear();
+  expect_intact(without_list, "mention 小美: ＠小美", {});
+  expect_intact(with_list, "person 7: ＠小美", {7});
+}
+
+static void an_emoji_sequence_that_is_not_utf8_throws_a_runtime_error() {
+  try {
+    comments::Tables({}, {"\xff"});
+    EXPECT(false, "the byte 0xFF");
+  } catch (const std::runtime_error &) {
+  }
+}
+
+static void spaces_are_not_collapsed_or_stripped() {
+  const std::string raw = " 好\r\n好 ", cleaned = " 好  好 ";
+  EXPECT(comments::clean(tables, raw) == cleaned, raw);
+  expect_trimmed(raw, 40, {cleaned}, 8);
+}
+
+static void emotes_may_share_an_id_and_a_product_may_be_zero() {
+  const comments::Show own_show(tables, {{1, "doge", 2}, {1, "狗头", 4}}, {0});
+  const std::string raw = "[doge]【狗头】#000", first = "emote 1: [doge]", second = "emote 1: 【狗头】";
+  auto shown_at = [&](int64_t max_width) { return describe(Comment(tables, own_show, raw, max_width).trimmed()); };
+  EXPECT((shown_at(40) == std::vector<std::string>{first, second, "product 0: #000"}), raw);
+  EXPECT((shown_at(8) == std::vector<std::string>{first, second, "ellipsis: …"}), raw);
+  EXPECT((shown_at(7) == std::vector<std::string>{first, "ellipsis: …"}), raw);
+
+  const Comment comment(tables, own_show, raw, 40);
+  const auto pieces = comments::pieces(comment.full());
+  EXPECT(pieces[0].width == 2 && pieces[1].width == 4 && pieces[2].width == 4, raw);
+}
+
+static void what_is_left_of_an_emoticon_or_a_mention_keeps_its_kind() {
+  expect_trimmed("@" + repeat("_", 30) + "@好", 20, {"@___@好"}, 7);
+  expect_trimmed("@___小美", 6, {"mention ___小美: @___", "ellipsis: …"}, 6);
+}
+
+static void an_invisible_stays_on_its_token_and_sets_its_character_apart_from_a_run() {
+  expect_trimmed(repeat("哈", 30) + "[doge]\ufe0f", 40, {"哈哈哈", "emote 1: [doge]\ufe0f"}, 8);
+  expect_trimmed("3号链接\ufe0f" + repeat("接", 9), 20, {"product 3: 3号链接\ufe0f", repeat("接", 5), "ellipsis: …"}, 19);
+}
+
+static void a_listed_name_ignores_no_invisible_but_the_emoji_selector() {
+  const People people(tables, {{1, "主播"}, {2, "Tom"}});
+  expect_among(people, "@主播\ufe0f好", {"person 1: @主播\ufe0f", "好"}, {1});
+  expect_among(people, "@主播\u200c好", {"@主播\u200c好"}, {});
+}
+
+static void what_is_taken_for_an_address_notifies_nobody_and_hides_no_link() {
+  const People people(tables, {{1, "主播"}, {2, "Tom"}});
+  expect_among(people, "666@Tom.3号链接", {"666@Tom.", "product 3: 3号链接"}, {});
+}
+
+static void a_comma_does_not_join_digits_as_a_dot_does() { expect_pieces("#1,299包邮", {"product 1: #1", ",299包邮"}); }
+
+static void nothing_marks_a_shortened_price() { expect_trimmed("我出10000000000元买这件", 20, {"我出1000元买这件"}, 16); }
+
+static void a_row_of_skin_tones_is_one_character_and_not_a_run() {
+  expect_trimmed(repeat("🏽", 30) + "问题", 40, {"ellipsis: …"}, 2);
+}
+
 int main() {
   every_emoji_is_kept_whole();
   cleaning_changes_no_emoji();
@@ -598,4 +683,15 @@ int main() {
   an_invisible_on_its_end_leaves_a_link_or_an_emote_whole();
   only_what_is_unseen_may_be_attached_to_a_link_or_an_emote();
   an_emoticon_is_not_a_mention();
+  a_comment_outlives_all_that_it_was_made_from();
+  an_emoji_sequence_that_is_not_utf8_throws_a_runtime_error();
+  spaces_are_not_collapsed_or_stripped();
+  emotes_may_share_an_id_and_a_product_may_be_zero();
+  what_is_left_of_an_emoticon_or_a_mention_keeps_its_kind();
+  an_invisible_stays_on_its_token_and_sets_its_character_apart_from_a_run();
+  a_listed_name_ignores_no_invisible_but_the_emoji_selector();
+  what_is_taken_for_an_address_notifies_nobody_and_hides_no_link();
+  a_comma_does_not_join_digits_as_a_dot_does();
+  nothing_marks_a_shortened_price();
+  a_row_of_skin_tones_is_one_character_and_not_a_run();
 }
