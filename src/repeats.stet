@@ -3,8 +3,8 @@
 import ./break_rules { is_break }
 import ./char_tables { Tables }
 import ./clusters {
-  Cluster, are_characters_of, count_up_to, covers, is_character_of, is_copy, is_edge,
-  max_width_per_byte, spell, start_of, width_up_to, width_within,
+  Cluster, are_characters_of, covers, is_character_of, is_copy, is_edge, max_width_per_byte, spell,
+  start_of, width_up_to, width_within,
 }
 import ./code_points { bytes_between, is_span }
 import ./pieces { Line, Piece, end_of, is_well_formed, tile, total_width }

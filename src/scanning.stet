@@ -8,7 +8,8 @@ import ./token_rules {
   divides_word, has_letter_within, has_no_part_of_decimal, is_whole_number, spells_emote,
   spells_link, spells_mention, spells_person, typed_between, typed_without_invisibles,
 }
-import ./tokens { emote_or_link_at, start_no_emote_or_link, token_at }
+import ./tokens { token_at }
+import ./tokens/listed_names { emote_or_link_at, start_no_emote_or_link }
 
 part proofs/scanning
 

@@ -1,0 +1,93 @@
+// Recognizes mentions of the people in a list.
+
+import ../clusters { Cluster, spell, start_of }
+import ../folding { ordinary_form, ordinary_text }
+import ../people { People, add_to_key, comparable }
+import ../shows { Show }
+import ../token_rules { divides_word }
+import ./addresses { is_email_address }
+import ./emotes { emote_at }
+import ./links { product_at }
+import ./matches { Match, is_as_typed, typed_as, typed_parts_join }
+import ./names { name_end }
+import ./neighbors { follows, is_alphanumeric, precedes }
+import ./symbols { is_symbol, symbol_at }
+
+part proofs/listed_names
+
+// The most visible characters that may spell a listed name.
+const max_name_size = 32
+
+// Matches an @ and the longest listed name that fits.
+pub fn person_at(show: Show, people: People, text: Str, characters: [Cluster], at: Size) -> Match? {
+  proved require spell(characters, text), is_symbol(characters, at, '@')
+  claim if result is some(found) {
+    found.token is :person(_)
+      and is_as_typed(show, people, text, characters, at, found)
+      and start_no_emote_or_link(show, text, characters, at + 1, found.end)
+  }
+
+  if is_email_address(text, characters, at, name_end(show, characters, at + 1)) { return none }
+
+  var key = "", longest: Match? = none
+  for last in at + 1..min(at + 1 + max_name_size, characters.size) {
+    invariant utf8_chars(key) == comparable(typed_as(text, characters, at + 1, last))
+    invariant if longest is some(found) {
+      found.token is :person(_)
+        and is_as_typed(show, people, text, characters, at, found)
+        and found.end <= last
+    }
+
+    // No emote or link starts in the name so far.
+    invariant start_no_emote_or_link(show, text, characters, at + 1, last)
+
+    // Otherwise a viewer could capture an emote or a link by their choice of name.
+    if emote_or_link_at(show, text, characters, last) is not none { break }
+
+    end = last + 1
+    proof name_goes_on(text, characters, at, last)
+    add_to_key(edit key, clusters.text_between(text, characters, last, end))
+    if not is_inside_word(characters, end) and people.id_of(key) is some(id) {
+      longest = Match { token: :person(id), end }
+    }
+  }
+
+  longest
+}
+
+// `token_at` has these cases written out, since calling this there slows every comment. The
+// helpers that both kinds of mention reach are `inline` for speed too.
+pub fn emote_or_link_at(show: Show, text: Str, characters: [Cluster], at: Size) -> Match? {
+  proved require spell(characters, text)
+  claim if result is some(found) {
+    at < found.end <= characters.size and found.token is :emote(_) | :product(_)
+  }
+
+  claim never panics
+  claim terminates
+
+  match symbol_at(characters, at) {
+    some('[') => emote_at(show, text, characters, at)
+    some('#' | '0'..='9') => product_at(show, characters, at)
+    else => none
+  }
+}
+
+// Whether a position is between two Latin letters or digits.
+fn is_inside_word(characters: [Cluster], at: Size) -> Bool {
+  require at <= characters.size
+  proved require clusters.are_adjacent(characters)
+  claim result or not divides_word(characters, start_of(characters, at))
+
+  proof clusters.clusters_are_in_order(characters)
+  follows(characters, at, i => is_in_word(characters, i))
+    and precedes(characters, at, i => is_in_word(characters, i))
+}
+
+// Unlike the rules for numbers and addresses, this takes in the Latin letters beyond ASCII.
+fn is_in_word(characters: [Cluster], at: Int) -> Bool {
+  cluster = characters.get(at) else return false
+  is_alphanumeric(characters, at)
+    or (cluster.base is '\u{c0}'..='\u{24f}' | '\u{1e00}'..='\u{1eff}'
+      and cluster.base is not '×' | '÷')
+}

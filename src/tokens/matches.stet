@@ -1,0 +1,17 @@
+// What the search for each kind of token returns.
+
+import ../clusters { Cluster, spell, start_of }
+import ../code_points
+import ../folding { ordinary_form, ordinary_text }
+import ../people { People }
+import ../pieces { Token }
+import ../shows { Show }
+import ../token_rules {
+  divides_word, has_letter_within, has_no_part_of_decimal, is_whole_number, spells_emote,
+  spells_link, spells_mention, spells_person, typed_between, typed_without_invisibles,
+}
+
+part proofs/matches
+
+// A token, and the position after it. One that's drawn as a picture has that picture's width.
+pub data Match { token: Token, end: Size, picture_width: u8? = none }
