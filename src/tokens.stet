@@ -5,10 +5,10 @@ import ./clusters { Cluster, spell }
 import ./people { People }
 import ./shows { Show }
 import ./tokens/emotes { emote_at }
-import ./tokens/links { link_is_as_typed, product_at }
+import ./tokens/links { link_at, link_is_as_typed }
 import ./tokens/listed_names { emote_or_link_at, person_at, start_no_emote_or_link }
 import ./tokens/matches { Match, is_as_typed }
-import ./tokens/mentions { mention_at }
+import ./tokens/mentions { mention_or_emoticon_at }
 import ./tokens/symbols { symbol_at }
 
 part proofs/tokens
@@ -27,11 +27,12 @@ pub fn token_at(
   claim is_as_typed(show, people, text, characters, at, result)
   claim people is none or leaves_emotes_and_links(show, text, characters, at, result)
 
+  // For speed, this repeats the cases of `emote_or_link_at`. The last claim keeps them the same.
   found = match symbol_at(characters, at) {
     some('[') => emote_at(show, text, characters, at)
     some('@') if people is some(listed) => person_at(show, listed, text, characters, at)
-    some('@') => mention_at(show, text, characters, at)
-    some('#' | '0'..='9') => product_at(show, characters, at)
+    some('@') => mention_or_emoticon_at(show, text, characters, at)
+    some('#' | '0'..='9') => link_at(show, characters, at)
     else => none
   }
 

@@ -2,7 +2,7 @@
 
 import ../clusters { Cluster, spell }
 import ../folding { fold }
-import ./neighbors { is_alphanumeric }
+import ./neighbors { is_ascii_alphanumeric }
 import ./symbols { is_symbol, symbol_at }
 
 // Whether the @ at `at`, whose name runs up to `end`, seems to be part of an email address.
@@ -12,7 +12,7 @@ pub inline fn is_email_address(text: Str, characters: [Cluster], at: Size, end: 
   end > at + 1
     and can_end_mailbox(characters, at - 1)
     and is_symbol(characters, end, '.')
-    and is_alphanumeric(characters, end + 1)
+    and is_ascii_alphanumeric(characters, end + 1)
     and fold(clusters.text_between(text, characters, at + 1, end)).is_ascii()
 }
 

@@ -8,14 +8,14 @@ import ../token_rules {
   starts_with_hash,
 }
 import ./matches { Match, is_link, last_is_seen_as_its_base, seen_as, typed_as, typed_parts_join }
-import ./neighbors { follows, is_alphanumeric, precedes }
+import ./neighbors { follows, is_ascii_alphanumeric, precedes }
 import ./symbols { is_symbol, last_symbol_at }
 
 part proofs/links
 
 // Matches "#12", "12号链接" or "#12号链接". The number mustn't be part of a longer word, number
 // or decimal, or a viewer could be sent to a product that nobody named.
-pub fn product_at(show: Show, characters: [Cluster], at: Size) -> Match? {
+pub fn link_at(show: Show, characters: [Cluster], at: Size) -> Match? {
   require at < characters.size
   claim if result is some(found) {
     at < found.end <= characters.size
@@ -26,7 +26,7 @@ pub fn product_at(show: Show, characters: [Cluster], at: Size) -> Match? {
   }
 
   has_hash = is_symbol(characters, at, '#')
-  if not has_hash and follows_alphanumeric(characters, at) { return none }
+  if not has_hash and follows_ascii_alphanumeric(characters, at) { return none }
   start = if has_hash { at + 1 } else { at }
   (number, end) = try number_at(characters, start)
   if not show.has_product(number) or is_part_of_decimal(characters, start, end) { return none }
@@ -35,7 +35,7 @@ pub fn product_at(show: Show, characters: [Cluster], at: Size) -> Match? {
     return Match { token: :product(number), end: end + 3 }
   }
 
-  if not has_hash or precedes_alphanumeric(characters, end) { return none }
+  if not has_hash or precedes_ascii_alphanumeric(characters, end) { return none }
   Match { token: :product(number), end }
 }
 
@@ -76,17 +76,17 @@ fn has_link_suffix(characters: [Cluster], at: Size) -> Bool {
     and last_symbol_at(characters, at + 2) == '接'
 }
 
-fn follows_alphanumeric(characters: [Cluster], at: Size) -> Bool {
+fn follows_ascii_alphanumeric(characters: [Cluster], at: Size) -> Bool {
   require at <= characters.size
   claim result or is_apart_before(characters, at)
 
-  follows(characters, at, i => is_alphanumeric(characters, i))
+  follows(characters, at, i => is_ascii_alphanumeric(characters, i))
 }
 
-fn precedes_alphanumeric(characters: [Cluster], at: Size) -> Bool {
+fn precedes_ascii_alphanumeric(characters: [Cluster], at: Size) -> Bool {
   claim result or is_apart_after(characters, at)
 
-  precedes(characters, at, i => is_alphanumeric(characters, i))
+  precedes(characters, at, i => is_ascii_alphanumeric(characters, i))
 }
 
 // Whether a single dot joins the number at `start..end` to another digit.

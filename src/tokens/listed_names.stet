@@ -7,10 +7,10 @@ import ../shows { Show }
 import ../token_rules { divides_word }
 import ./addresses { is_email_address }
 import ./emotes { emote_at }
-import ./links { product_at }
+import ./links { link_at }
 import ./matches { Match, is_as_typed, typed_as, typed_parts_join }
 import ./names { name_end }
-import ./neighbors { follows, is_alphanumeric, precedes }
+import ./neighbors { follows, is_ascii_alphanumeric, precedes }
 import ./symbols { is_symbol, symbol_at }
 
 part proofs/listed_names
@@ -47,7 +47,7 @@ pub fn person_at(show: Show, people: People, text: Str, characters: [Cluster], a
     end = last + 1
     proof name_goes_on(text, characters, at, last)
     add_to_key(edit key, clusters.text_between(text, characters, last, end))
-    if not is_inside_word(characters, end) and people.id_of(key) is some(id) {
+    if not is_between_latin_alphanumerics(characters, end) and people.id_of(key) is some(id) {
       longest = Match { token: :person(id), end }
     }
   }
@@ -55,7 +55,7 @@ pub fn person_at(show: Show, people: People, text: Str, characters: [Cluster], a
   longest
 }
 
-// `token_at` has these cases written out, since calling this there slows every comment. The
+// `token_at` has its own copy of these cases, since calling this there slows every comment. The
 // helpers that both kinds of mention reach are `inline` for speed too.
 pub fn emote_or_link_at(show: Show, text: Str, characters: [Cluster], at: Size) -> Match? {
   proved require spell(characters, text)
@@ -68,26 +68,26 @@ pub fn emote_or_link_at(show: Show, text: Str, characters: [Cluster], at: Size) 
 
   match symbol_at(characters, at) {
     some('[') => emote_at(show, text, characters, at)
-    some('#' | '0'..='9') => product_at(show, characters, at)
+    some('#' | '0'..='9') => link_at(show, characters, at)
     else => none
   }
 }
 
-// Whether a position is between two Latin letters or digits.
-fn is_inside_word(characters: [Cluster], at: Size) -> Bool {
+// A listed name can't end at such a position, or "@Tommy" would notify Tom.
+fn is_between_latin_alphanumerics(characters: [Cluster], at: Size) -> Bool {
   require at <= characters.size
   proved require clusters.are_adjacent(characters)
   claim result or not divides_word(characters, start_of(characters, at))
 
   proof clusters.clusters_are_in_order(characters)
-  follows(characters, at, i => is_in_word(characters, i))
-    and precedes(characters, at, i => is_in_word(characters, i))
+  follows(characters, at, i => is_latin_alphanumeric(characters, i))
+    and precedes(characters, at, i => is_latin_alphanumeric(characters, i))
 }
 
 // Unlike the rules for numbers and addresses, this takes in the Latin letters beyond ASCII.
-fn is_in_word(characters: [Cluster], at: Int) -> Bool {
+fn is_latin_alphanumeric(characters: [Cluster], at: Int) -> Bool {
   cluster = characters.get(at) else return false
-  is_alphanumeric(characters, at)
+  is_ascii_alphanumeric(characters, at)
     or (cluster.base is '\u{c0}'..='\u{24f}' | '\u{1e00}'..='\u{1eff}'
       and cluster.base is not '×' | '÷')
 }

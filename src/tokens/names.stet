@@ -4,7 +4,7 @@
 import ../clusters { Cluster }
 import ../folding { fold_char }
 import ../shows { Show }
-import ./links { product_at }
+import ./links { link_at }
 
 // Returns where a name ends, going by its characters alone. Chinese has no spaces, so it also ends
 // where a product link begins.
@@ -13,19 +13,18 @@ pub inline fn name_end(show: Show, characters: [Cluster], start: Size) -> Size {
   claim start <= result <= characters.size
 
   var end = start
-  while is_in_name(characters, start, end) and product_at(show, characters, end) is none {
+  while continues_name(characters, start, end) and link_at(show, characters, end) is none {
     end += 1
   }
 
   end
 }
 
-// A character of no width stays with the one before it, as an accent does.
-fn is_in_name(characters: [Cluster], start: Size, at: Size) -> Bool {
+// Whether the name that begins at `start` goes on through `at`. A character of no width stays with
+// the one before it, as an accent does.
+fn continues_name(characters: [Cluster], start: Size, at: Size) -> Bool {
   cluster = characters.get(at) else return false
   cluster.is_letter
     or fold_char(cluster.base) is '_' | '-' | '·'
     or (cluster.width == 0 and at > start)
 }
-
-pub fn has_letter(name: [Cluster]) -> Bool { name.any(cluster => cluster.is_letter) }

@@ -25,7 +25,7 @@ pub inline fn precedes(characters: [Cluster], at: Size, matches: fn(Size) -> Boo
 }
 
 // Matches an ASCII letter or digit in either form, whatever is attached to it.
-pub fn is_alphanumeric(characters: [Cluster], at: Int) -> Bool {
+pub fn is_ascii_alphanumeric(characters: [Cluster], at: Int) -> Bool {
   characters.get(at) is some(cluster)
     and fold_char(cluster.base) is '0'..='9' | 'A'..='Z' | 'a'..='z'
 }

@@ -16,7 +16,7 @@ spec fn can_spell_token(characters: [Cluster]) -> Bool {
     and are_bare(characters[..characters.size - 1])
 }
 
-// What `product_at` can tell from the characters alone.
+// What `link_at` can tell from the characters alone.
 spec fn symbols_make_link(characters: [Cluster], first: Size, end: Size, number: Int) -> Bool {
   if not first < end <= characters.size { return false }
 
@@ -33,13 +33,13 @@ spec fn symbols_make_link(characters: [Cluster], first: Size, end: Size, number:
 // Something that takes room comes between this position and each letter or digit before it.
 spec fn is_apart_before(characters: [Cluster], at: Int) -> Bool {
   every i in 0..at {
-    if is_alphanumeric(characters, i) { takes_room(characters, i + 1, at) }
+    if is_ascii_alphanumeric(characters, i) { takes_room(characters, i + 1, at) }
   }
 }
 
 spec fn is_apart_after(characters: [Cluster], at: Int) -> Bool {
   every i in at..characters.size {
-    if is_alphanumeric(characters, i) { takes_room(characters, at, i) }
+    if is_ascii_alphanumeric(characters, i) { takes_room(characters, at, i) }
   }
 }
 
