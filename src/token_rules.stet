@@ -57,12 +57,15 @@ pub spec fn spells_person(people: read People?, typed: [Int], id: Int) -> Bool {
   people is some(listed) and listed.is_mentioned_by(id, typed)
 }
 
+// The characters in "号链接".
+pub const suffix_size = 3
+
 // It's "#12", "12号链接" or "#12号链接", with this number's digits.
 pub spec fn spells_link(typed: [Int], number: Int) -> Bool {
   opaque
 
   start = if starts_with_hash(typed) { 1 } else { 0 }
-  end = typed.size - if ends_with_suffix(typed) { 3 } else { 0 }
+  end = typed.size - if ends_with_suffix(typed) { suffix_size } else { 0 }
   (starts_with_hash(typed) or ends_with_suffix(typed))
     and start < end
     and spells_number(typed[start..end], number)
@@ -71,7 +74,8 @@ pub spec fn spells_link(typed: [Int], number: Int) -> Bool {
 pub spec fn starts_with_hash(typed: [Int]) -> Bool { typed.first() == Int('#') }
 
 pub spec fn ends_with_suffix(typed: [Int]) -> Bool {
-  typed.size >= 3 and typed[typed.size - 3..] == [Int('号'), Int('链'), Int('接')]
+  typed.size >= suffix_size
+    and typed[typed.size - suffix_size..] == [Int('号'), Int('链'), Int('接')]
 }
 
 pub spec fn spells_number(digits: [Int], number: Int) -> Bool {

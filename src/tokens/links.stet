@@ -5,13 +5,15 @@ import ../folding { fold_char, ordinary_form }
 import ../shows { Show }
 import ../token_rules {
   ends_with_suffix, has_no_part_of_decimal, read_as_decimal, spells_link, spells_number,
-  starts_with_hash,
+  starts_with_hash, suffix_size,
 }
 import ./matches { Match, is_link, last_is_seen_as_its_base, seen_as, typed_as, typed_parts_join }
 import ./neighbors { follows, is_ascii_alphanumeric, precedes }
-import ./symbols { is_symbol, last_symbol_at }
+import ./symbols { can_go_on, goes_on_with, is_symbol, last_symbol_at }
 
 part proofs/links
+
+const suffix = ['号', '链', '接']
 
 // Matches "#12", "12号链接" or "#12号链接". The number mustn't be part of a longer word, number
 // or decimal, or a viewer could be sent to a product that nobody named.
@@ -31,8 +33,8 @@ pub fn link_at(show: Show, characters: [Cluster], at: Size) -> Match? {
   (number, end) = try number_at(characters, start)
   if not show.has_product(number) or is_part_of_decimal(characters, start, end) { return none }
 
-  if characters[end - 1].is_bare and has_link_suffix(characters, end) {
-    return Match { token: :product(number), end: end + 3 }
+  if has_suffix(characters, end) {
+    return Match { token: :product(number), end: end + suffix.size }
   }
 
   if not has_hash or precedes_ascii_alphanumeric(characters, end) { return none }
@@ -40,7 +42,7 @@ pub fn link_at(show: Show, characters: [Cluster], at: Size) -> Match? {
 }
 
 // Returns a number and the position after it, or none if there are no digits or it's too large to
-// be any product's. A digit with invisibles attached is the last.
+// be any product's.
 fn number_at(characters: [Cluster], start: Size) -> (u64, Size)? {
   proved require start <= characters.size
   claim if result is some((number, end)) {
@@ -58,22 +60,22 @@ fn number_at(characters: [Cluster], start: Size) -> (u64, Size)? {
     tens = try number.checked_mul(10)
     number = try tens.checked_add(u64(digit))
     end += 1
-    if not characters[end - 1].is_bare { break }
+    if not can_go_on(characters, end) { break }
   }
 
   if end == start { none } else { (number, end) }
 }
 
-fn has_link_suffix(characters: [Cluster], at: Size) -> Bool {
+// Whether the suffix follows the number that ends at `end`.
+fn has_suffix(characters: [Cluster], end: Size) -> Bool {
+  proved require 0 < end <= characters.size
   claim if result {
-    at + 3 <= characters.size
-      and can_spell_token(characters[at..at + 3])
-      and ends_with_suffix(symbols(characters[at..at + 3]))
+    end + suffix.size <= characters.size
+      and can_spell_token(characters[end - 1..end + suffix.size])
+      and ends_with_suffix(symbols(characters[end..end + suffix.size]))
   }
 
-  is_symbol(characters, at, '号')
-    and is_symbol(characters, at + 1, '链')
-    and last_symbol_at(characters, at + 2) == '接'
+  goes_on_with(characters, end, suffix)
 }
 
 fn follows_ascii_alphanumeric(characters: [Cluster], at: Size) -> Bool {

@@ -22,7 +22,7 @@ spec fn symbols_make_link(characters: [Cluster], first: Size, end: Size, number:
 
   typed = symbols(characters[first..end])
   digits_start = if starts_with_hash(typed) { first + 1 } else { first }
-  digits_end = if ends_with_suffix(typed) { end - 3 } else { end }
+  digits_end = if ends_with_suffix(typed) { end - suffix_size } else { end }
   can_spell_token(characters[first..end])
     and spells_link(typed, number)
     and (starts_with_hash(typed) or is_apart_before(characters, first))
