@@ -6,7 +6,7 @@ must not panic
 import ./src/break_rules { is_break, stay_together }
 import ./src/char_tables { Tables }
 import ./src/cleaning { clean }
-import ./src/clusters { are_characters_of }
+import ./src/clusters { Cluster, are_clusters_of, split }
 import ./src/code_points { chars_between, chars_of }
 import ./src/people { People, Person, comparable, is_name, names_are_as_listed }
 import ./src/pieces { Line, Piece, is_well_formed }
@@ -70,31 +70,34 @@ fn make_comment(
   claim links_only_to(show, result.full.pieces) and links_only_to(show, result.trimmed.pieces)
 
   // The claim on `split` says exactly what these characters and their widths are.
-  spec visible = clusters.split(tables, result.full.text)
-  claim end_at_edges(visible, result.full.pieces)
+  spec full_clusters = split(tables, result.full.text)
+  claim end_at_edges(full_clusters, result.full.pieces)
 
   // Each link, emote and mention is the one that was typed, and an emote is as wide as its picture.
   // A mention's name has a letter or digit. No link is part of a longer number or of a decimal, and
   // no listed name ends inside a Latin word. `come_from` and `is_cut_safely`, below, say that the
   // trimmed line has the very same tokens.
-  claim are_as_typed(show, people, result.full.text, visible, result.full.pieces)
+  claim are_as_typed(show, people, result.full.text, full_clusters, result.full.pieces)
 
   // Only a comment that's too wide and has a long run is shortened, and it loses only repeats.
   spec uncut = before_cut(tables, result.full, max_width)
-  spec has_long_run = any at in 0..visible.size { starts_long_run(result.full.text, visible, at) }
-  claim if result.full.width > max_width and has_long_run {
-    uncut.line.text.bytes == kept_text(result.full, visible, visible.size)
-      and come_from(result.full, visible, uncut.line.text, uncut.line.pieces)
-  } else {
-    uncut.line == result.full and uncut.characters == visible
+  spec has_long_run = any at in 0..full_clusters.size {
+    starts_long_run(result.full.text, full_clusters, at)
   }
 
-  claim is_well_formed(uncut.line) and are_characters_of(tables, uncut.line.text, uncut.characters)
+  claim if result.full.width > max_width and has_long_run {
+    uncut.line.text.bytes == kept_text(result.full, full_clusters, full_clusters.size)
+      and come_from(result.full, full_clusters, uncut.line.text, uncut.line.pieces)
+  } else {
+    uncut.line == result.full and uncut.clusters == full_clusters
+  }
+
+  claim is_well_formed(uncut.line) and are_clusters_of(tables, uncut.line.text, uncut.clusters)
 
   // Text, mentions and links, whole or cut, are exactly as wide as their visible characters.
-  claim are_measured(visible, result.full.pieces)
-    and are_measured(uncut.characters, uncut.line.pieces)
-  claim are_measured(uncut.characters, result.trimmed.pieces)
+  claim are_measured(full_clusters, result.full.pieces)
+    and are_measured(uncut.clusters, uncut.line.pieces)
+  claim are_measured(uncut.clusters, result.trimmed.pieces)
 
   // The trimmed line fits, counting its ellipsis, and a comment that fits is left alone.
   claim is_well_formed(result.trimmed) and result.trimmed.width <= max(max_width, 0)
@@ -114,12 +117,12 @@ fn make_comment(
   spec ellipsis_width = tables.traits('…').width
   claim if max_width < min(uncut.line.width, ellipsis_width) { result.trimmed.text.is_empty() }
   claim if ellipsis_width <= max_width < uncut.line.width {
-    is_cut_safely(uncut.line, result.trimmed, uncut.characters, ellipsis_width)
+    is_cut_safely(uncut.line, result.trimmed, uncut.clusters, ellipsis_width)
   }
 
   // Nor does it leave out more than it has to.
   claim if ellipsis_width <= max_width < uncut.line.width {
-    keeps_all_that_fits(uncut.line, result.trimmed, uncut.characters, max_width)
+    keeps_all_that_fits(uncut.line, result.trimmed, uncut.clusters, max_width)
   }
 
   // Each piece, and so the cut, ends where Unicode's rules allow a break.
@@ -130,7 +133,7 @@ fn make_comment(
   // No listed name captures an emote or a link.
   claim people is none
     or emotes_and_links(result.full.pieces)
-      == found_without_mentions(show, result.full.text, visible, 0)
+      == found_without_mentions(show, result.full.text, full_clusters, 0)
 
   // Just the people who are mentioned are notified, whatever the width.
   claim result.to_notify == first_mentions(result.full.pieces)
@@ -139,34 +142,34 @@ fn make_comment(
   claim terminates
 
   text = clean(tables, raw)
-  characters = clusters.split(tables, text)
-  full = scan(show, people, text, characters)
-  shortened = if full.width > max_width { shorten(full, characters) } else { none }
+  clusters = split(tables, text)
+  full = scan(show, people, text, clusters)
+  shortened = if full.width > max_width { shorten(full, clusters) } else { none }
   proof if shortened is some(short) {
-    repeats.kept_are_characters(tables, full, characters, short.line.text, short.characters)
+    repeats.kept_are_clusters(tables, full, clusters, short.line.text, short.clusters)
   }
 
   trimmed = match shortened {
-    some(short) => trim(short.line, short.characters, max_width, tables.traits(ellipsis).width)
-    none => trim(full, characters, max_width, tables.traits(ellipsis).width)
+    some(short) => trim(short.line, short.clusters, max_width, tables.traits(ellipsis).width)
+    none => trim(full, clusters, max_width, tables.traits(ellipsis).width)
   }
 
   spec source = before_cut(tables, full, max_width)
-  proof cut_keeps_pieces(tables, source.line, source.characters, trimmed)
+  proof cut_keeps_pieces(tables, source.line, source.clusters, trimmed)
   to_notify = if people is none { List<u64>() } else { mentioned_ids(full.pieces) }
   Comment { full, trimmed, to_notify }
 }
 
 // The line that's cut to fit. Only claims use this.
 fn before_cut(tables: Tables, full: Line, max_width: Int) -> Shortened {
-  spec visible = clusters.split(tables, full.text)
+  spec full_clusters = split(tables, full.text)
   proved require is_well_formed(full),
-    end_at_edges(visible, full.pieces),
-    are_measured(visible, full.pieces)
+    end_at_edges(full_clusters, full.pieces),
+    are_measured(full_clusters, full.pieces)
 
-  characters = clusters.split(tables, full.text)
-  if full.width > max_width and shorten(full, characters) is some(short) { return short }
-  Shortened { line: full, characters }
+  clusters = split(tables, full.text)
+  if full.width > max_width and shorten(full, clusters) is some(short) { return short }
+  Shortened { line: full, clusters }
 }
 
 fn mentioned_ids(all: [Piece]) -> List<u64> {

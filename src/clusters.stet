@@ -1,5 +1,6 @@
 // Groups code points into visible characters, which Unicode calls grapheme clusters (UAX #29), and
-// measures them.
+// measures them. Throughout the code, a visible character is a `cluster` and a code point is a
+// `char`.
 
 import ./break_rules {
   ends_with_consonant, ends_with_emoji, ends_with_linked_consonant, flag_letters_at_end, is_break,
@@ -33,7 +34,7 @@ pub data Cluster {
 
 // The text has to be clean, since this leaves out Unicode's rules for controls and line breaks.
 pub fn split(tables: Tables, text: Str) -> List<Cluster> {
-  claim are_characters_of(tables, text, result)
+  claim are_clusters_of(tables, text, result)
 
   var clusters = List<Cluster>(), at: Size = 0
   clusters.reserve(text.char_count())
@@ -47,14 +48,14 @@ pub fn split(tables: Tables, text: Str) -> List<Cluster> {
 }
 
 // The clusters are the text's visible characters, each with its true width and base.
-pub spec fn are_characters_of(tables: Tables, text: Str, clusters: [Cluster]) -> Bool {
+pub spec fn are_clusters_of(tables: Tables, text: Str, clusters: [Cluster]) -> Bool {
   covers(clusters, text, text.size)
-    and every cluster in clusters { is_character_of(tables, text, cluster) }
+    and every cluster in clusters { is_cluster_of(tables, text, cluster) }
 }
 
-pub spec fn is_character_of(tables: Tables, text: Str, cluster: Cluster) -> Bool {
-  is_one_character(tables, text, cluster.start, cluster.end)
-    and cluster.width == character_width(tables, text, cluster.start, cluster.end)
+pub spec fn is_cluster_of(tables: Tables, text: Str, cluster: Cluster) -> Bool {
+  is_one_cluster(tables, text, cluster.start, cluster.end)
+    and cluster.width == cluster_width(tables, text, cluster.start, cluster.end)
     and has_true_base(tables, text, cluster)
 }
 
@@ -87,7 +88,7 @@ pub spec fn spell(clusters: [Cluster], text: Str) -> Bool {
 }
 
 // A sequence that the font knows takes two columns, and anything else is drawn as its parts.
-spec fn character_width(tables: Tables, text: Str, start: Int, end: Int) -> Int {
+spec fn cluster_width(tables: Tables, text: Str, start: Int, end: Int) -> Int {
   chars = chars_between(text, start, end)
   if is_span(text, start, end) and chars.size > 1 and tables.has_emoji(text[start..end]) {
     return 2
@@ -108,7 +109,7 @@ pub spec fn width_up_to(clusters: [Cluster], offset: Int) -> Int {
 }
 
 // Unicode's rules allow a break at both of these offsets, and nowhere between them.
-spec fn is_one_character(tables: Tables, text: Str, start: Int, end: Int) -> Bool {
+spec fn is_one_cluster(tables: Tables, text: Str, start: Int, end: Int) -> Bool {
   is_break(tables, text, start)
     and is_break(tables, text, end)
     and every at in start + 1..end { not is_break(tables, text, at) }
@@ -171,8 +172,8 @@ fn cluster_at(tables: Tables, text: Str, start: Size) -> Cluster {
   require start < text.size, text.is_boundary(start)
   proved require is_break(tables, text, start)
   claim result.start == start and start < result.end and text.is_boundary(result.end)
-  claim is_one_character(tables, text, start, result.end)
-  claim result.width == character_width(tables, text, start, result.end)
+  claim is_one_cluster(tables, text, start, result.end)
+  claim result.width == cluster_width(tables, text, start, result.end)
 
   // Starting as if after a prepended mark makes the first code point join, and become the base.
   var state = State.prepended, end = start, width = 0, base = ' ', looks_bare = false

@@ -2,7 +2,7 @@
 
 import ./char_tables { Tables }
 import ./cleaning { clean }
-import ./clusters
+import ./clusters { split }
 import ./folding { fold, ordinary_text }
 
 // An emote that's typed as its name in square brackets, and drawn as a picture `width` columns
@@ -47,7 +47,7 @@ fn can_be_typed(tables: Tables, name: Str) -> Bool {
 
   typed = "[{name}]"
   if clean(tables, typed) != typed { return false }
-  [open, .., close] = clusters.split(tables, typed) else return false
+  [open, .., close] = split(tables, typed) else return false
   open.is_bare and close.is_bare
 }
 

@@ -15,13 +15,13 @@ pub spec fn typed_between(text: Str, start: Int, end: Int) -> [Int] {
 // The same, but if the last visible character has only invisibles attached, they're left out.
 pub spec fn typed_without_invisibles(
   text: Str,
-  characters: [Cluster],
+  clusters: [Cluster],
   start: Int,
   end: Int,
 ) -> [Int] {
   opaque
 
-  if characters.get(count_up_to(characters, end) - 1) is some(last) and last.looks_bare {
+  if clusters.get(count_up_to(clusters, end) - 1) is some(last) and last.looks_bare {
     typed_between(text, start, last.start) + [ordinary_form(last.base)]
   } else {
     typed_between(text, start, end)
@@ -47,10 +47,10 @@ pub spec fn spells_mention(typed: [Int], name: Str) -> Bool {
 
 // One of the visible characters after the byte offset `start`, and up to `end`, is a letter or
 // digit.
-pub spec fn has_letter_within(characters: [Cluster], start: Int, end: Int) -> Bool {
+pub spec fn has_letter_within(clusters: [Cluster], start: Int, end: Int) -> Bool {
   opaque
 
-  any cluster in characters { start < cluster.start < end and cluster.is_letter }
+  any cluster in clusters { start < cluster.start < end and cluster.is_letter }
 }
 
 pub spec fn spells_person(people: read People?, typed: [Int], id: Int) -> Bool {
@@ -91,49 +91,49 @@ pub spec fn value_of(digits: [Int]) -> Int {
 // No ASCII letter or digit, in either form, is drawn right up against the number of the link
 // between these byte offsets. So what reads as "#123" is never a link to 12, and nor is
 // "112号链接".
-pub spec fn is_whole_number(characters: [Cluster], typed: [Int], start: Int, end: Int) -> Bool {
+pub spec fn is_whole_number(clusters: [Cluster], typed: [Int], start: Int, end: Int) -> Bool {
   opaque
 
-  every cluster in characters {
+  every cluster in clusters {
     if ordinary_form(cluster.base) is 0x30..=0x39 | 0x41..=0x5a | 0x61..=0x7a {
-      (starts_with_hash(typed) or not are_drawn_together(characters, cluster.end, start))
-        and (ends_with_suffix(typed) or not are_drawn_together(characters, end, cluster.start))
+      (starts_with_hash(typed) or not are_drawn_together(clusters, cluster.end, start))
+        and (ends_with_suffix(typed) or not are_drawn_together(clusters, end, cluster.start))
     }
   }
 }
 
 // Wherever a viewer sees a digit, a dot and a digit, neither digit is between these byte offsets.
-pub spec fn has_no_part_of_decimal(characters: [Cluster], start: Int, end: Int) -> Bool {
+pub spec fn has_no_part_of_decimal(clusters: [Cluster], start: Int, end: Int) -> Bool {
   opaque
 
-  every left in characters {
-    every right in characters {
-      if read_as_decimal(characters, left, right) {
+  every left in clusters {
+    every right in clusters {
+      if read_as_decimal(clusters, left, right) {
         not start <= left.start < end and not start <= right.start < end
       }
     }
   }
 }
 
-pub spec fn read_as_decimal(characters: [Cluster], left: Cluster, right: Cluster) -> Bool {
+pub spec fn read_as_decimal(clusters: [Cluster], left: Cluster, right: Cluster) -> Bool {
   ordinary_form(left.base) is 0x30..=0x39
     and ordinary_form(right.base) is 0x30..=0x39
-    and any dot in characters {
+    and any dot in clusters {
       ordinary_form(dot.base) == 0x2e
-        and are_drawn_together(characters, left.end, dot.start)
-        and are_drawn_together(characters, dot.end, right.start)
+        and are_drawn_together(clusters, left.end, dot.start)
+        and are_drawn_together(clusters, dot.end, right.start)
     }
 }
 
 // A Latin letter or a digit is drawn on each side of this byte offset, as after the m of "Tomás".
-pub spec fn divides_word(characters: [Cluster], offset: Int) -> Bool {
+pub spec fn divides_word(clusters: [Cluster], offset: Int) -> Bool {
   opaque
 
-  (any left in characters {
-    is_latin_or_digit(left.base) and are_drawn_together(characters, left.end, offset)
+  (any left in clusters {
+    is_latin_or_digit(left.base) and are_drawn_together(clusters, left.end, offset)
   })
-    and any right in characters {
-      is_latin_or_digit(right.base) and are_drawn_together(characters, offset, right.start)
+    and any right in clusters {
+      is_latin_or_digit(right.base) and are_drawn_together(clusters, offset, right.start)
     }
 }
 
@@ -143,8 +143,8 @@ spec fn is_latin_or_digit(c: Char) -> Bool {
 }
 
 // One byte offset leads to another with nothing between them that takes any room.
-pub spec fn are_drawn_together(characters: [Cluster], left: Int, right: Int) -> Bool {
-  left <= right and every cluster in characters {
+pub spec fn are_drawn_together(clusters: [Cluster], left: Int, right: Int) -> Bool {
+  left <= right and every cluster in clusters {
     if left <= cluster.start and cluster.end <= right { cluster.width == 0 }
   }
 }

@@ -18,26 +18,26 @@ pub fn token_at(
   show: Show,
   people: read People?,
   text: Str,
-  characters: [Cluster],
+  clusters: [Cluster],
   at: Size,
 ) -> Match {
-  proved require spell(characters, text)
-  require at < characters.size
-  claim at < result.end <= characters.size
-  claim is_as_typed(show, people, text, characters, at, result)
-  claim people is none or leaves_emotes_and_links(show, text, characters, at, result)
+  proved require spell(clusters, text)
+  require at < clusters.size
+  claim at < result.end <= clusters.size
+  claim is_as_typed(show, people, text, clusters, at, result)
+  claim people is none or leaves_emotes_and_links(show, text, clusters, at, result)
 
   // For speed, this repeats the cases of `emote_or_link_at`. The last claim keeps them the same.
-  found = match symbol_at(characters, at) {
-    some('[') => emote_at(show, text, characters, at)
-    some('@') if people is some(listed) => person_at(show, listed, text, characters, at)
-    some('@') => mention_or_emoticon_at(show, text, characters, at)
-    some('#' | '0'..='9') => link_at(show, characters, at)
+  found = match symbol_at(clusters, at) {
+    some('[') => emote_at(show, text, clusters, at)
+    some('@') if people is some(listed) => person_at(show, listed, text, clusters, at)
+    some('@') => mention_or_emoticon_at(show, text, clusters, at)
+    some('#' | '0'..='9') => link_at(show, clusters, at)
     else => none
   }
 
   proof if found is some(link) and link.token is :product(number) {
-    link_is_as_typed(text, characters, at, link.end, number)
+    link_is_as_typed(text, clusters, at, link.end, number)
   }
 
   found else Match { token: :text, end: at + 1 }

@@ -1,29 +1,32 @@
 // Shortens a line to a width.
 
-import ./clusters { Cluster, are_adjacent, covers, is_edge, start_of, width_within }
+import ./clusters {
+  Cluster, are_adjacent, clusters_are_in_order, covers, is_edge, start_of, width_of_one,
+  width_within,
+}
 import ./pieces { Line, Piece, Token, end_of, is_well_formed, tile, total_width }
 import ./scanning { are_measured, end_at_edges }
 
 pub const ellipsis = '…'
 
-// Returns the longest start of the line that fits along with an ellipsis. `characters` are the
+// Returns the longest start of the line that fits along with an ellipsis. `clusters` are the
 // line's, and say where text may be cut.
-pub fn trim(line: Line, characters: [Cluster], max_width: Int, ellipsis_width: u8) -> Line {
-  proved require is_well_formed(line), covers(characters, line.text, line.text.size)
-  proved require end_at_edges(characters, line.pieces), are_measured(characters, line.pieces)
-  claim are_measured(characters, result.pieces)
+pub fn trim(line: Line, clusters: [Cluster], max_width: Int, ellipsis_width: u8) -> Line {
+  proved require is_well_formed(line), covers(clusters, line.text, line.text.size)
+  proved require end_at_edges(clusters, line.pieces), are_measured(clusters, line.pieces)
+  claim are_measured(clusters, result.pieces)
   claim is_well_formed(result) and result.width <= max(max_width, 0)
   claim if line.width <= max_width { result == line }
   claim if max_width < min(line.width, ellipsis_width) { result.text.is_empty() }
   claim if ellipsis_width <= max_width < line.width {
-    is_cut_safely(line, result, characters, ellipsis_width)
-      and keeps_all_that_fits(line, result, characters, max_width)
+    is_cut_safely(line, result, clusters, ellipsis_width)
+      and keeps_all_that_fits(line, result, clusters, max_width)
   }
 
   if line.width <= max_width { return line }
   if max_width < ellipsis_width { return Line { text: "", pieces: [], width: 0 } }
 
-  var kept = pieces_that_fit(line.pieces, characters, max_width - ellipsis_width)
+  var kept = pieces_that_fit(line.pieces, clusters, max_width - ellipsis_width)
   cut = if kept.last() is some(last) { last.end } else { 0 }
   proof pieces_are_in_order(line.pieces)
   width = kept.sum(piece => piece.width) + ellipsis_width
@@ -37,7 +40,7 @@ pub fn trim(line: Line, characters: [Cluster], max_width: Int, ellipsis_width: u
 pub spec fn is_cut_safely(
   full: Line,
   trimmed: Line,
-  characters: [Cluster],
+  clusters: [Cluster],
   ellipsis_width: Int,
 ) -> Bool {
   last = trimmed.pieces.last() else return false
@@ -46,7 +49,7 @@ pub spec fn is_cut_safely(
     and last.width == ellipsis_width
     and cut <= full.text.size
     and trimmed.text.bytes == full.text.bytes[..cut] + "…".bytes
-    and (cut == 0 or is_edge(characters, cut))
+    and (cut == 0 or is_edge(clusters, cut))
     and is_start_of(full.pieces, trimmed.pieces[..trimmed.pieces.size - 1])
     and every piece in full.pieces {
       if piece.token is :emote(_) | :product(_) | :person(_) { not piece.start < cut < piece.end }
@@ -57,26 +60,26 @@ pub spec fn is_cut_safely(
 pub spec fn keeps_all_that_fits(
   full: Line,
   trimmed: Line,
-  characters: [Cluster],
+  clusters: [Cluster],
   max_width: Int,
 ) -> Bool {
   last = trimmed.pieces.last() else return false
-  next_is_too_wide(full.pieces, characters, last.start, max_width - trimmed.width)
+  next_is_too_wide(full.pieces, clusters, last.start, max_width - trimmed.width)
 }
 
-spec fn next_is_too_wide(all: [Piece], characters: [Cluster], cut: Int, room: Int) -> Bool {
+spec fn next_is_too_wide(all: [Piece], clusters: [Cluster], cut: Int, room: Int) -> Bool {
   any piece in all {
     piece.start <= cut < piece.end
       and if piece.token is :text | :mention(_) {
-        is_too_wide_at(characters, cut, room)
+        is_too_wide_at(clusters, cut, room)
       } else {
         piece.width > room
       }
   }
 }
 
-spec fn is_too_wide_at(characters: [Cluster], offset: Int, room: Int) -> Bool {
-  any cluster in characters { cluster.start == offset and cluster.width > room }
+spec fn is_too_wide_at(clusters: [Cluster], offset: Int, room: Int) -> Bool {
+  any cluster in clusters { cluster.start == offset and cluster.width > room }
 }
 
 // Each kept piece is the original one, or a shorter part of text or of a mention.
@@ -90,19 +93,19 @@ spec fn is_start_of(all: [Piece], kept: [Piece]) -> Bool {
   }
 }
 
-fn pieces_that_fit(all: [Piece], characters: [Cluster], room: Size) -> List<Piece> {
-  proved require tile(all, end_of(all, all.size)), end_at_edges(characters, all)
-  proved require are_adjacent(characters), are_measured(characters, all)
-  claim are_measured(characters, result)
+fn pieces_that_fit(all: [Piece], clusters: [Cluster], room: Size) -> List<Piece> {
+  proved require tile(all, end_of(all, all.size)), end_at_edges(clusters, all)
+  proved require are_adjacent(clusters), are_measured(clusters, all)
+  claim are_measured(clusters, result)
   claim result == all
-    or next_is_too_wide(all, characters, end_of(result, result.size), room - total_width(result))
+    or next_is_too_wide(all, clusters, end_of(result, result.size), room - total_width(result))
   claim is_start_of(all, result) and total_width(result) <= room
-  claim tile(result, end_of(result, result.size)) and end_at_edges(characters, result)
+  claim tile(result, end_of(result, result.size)) and end_at_edges(clusters, result)
 
   var kept = List<Piece>(), left = room
   for piece in all {
     if piece.width > left {
-      if may_be_cut(piece.token) and part_that_fits(piece, characters, left) is some(part) {
+      if may_be_cut(piece.token) and part_that_fits(piece, clusters, left) is some(part) {
         kept.push(part)
       }
 
@@ -123,27 +126,27 @@ pub table may_be_cut(token: Token) -> Bool {
 
 // Returns as many of the piece's characters as fit, short of all of them, or none if the first
 // doesn't.
-fn part_that_fits(piece: Piece, characters: [Cluster], room: Size) -> Piece? {
-  proved require are_adjacent(characters), piece.start == 0 or is_edge(characters, piece.start)
-  proved require piece.start < piece.end, is_edge(characters, piece.end)
-  proved require room < width_within(characters, piece.start, piece.end)
-  claim if result is none { is_too_wide_at(characters, piece.start, room) }
+fn part_that_fits(piece: Piece, clusters: [Cluster], room: Size) -> Piece? {
+  proved require are_adjacent(clusters), piece.start == 0 or is_edge(clusters, piece.start)
+  proved require piece.start < piece.end, is_edge(clusters, piece.end)
+  proved require room < width_within(clusters, piece.start, piece.end)
+  claim if result is none { is_too_wide_at(clusters, piece.start, room) }
   claim if result is some(part) {
     part.token == piece.token
       and piece.start == part.start < part.end < piece.end
-      and part.width == width_within(characters, part.start, part.end)
+      and part.width == width_within(clusters, part.start, part.end)
       and part.width <= room
-      and is_edge(characters, part.end)
-      and is_too_wide_at(characters, part.end, room - part.width)
+      and is_edge(clusters, part.end)
+      and is_too_wide_at(clusters, part.end, room - part.width)
   }
 
   var end = piece.start, width = 0
-  for i, cluster in characters {
-    invariant end == max(piece.start, start_of(characters, i)) and end < piece.end
-    invariant width == width_within(characters, piece.start, end)
+  for i, cluster in clusters {
+    invariant end == max(piece.start, start_of(clusters, i)) and end < piece.end
+    invariant width == width_within(clusters, piece.start, end)
 
-    proof clusters.clusters_are_in_order(characters)
-    proof clusters.width_of_one(characters, i)
+    proof clusters_are_in_order(clusters)
+    proof width_of_one(clusters, i)
     if cluster.end <= piece.start { continue }
     if cluster.end >= piece.end or cluster.width > room - width { break }
     end = cluster.end

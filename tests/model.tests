@@ -91,22 +91,22 @@ table stand_in(category: Category) -> Char {
 }
 
 // `unicode` has its own tables, so it's given stand-ins to group.
-fn plain_characters(host: Host, text: Str) -> List<Text> {
+fn plain_split(host: Host, text: Str) -> List<Text> {
   chars = text.char_list()
   stand_ins = Text.from_chars(chars.map(c => stand_in(host.traits(c).category)))
-  var characters = List<Text>(), start = 0
+  var clusters = List<Text>(), start = 0
   for group in unicode.graphemes(stand_ins) {
     end = start + group.char_count()
-    characters.push(Text.from_chars(chars[start..end]))
+    clusters.push(Text.from_chars(chars[start..end]))
     start = end
   }
 
-  characters
+  clusters
 }
 
-fn plain_width(host: Host, character: Text) -> Int {
-  if host.is_sequence(character) { return 2 }
-  character.char_list().sum(c => Int(host.traits(c).width))
+fn plain_width(host: Host, cluster: Text) -> Int {
+  if host.is_sequence(cluster) { return 2 }
+  cluster.char_list().sum(c => Int(host.traits(c).width))
 }
 
 fn ordinary(text: Str) -> Text {
@@ -119,7 +119,7 @@ fn ordinary(text: Str) -> Text {
 }
 
 // A visible character, in ordinary forms.
-data Character {
+data PlainCluster {
   text: Text = "",
   base: Text = "",
   // Just the base if the rest is invisibles after it, and otherwise all of the text.
@@ -128,13 +128,13 @@ data Character {
   has_width: Bool = false,
 }
 
-fn plain_character(host: Host, typed: Text) -> Character {
+fn plain_cluster(host: Host, typed: Text) -> PlainCluster {
   chars = typed.char_list()
   base = chars.first_where(c => host.traits(c).category is not :prepend) else chars[chars.size - 1]
   is_letter = host.traits(base).is_letter and not host.is_sequence(typed)
   has_width = plain_width(host, typed) > 0
   looks_like_base = chars[0] == base and chars[1..].all(c => host.is_invisible(c))
-  Character {
+  PlainCluster {
     text: ordinary(typed),
     base: ordinary("{base}"),
     seen_as: ordinary(if looks_like_base { "{base}" } else { typed }),
@@ -143,31 +143,33 @@ fn plain_character(host: Host, typed: Text) -> Character {
   }
 }
 
-fn Character.is_alphanumeric(self) -> Bool {
+fn PlainCluster.is_alphanumeric(self) -> Bool {
   @base.get(0) is some(byte) and (byte.is_letter() or byte.is_digit())
 }
 
-fn Character.is_in_word(self) -> Bool {
+fn PlainCluster.is_in_word(self) -> Bool {
   @is_alphanumeric()
     or (("\u{c0}" <= @base <= "\u{24f}" or "\u{1e00}" <= @base <= "\u{1eff}")
       and @base is not "×" | "÷")
 }
 
-fn at(characters: [Character], index: Int) -> Character { characters.get(index) else Character {} }
+fn at(clusters: [PlainCluster], index: Int) -> PlainCluster {
+  clusters.get(index) else PlainCluster {}
+}
 
 // What a viewer sees beside a number is the nearest character that takes any room.
-fn touches_alphanumeric(outward: [Character]) -> Bool {
+fn touches_alphanumeric(outward: [PlainCluster]) -> Bool {
   outward.first_where(next => next.has_width or next.is_alphanumeric()) is some(nearest)
     and nearest.is_alphanumeric()
 }
 
-fn touches_word(outward: [Character]) -> Bool {
+fn touches_word(outward: [PlainCluster]) -> Bool {
   outward.first_where(next => next.has_width or next.is_in_word()) is some(nearest)
     and nearest.is_in_word()
 }
 
 // Reading outward from a number, a viewer sees a dot and then a digit.
-fn is_joined_by_dot(outward: [Character]) -> Bool {
+fn is_joined_by_dot(outward: [PlainCluster]) -> Bool {
   for digit in 0..outward.size {
     for dot in 0..digit {
       if outward[dot].base == "." and "0123456789".contains(outward[digit].base) {
@@ -180,43 +182,42 @@ fn is_joined_by_dot(outward: [Character]) -> Bool {
   false
 }
 
-fn text_of(characters: [Character]) -> Text { characters.map(character => character.text).join("") }
+fn text_of(clusters: [PlainCluster]) -> Text { clusters.map(cluster => cluster.text).join("") }
 
 // The last character of an emote or a link may have invisibles attached.
-fn token_text(characters: [Character]) -> Text {
-  last = characters.size - 1
-  text_of(characters[..last]) + characters[last].seen_as
+fn token_text(clusters: [PlainCluster]) -> Text {
+  last = clusters.size - 1
+  text_of(clusters[..last]) + clusters[last].seen_as
 }
 
-fn plain_product(host: Host, characters: [Character], start: Int, end: Int) -> Token? {
-  typed = token_text(characters[start..end])
+fn plain_product(host: Host, clusters: [PlainCluster], start: Int, end: Int) -> Token? {
+  typed = token_text(clusters[start..end])
   digits = typed.trim_prefix("#").trim_suffix("号链接")
   number = try digits.to_u64()
   if digits == typed or typed.char_count() != end - start { return none }
-  if not typed.starts_with("#") and touches_alphanumeric(characters[..start].reversed()) {
+  if not typed.starts_with("#") and touches_alphanumeric(clusters[..start].reversed()) {
     return none
   }
 
-  if not typed.ends_with("号链接") and touches_alphanumeric(characters[end..]) { return none }
+  if not typed.ends_with("号链接") and touches_alphanumeric(clusters[end..]) { return none }
 
-  before = characters[..start + typed.count("#")]
-  after = characters[end - 3 * typed.count("号链接")..]
+  before = clusters[..start + typed.count("#")]
+  after = clusters[end - 3 * typed.count("号链接")..]
   if is_joined_by_dot(before.reversed()) or is_joined_by_dot(after) { return none }
   if host.products.has(number) { :product(number) } else { none }
 }
 
-fn plain_emote(host: Host, characters: [Character]) -> Token? {
-  [open, .., close] = characters else return none
+fn plain_emote(host: Host, clusters: [PlainCluster]) -> Token? {
+  [open, .., close] = clusters else return none
   if open.text != "[" or close.seen_as != "]" { return none }
-  found = try host.emotes.first_where(emote => "[{ordinary(emote.name)}]" == token_text(characters))
+  found = try host.emotes.first_where(emote => "[{ordinary(emote.name)}]" == token_text(clusters))
   :emote(found.id)
 }
 
 // Returns the longest emote or link that starts at a character, and where it ends.
-fn plain_emote_or_link(host: Host, characters: [Character], start: Int) -> (Token, Int)? {
-  for end in reverse start + 1..characters.size + 1 {
-    found =
-      plain_emote(host, characters[start..end]) else plain_product(host, characters, start, end)
+fn plain_emote_or_link(host: Host, clusters: [PlainCluster], start: Int) -> (Token, Int)? {
+  for end in reverse start + 1..clusters.size + 1 {
+    found = plain_emote(host, clusters[start..end]) else plain_product(host, clusters, start, end)
     if found is some(token) { return (token, end) }
   }
 
@@ -224,11 +225,11 @@ fn plain_emote_or_link(host: Host, characters: [Character], start: Int) -> (Toke
 }
 
 // Returns where the name after the @ at `start` ends, as it's read without a list.
-fn plain_name_end(host: Host, characters: [Character], start: Int) -> Int {
+fn plain_name_end(host: Host, clusters: [PlainCluster], start: Int) -> Int {
   var end = start + 1
-  while end < characters.size
-      and plain_emote_or_link(host, characters, end) is not some((:product(_), _)) {
-    next = characters[end]
+  while end < clusters.size
+      and plain_emote_or_link(host, clusters, end) is not some((:product(_), _)) {
+    next = clusters[end]
     is_accent = end > start + 1 and not next.has_width
     if not (next.is_letter or is_accent or next.base is "_" | "-" | "·") { break }
     end += 1
@@ -239,25 +240,25 @@ fn plain_name_end(host: Host, characters: [Character], start: Int) -> Int {
 
 // If there's an @ at `start` whose name has no letter or digit, returns where the text that they
 // make ends. That takes in an @ directly after the name.
-fn plain_emoticon_end(host: Host, characters: [Character], start: Int) -> Int? {
-  if host.people is not none or characters[start].text != "@" { return none }
-  end = plain_name_end(host, characters, start)
-  if end == start + 1 or characters[start + 1..end].any(next => next.is_letter) { return none }
-  if at(characters, end).text == "@" { end + 1 } else { end }
+fn plain_emoticon_end(host: Host, clusters: [PlainCluster], start: Int) -> Int? {
+  if host.people is not none or clusters[start].text != "@" { return none }
+  end = plain_name_end(host, clusters, start)
+  if end == start + 1 or clusters[start + 1..end].any(next => next.is_letter) { return none }
+  if at(clusters, end).text == "@" { end + 1 } else { end }
 }
 
-fn plain_mention(host: Host, characters: [Character], start: Int) -> (Token, Int)? {
-  if characters[start].text != "@" { return none }
+fn plain_mention(host: Host, clusters: [PlainCluster], start: Int) -> (Token, Int)? {
+  if clusters[start].text != "@" { return none }
 
-  end = plain_name_end(host, characters, start)
-  before = at(characters, start - 1)
-  name = text_of(characters[start + 1..end])
+  end = plain_name_end(host, clusters, start)
+  before = at(clusters, start - 1)
+  name = text_of(clusters[start + 1..end])
   is_email = (before.is_letter or before.text is "_" | "-" | "+")
     and name.size == name.char_count()
-    and at(characters, end).text == "."
-    and at(characters, end + 1).is_alphanumeric()
+    and at(clusters, end).text == "."
+    and at(clusters, end + 1).is_alphanumeric()
   if end > start + 1 and is_email { return none }
-  if host.people is some(listed) { return plain_person(host, listed, characters, start) }
+  if host.people is some(listed) { return plain_person(host, listed, clusters, start) }
   if end == start + 1 { none } else { (:mention(name), end) }
 }
 
@@ -267,15 +268,15 @@ fn comparable(text: Str) -> Text { ordinary(text).replace("\u{fe0f}", "").lower_
 fn plain_person(
   host: Host,
   listed: [Person],
-  characters: [Character],
+  clusters: [PlainCluster],
   start: Int,
 ) -> (Token, Int)? {
-  taken = in_emotes_and_links(host, characters)
-  for end in reverse start + 2..min(start + 33, characters.size) + 1 {
+  taken = in_emotes_and_links(host, clusters)
+  for end in reverse start + 2..min(start + 33, clusters.size) + 1 {
     if taken.any(i => start <= i < end) { continue }
-    if touches_word(characters[..end].reversed()) and touches_word(characters[end..]) { continue }
+    if touches_word(clusters[..end].reversed()) and touches_word(clusters[end..]) { continue }
 
-    typed = comparable(text_of(characters[start + 1..end]))
+    typed = comparable(text_of(clusters[start + 1..end]))
     for person in listed {
       name = comparable(plain_clean(host, person.name.utf8_lossy()))
       if name.trim() == typed and typed != "" { return (:person(person.id), end) }
@@ -286,10 +287,10 @@ fn plain_person(
 }
 
 // The positions that emotes and links take when nobody is mentioned.
-fn in_emotes_and_links(host: Host, characters: [Character]) -> List<Int> {
+fn in_emotes_and_links(host: Host, clusters: [PlainCluster]) -> List<Int> {
   var taken = List<Int>()
-  for start in 0..characters.size {
-    if not taken.has(start) and plain_emote_or_link(host, characters, start) is some((_, end)) {
+  for start in 0..clusters.size {
+    if not taken.has(start) and plain_emote_or_link(host, clusters, start) is some((_, end)) {
       for i in start..end { taken.push(i) }
     }
   }
@@ -301,12 +302,12 @@ fn in_emotes_and_links(host: Host, characters: [Character]) -> List<Int> {
 data Unit { token: Token, text: Text, width: Size, starts_token: Bool }
 
 fn plain_units(host: Host, cleaned: Str) -> List<Unit> {
-  typed = plain_characters(host, cleaned)
-  characters = typed.map(character => plain_character(host, character))
+  typed = plain_split(host, cleaned)
+  clusters = typed.map(cluster => plain_cluster(host, cluster))
   var units = List<Unit>(), start = 0, text_end = 0
   while start < typed.size {
-    if plain_emoticon_end(host, characters, start) is some(end) { text_end = end }
-    found = plain_emote_or_link(host, characters, start) else plain_mention(host, characters, start)
+    if plain_emoticon_end(host, clusters, start) is some(end) { text_end = end }
+    found = plain_emote_or_link(host, clusters, start) else plain_mention(host, clusters, start)
     (token, end) = if start >= text_end and found is some(both) {
       both
     } else {
@@ -354,10 +355,10 @@ fn plain_line(units: [Unit]) -> Line {
 
 // An emote, a link or a person is one unit, and is never dropped.
 fn plain_shortened(host: Host, units: [Unit]) -> List<Unit> {
-  characters = plain_characters(host, plain_line(units).text)
+  clusters = plain_split(host, plain_line(units).text)
   var is_extra = List<Bool>()  // For each byte.
-  for run in characters.chunks_by(character => copy character) {
-    for i, character in run { is_extra.grow_by(character.size, run.size >= 10 and i >= 3) }
+  for run in clusters.chunks_by(cluster => copy cluster) {
+    for i, cluster in run { is_extra.grow_by(cluster.size, run.size >= 10 and i >= 3) }
   }
 
   var kept = List<Unit>(), offset = 0

@@ -150,16 +150,16 @@ proof fn state_starts_afresh(tables: Tables, before: [Char], chars: [Char]) {
 }
 
 // A copy of a visible character is one too, if it's between two breaks.
-pub proof fn copy_is_a_character(
+pub proof fn copy_is_a_cluster(
   tables: Tables,
   text: Str,
   cluster: Cluster,
   other_text: Str,
   other: Cluster,
 ) {
-  require is_character_of(tables, text, cluster), is_copy(text, cluster, other_text, other)
+  require is_cluster_of(tables, text, cluster), is_copy(text, cluster, other_text, other)
   require is_break(tables, other_text, other.start), is_break(tables, other_text, other.end)
-  claim is_character_of(tables, other_text, other)
+  claim is_cluster_of(tables, other_text, other)
 
   prove every at in other.start + 1..other.end { not is_break(tables, other_text, at) } by {
     same_text_has_same_breaks(

@@ -52,19 +52,19 @@ pub proof fn no_joined_emoji_is_split(
 
 // Shortening keeps or drops whole visible characters, and none ends inside a flag or a joined
 // emoji.
-pub proof fn no_character_ends_inside_an_emoji(
+pub proof fn no_cluster_ends_inside_an_emoji(
   tables: Tables,
   text: Str,
   at: Size,
   start: Size,
   end: Size,
 ) {
-  spec visible = clusters.split(tables, text)
+  spec clusters = split(tables, text)
 
-  require at < visible.size
+  require at < clusters.size
 
   spec chars = chars_of(text)
-  spec edge = chars_between(text, 0, visible[at].end).size
+  spec edge = chars_between(text, 0, clusters[at].end).size
 
   require start < edge < end <= chars.size
 
@@ -76,7 +76,7 @@ pub proof fn no_character_ends_inside_an_emoji(
     flag_letters_are_counted(tables, chars, start, edge)
   }
 
-  code_points.text_is_its_two_sides(text, visible[at].end)
+  code_points.text_is_its_two_sides(text, clusters[at].end)
   if is_joined_emoji(tables, chars, start, end) { emoji_goes_on(tables, chars, start, end, edge) }
 }
 
@@ -168,17 +168,12 @@ spec fn is_joined_emoji(tables: Tables, chars: [Char], start: Int, end: Int) -> 
     }
 }
 
-proof fn cut_keeps_pieces(
-  tables: Tables,
-  line: Line,
-  characters: [clusters.Cluster],
-  trimmed: Line,
-) {
+proof fn cut_keeps_pieces(tables: Tables, line: Line, clusters: [Cluster], trimmed: Line) {
   require is_well_formed(line), is_well_formed(trimmed)
-  require are_characters_of(tables, line.text, characters), end_at_edges(characters, line.pieces)
+  require are_clusters_of(tables, line.text, clusters), end_at_edges(clusters, line.pieces)
   require trimmed == line
     or trimmed.text.is_empty()
-    or is_cut_safely(line, trimmed, characters, tables.traits('…').width)
+    or is_cut_safely(line, trimmed, clusters, tables.traits('…').width)
   claim every piece in trimmed.pieces { is_break(tables, line.text, piece.start) }
   claim every piece in trimmed.pieces {
     if piece.token is :emote(_) | :product(_) | :person(_) {

@@ -16,33 +16,33 @@ pub spec fn emotes_and_links(all: [Piece]) -> [Placed] {
 pub spec fn found_without_mentions(
   show: Show,
   text: Str,
-  characters: [Cluster],
+  clusters: [Cluster],
   at: Int,
 ) -> [Placed] {
-  require spell(characters, text)
-  decreases characters.size - at
+  require spell(clusters, text)
+  decreases clusters.size - at
 
-  if not 0 <= at < characters.size { return [] }
-  next = emote_or_link_at(show, text, characters, at)
-    else return found_without_mentions(show, text, characters, at + 1)
-  (start, end) = (characters[at].start, characters[next.end - 1].end)
+  if not 0 <= at < clusters.size { return [] }
+  next = emote_or_link_at(show, text, clusters, at)
+    else return found_without_mentions(show, text, clusters, at + 1)
+  (start, end) = (clusters[at].start, clusters[next.end - 1].end)
   width = if next.picture_width is some(picture) {
     Int(picture)
   } else {
-    width_within(characters, start, end)
+    width_within(clusters, start, end)
   }
 
   [Placed { token: next.token, start, end, width }]
-    + found_without_mentions(show, text, characters, next.end)
+    + found_without_mentions(show, text, clusters, next.end)
 }
 
-proof fn nothing_is_skipped(show: Show, text: Str, characters: [Cluster], at: Size, end: Size) {
-  require spell(characters, text), at <= end <= characters.size
+proof fn nothing_is_skipped(show: Show, text: Str, clusters: [Cluster], at: Size, end: Size) {
+  require spell(clusters, text), at <= end <= clusters.size
   decreases end - at
-  claim if start_no_emote_or_link(show, text, characters, at, end) {
-    found_without_mentions(show, text, characters, at)
-      == found_without_mentions(show, text, characters, end)
+  claim if start_no_emote_or_link(show, text, clusters, at, end) {
+    found_without_mentions(show, text, clusters, at)
+      == found_without_mentions(show, text, clusters, end)
   }
 
-  if at < end { nothing_is_skipped(show, text, characters, at + 1, end) }
+  if at < end { nothing_is_skipped(show, text, clusters, at + 1, end) }
 }

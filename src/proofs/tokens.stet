@@ -4,13 +4,13 @@ part of tokens
 pub spec fn leaves_emotes_and_links(
   show: Show,
   text: Str,
-  characters: [Cluster],
+  clusters: [Cluster],
   at: Size,
   found: Match,
 ) -> Bool {
-  match emote_or_link_at(show, text, characters, at) {
+  match emote_or_link_at(show, text, clusters, at) {
     some(expected) => found == expected
     none => found.token is :text | :person(_)
-      and start_no_emote_or_link(show, text, characters, at + 1, found.end)
+      and start_no_emote_or_link(show, text, clusters, at + 1, found.end)
   }
 }

@@ -1,6 +1,6 @@
 // Recognizes links to the show's products.
 
-import ../clusters { Cluster, spell }
+import ../clusters { Cluster, are_adjacent, clusters_are_in_order, spell }
 import ../folding { fold_char, ordinary_form }
 import ../shows { Show }
 import ../token_rules {
@@ -17,107 +17,106 @@ const suffix = ['号', '链', '接']
 
 // Matches "#12", "12号链接" or "#12号链接". The number mustn't be part of a longer word, number
 // or decimal, or a viewer could be sent to a product that nobody named.
-pub fn link_at(show: Show, characters: [Cluster], at: Size) -> Match? {
-  require at < characters.size
+pub fn link_at(show: Show, clusters: [Cluster], at: Size) -> Match? {
+  require at < clusters.size
   claim if result is some(found) {
-    at < found.end <= characters.size
+    at < found.end <= clusters.size
       and found.token is :product(number)
       and found.picture_width is none
       and show.has_product(number)
-      and symbols_make_link(characters, at, found.end, number)
+      and symbols_make_link(clusters, at, found.end, number)
   }
 
-  has_hash = is_symbol(characters, at, '#')
-  if not has_hash and follows_ascii_alphanumeric(characters, at) { return none }
+  has_hash = is_symbol(clusters, at, '#')
+  if not has_hash and follows_ascii_alphanumeric(clusters, at) { return none }
   start = if has_hash { at + 1 } else { at }
-  (number, end) = try number_at(characters, start)
-  if not show.has_product(number) or is_part_of_decimal(characters, start, end) { return none }
+  (number, end) = try number_at(clusters, start)
+  if not show.has_product(number) or is_part_of_decimal(clusters, start, end) { return none }
 
-  if has_suffix(characters, end) {
+  if has_suffix(clusters, end) {
     return Match { token: :product(number), end: end + suffix.size }
   }
 
-  if not has_hash or precedes_ascii_alphanumeric(characters, end) { return none }
+  if not has_hash or precedes_ascii_alphanumeric(clusters, end) { return none }
   Match { token: :product(number), end }
 }
 
 // Returns a number and the position after it, or none if there are no digits or it's too large to
 // be any product's.
-fn number_at(characters: [Cluster], start: Size) -> (u64, Size)? {
-  proved require start <= characters.size
+fn number_at(clusters: [Cluster], start: Size) -> (u64, Size)? {
+  proved require start <= clusters.size
   claim if result is some((number, end)) {
-    start < end <= characters.size
-      and can_spell_token(characters[start..end])
-      and spells_number(symbols(characters[start..end]), number)
+    start < end <= clusters.size
+      and can_spell_token(clusters[start..end])
+      and spells_number(symbols(clusters[start..end]), number)
   }
 
   var number: u64 = 0, end = start
-  while last_symbol_at(characters, end) is some(c) and c.to_digit(10) is some(digit) {
+  while last_symbol_at(clusters, end) is some(c) and c.to_digit(10) is some(digit) {
     // The digits so far spell the number so far.
-    invariant start <= end <= characters.size
-      and spells_number(symbols(characters[start..end]), number)
+    invariant start <= end <= clusters.size and spells_number(symbols(clusters[start..end]), number)
 
     tens = try number.checked_mul(10)
     number = try tens.checked_add(u64(digit))
     end += 1
-    if not can_go_on(characters, end) { break }
+    if not can_go_on(clusters, end) { break }
   }
 
   if end == start { none } else { (number, end) }
 }
 
 // Whether the suffix follows the number that ends at `end`.
-fn has_suffix(characters: [Cluster], end: Size) -> Bool {
-  proved require 0 < end <= characters.size
+fn has_suffix(clusters: [Cluster], end: Size) -> Bool {
+  proved require 0 < end <= clusters.size
   claim if result {
-    end + suffix.size <= characters.size
-      and can_spell_token(characters[end - 1..end + suffix.size])
-      and ends_with_suffix(symbols(characters[end..end + suffix.size]))
+    end + suffix.size <= clusters.size
+      and can_spell_token(clusters[end - 1..end + suffix.size])
+      and ends_with_suffix(symbols(clusters[end..end + suffix.size]))
   }
 
-  goes_on_with(characters, end, suffix)
+  goes_on_with(clusters, end, suffix)
 }
 
-fn follows_ascii_alphanumeric(characters: [Cluster], at: Size) -> Bool {
-  require at <= characters.size
-  claim result or is_apart_before(characters, at)
+fn follows_ascii_alphanumeric(clusters: [Cluster], at: Size) -> Bool {
+  require at <= clusters.size
+  claim result or is_apart_before(clusters, at)
 
-  follows(characters, at, i => is_ascii_alphanumeric(characters, i))
+  follows(clusters, at, i => is_ascii_alphanumeric(clusters, i))
 }
 
-fn precedes_ascii_alphanumeric(characters: [Cluster], at: Size) -> Bool {
-  claim result or is_apart_after(characters, at)
+fn precedes_ascii_alphanumeric(clusters: [Cluster], at: Size) -> Bool {
+  claim result or is_apart_after(clusters, at)
 
-  precedes(characters, at, i => is_ascii_alphanumeric(characters, i))
+  precedes(clusters, at, i => is_ascii_alphanumeric(clusters, i))
 }
 
 // Whether a single dot joins the number at `start..end` to another digit.
-fn is_part_of_decimal(characters: [Cluster], start: Size, end: Size) -> Bool {
-  require start <= characters.size
-  claim result or is_apart_from_points(characters, start, end)
+fn is_part_of_decimal(clusters: [Cluster], start: Size, end: Size) -> Bool {
+  require start <= clusters.size
+  claim result or is_apart_from_points(clusters, start, end)
 
-  follows(characters, start, i => is_dot(characters, i) and follows_digit(characters, i))
-    or precedes(characters, end, i => is_dot(characters, i) and precedes_digit(characters, i + 1))
+  follows(clusters, start, i => is_dot(clusters, i) and follows_digit(clusters, i))
+    or precedes(clusters, end, i => is_dot(clusters, i) and precedes_digit(clusters, i + 1))
 }
 
-fn follows_digit(characters: [Cluster], at: Size) -> Bool {
-  require at <= characters.size
-  claim result or not has_digit_before(characters, at)
+fn follows_digit(clusters: [Cluster], at: Size) -> Bool {
+  require at <= clusters.size
+  claim result or not has_digit_before(clusters, at)
 
-  follows(characters, at, i => is_digit(characters, i))
+  follows(clusters, at, i => is_digit(clusters, i))
 }
 
-fn precedes_digit(characters: [Cluster], at: Size) -> Bool {
-  claim result or not has_digit_after(characters, at)
+fn precedes_digit(clusters: [Cluster], at: Size) -> Bool {
+  claim result or not has_digit_after(clusters, at)
 
-  precedes(characters, at, i => is_digit(characters, i))
+  precedes(clusters, at, i => is_digit(clusters, i))
 }
 
 // These two match either form, whatever is attached.
-fn is_digit(characters: [Cluster], at: Int) -> Bool {
-  characters.get(at) is some(cluster) and fold_char(cluster.base) is '0'..='9'
+fn is_digit(clusters: [Cluster], at: Int) -> Bool {
+  clusters.get(at) is some(cluster) and fold_char(cluster.base) is '0'..='9'
 }
 
-fn is_dot(characters: [Cluster], at: Int) -> Bool {
-  characters.get(at) is some(cluster) and fold_char(cluster.base) == '.'
+fn is_dot(clusters: [Cluster], at: Int) -> Bool {
+  clusters.get(at) is some(cluster) and fold_char(cluster.base) == '.'
 }

@@ -1,6 +1,6 @@
 // What the search for each kind of token returns.
 
-import ../clusters { Cluster, spell, start_of }
+import ../clusters { Cluster, count_of_first, offsets_rise, spell, start_of, text_between }
 import ../code_points
 import ../folding { ordinary_form, ordinary_text }
 import ../people { People }

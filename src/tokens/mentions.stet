@@ -1,6 +1,6 @@
 // Recognizes mentions when there's no list of people, and the emoticons that look like them.
 
-import ../clusters { Cluster, spell }
+import ../clusters { Cluster, clusters_are_in_order, spell, text_between }
 import ../folding { fold }
 import ../shows { Show }
 import ./addresses { is_email_address }
@@ -10,33 +10,33 @@ import ./symbols { is_symbol }
 
 // Matches an @ and the name after it. They're a mention if the name has a letter or digit, and
 // otherwise they begin an emoticon.
-pub fn mention_or_emoticon_at(show: Show, text: Str, characters: [Cluster], at: Size) -> Match? {
-  proved require spell(characters, text), is_symbol(characters, at, '@')
+pub fn mention_or_emoticon_at(show: Show, text: Str, clusters: [Cluster], at: Size) -> Match? {
+  proved require spell(clusters, text), is_symbol(clusters, at, '@')
   claim if result is some(found) {
-    found.token is :mention(_) | :text and is_as_typed(show, none, text, characters, at, found)
+    found.token is :mention(_) | :text and is_as_typed(show, none, text, clusters, at, found)
   }
 
-  end = name_end(show, characters, at + 1)
-  if end == at + 1 or is_email_address(text, characters, at, end) { return none }
-  if not has_letter(characters[at + 1..end]) { return emoticon(show, characters, end) }
+  end = name_end(show, clusters, at + 1)
+  if end == at + 1 or is_email_address(text, clusters, at, end) { return none }
+  if not has_letter(clusters[at + 1..end]) { return emoticon(show, clusters, end) }
 
-  proof clusters.clusters_are_in_order(characters)
-  proof name_is_as_typed(text, characters, at, end)
-  Match { token: :mention(fold(clusters.text_between(text, characters, at + 1, end))), end }
+  proof clusters_are_in_order(clusters)
+  proof name_is_as_typed(text, clusters, at, end)
+  Match { token: :mention(fold(text_between(text, clusters, at + 1, end))), end }
 }
 
 // Matches an emoticon such as "@_@" as text, given the end of its first name. It takes the @ after
 // each name that has no letter or digit, so "@_@_@" is one, and its last @ starts no mention.
-fn emoticon(show: Show, characters: [Cluster], first_end: Size) -> Match {
-  require first_end <= characters.size
-  claim first_end <= result.end <= characters.size
+fn emoticon(show: Show, clusters: [Cluster], first_end: Size) -> Match {
+  require first_end <= clusters.size
+  claim first_end <= result.end <= clusters.size
   claim result.token is :text and result.picture_width is none
 
   var end = first_end
-  while is_symbol(characters, end, '@') {
+  while is_symbol(clusters, end, '@') {
     start = end + 1
-    end = name_end(show, characters, start)
-    if end == start or has_letter(characters[start..end]) {
+    end = name_end(show, clusters, start)
+    if end == start or has_letter(clusters[start..end]) {
       return Match { token: :text, end: start }
     }
   }
