@@ -25,23 +25,23 @@ export fn clean(tables: Tables, raw: [u8]) -> Text {
   text = raw.utf8_lossy()
   var cleaned = "", accent_room = 0, invisible_room = 0
   cleaned.reserve(text.size)
-  spec var seen: [Char] = []
+  spec var so_far: [Char] = []
   for typed in text.chars {
-    spec writing = writing_in(tables, with_spaces(seen))
+    spec writing = writing_in(tables, with_spaces(so_far))
 
-    invariant seen + _rest.chars.remaining() == chars_of(text)
+    invariant so_far + _rest.chars.remaining() == chars_of(text)
 
     // What's been kept is clean, and if the whole text is clean, nothing has been dropped.
     invariant is_clean(tables, chars_of(cleaned))
-    invariant if is_clean(tables, chars_of(text)) { chars_of(cleaned) == seen }
+    invariant if is_clean(tables, chars_of(text)) { chars_of(cleaned) == so_far }
     invariant 0 <= accent_room <= max_accents and 0 <= invisible_room <= max_invisibles
     invariant accent_room == accent_room_after(tables, chars_of(cleaned))
     invariant invisible_room == invisible_room_after(tables, chars_of(cleaned))
     invariant invisible_room == max(invisible_room_after(tables, writing), 0)
     invariant writing_in(tables, chars_of(cleaned)) == without_padding(tables, writing)
 
-    spec seen += [typed]
-    proof prefix_is_clean(tables, chars_of(text), seen.size)
+    spec so_far += [typed]
+    proof prefix_is_clean(tables, chars_of(text), so_far.size)
     c = if is_tab_or_line_break(typed) { ' ' } else { typed }
     proof room_shows_recent_width(tables, writing + [c])
     match role(tables, c) {

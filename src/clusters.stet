@@ -78,8 +78,9 @@ spec fn base_of(tables: Tables, chars: [Char]) -> Char? {
   chars.first_where(c => tables.traits(c).category is not :prepend) else chars.last()
 }
 
-// A bare cluster's base is all that the text has there, so tokens can be read from the bases.
-pub spec fn spell(clusters: [Cluster], text: Str) -> Bool {
+// The clusters cover the whole text, and each bare one's base matches the text there. So tokens can
+// be read from the bases.
+pub spec fn cover_and_match(clusters: [Cluster], text: Str) -> Bool {
   covers(clusters, text, text.size) and every cluster in clusters {
     if cluster.is_bare {
       chars_between(text, cluster.start, cluster.end) == [cluster.base]
@@ -178,18 +179,18 @@ fn cluster_at(tables: Tables, text: Str, start: Size) -> Cluster {
   // Starting as if after a prepended mark makes the first code point join, and become the base.
   var state = State.prepended, end = start, width = 0, base = ' ', looks_bare = false
   for c in text[start..].chars {
-    spec seen = chars_between(text, start, end)
+    spec so_far = chars_between(text, start, end)
 
     invariant start <= end <= text.size and _rest.bytes == text.bytes[end..]
     invariant text.is_boundary(end)
     invariant every at in start + 1..end { not is_break(tables, text, at) }
     invariant state
       == if end == start { :prepended } else { state_after(tables, chars_between(text, 0, end)) }
-    invariant width == seen.sum(part => tables.traits(part).width)
-    invariant (state is :prepended) == seen.all(part => tables.traits(part).category is :prepend)
-    invariant seen.is_empty() or base_of(tables, seen) == base
-    invariant looks_bare == is_base_and_invisibles(tables, seen, base)
-    invariant match seen {
+    invariant width == so_far.sum(part => tables.traits(part).width)
+    invariant (state is :prepended) == so_far.all(part => tables.traits(part).category is :prepend)
+    invariant so_far.is_empty() or base_of(tables, so_far) == base
+    invariant looks_bare == is_base_and_invisibles(tables, so_far, base)
+    invariant match so_far {
       [] => end == start
       [only] => only == base and end - start == base.utf8_size()
       else => end - start > base.utf8_size()

@@ -39,13 +39,13 @@ pub fn People.id_of(self, key: Str) -> u64? { @ids.get(key) }
 pub fn add_to_key(edit key: Text, text: Str) {
   claim utf8_chars(key) == utf8_chars(old key) + comparable(ordinary_text(text))
 
-  spec var seen: [Char] = []
+  spec var so_far: [Char] = []
   for c in text.chars {
-    invariant seen + chars_of(_rest) == chars_of(text)
-    invariant utf8_chars(key) == utf8_chars(old key) + comparable(ordinary_forms(seen))
+    invariant so_far + chars_of(_rest) == chars_of(text)
+    invariant utf8_chars(key) == utf8_chars(old key) + comparable(ordinary_forms(so_far))
 
-    proof one_more_is_comparable(seen, c)
-    spec seen += [c]
+    proof one_more_is_comparable(so_far, c)
+    spec so_far += [c]
     if c != '\u{fe0f}' { key.push_char(fold_char(c).lower_ascii()) }
   }
 }

@@ -3,9 +3,9 @@
 import ./break_rules { is_break }
 import ./char_tables { Tables }
 import ./clusters {
-  Cluster, are_clusters_of, clusters_are_in_order, copy_is_a_cluster, count_of_first, covers,
-  is_cluster_of, is_copy, is_edge, max_width_per_byte, offsets_rise, same_text_has_same_breaks,
-  spell, start_of, width_of_one, width_up_to, width_within, widths_after_adding,
+  Cluster, are_clusters_of, clusters_are_in_order, copy_is_a_cluster, count_of_first,
+  cover_and_match, covers, is_cluster_of, is_copy, is_edge, max_width_per_byte, offsets_rise,
+  same_text_has_same_breaks, start_of, width_of_one, width_up_to, width_within, widths_after_adding,
 }
 import ./code_points { bytes_between, is_span }
 import ./pieces { Line, Piece, end_of, is_well_formed, tile, total_width }
@@ -28,7 +28,7 @@ pub data Shortened { line: Line, clusters: List<Cluster> }
 // run. What trimming can't cut stays whole here too, or a link to 10000000000 would read "#1000".
 // For the same reason the pieces keep their tokens, and the new text is never scanned.
 pub fn shorten(line: Line, clusters: [Cluster]) -> Shortened? {
-  proved require is_well_formed(line), spell(clusters, line.text)
+  proved require is_well_formed(line), cover_and_match(clusters, line.text)
   proved require end_at_edges(clusters, line.pieces), are_measured(clusters, line.pieces)
   claim (result is none)
     == every at in 0..clusters.size { not starts_long_run(line.text, clusters, at) }
@@ -78,7 +78,7 @@ fn add_kept(
   edit text: Text,
   edit kept: List<Cluster>,
 ) -> Size {
-  proved require is_well_formed(line), spell(clusters, line.text), line.pieces.has(piece)
+  proved require is_well_formed(line), cover_and_match(clusters, line.text), line.pieces.has(piece)
   proved require at <= clusters.size, start_of(clusters, at) == piece.start
   proved require is_edge(clusters, piece.end), are_measured(clusters, line.pieces)
   proved require text.bytes == kept_text(line, clusters, at),
@@ -143,7 +143,7 @@ fn add_copy(original: Str, cluster: Cluster, edit text: Text, edit kept: List<Cl
 // Every comment that's too wide pays for this. A long run has at least seven extra characters in a
 // row, so it's enough to try every seventh.
 fn has_long_run(text: Str, clusters: [Cluster]) -> Bool {
-  proved require spell(clusters, text)
+  proved require cover_and_match(clusters, text)
   claim result == any first in 0..clusters.size { starts_long_run(text, clusters, first) }
 
   for at in long_run_size - 1..clusters.size by long_run_size - kept_run_size {
@@ -158,7 +158,7 @@ fn has_long_run(text: Str, clusters: [Cluster]) -> Bool {
 // Whether a character is in a long run, and comes after its first few. It looks at no more of the
 // run than it has to, so that a huge one doesn't take quadratic time.
 fn is_extra(text: Str, clusters: [Cluster], at: Size) -> Bool {
-  proved require spell(clusters, text), at < clusters.size
+  proved require cover_and_match(clusters, text), at < clusters.size
   claim result == is_repeat(text, clusters, at)
 
   var first = at, end = at + 1
@@ -185,7 +185,7 @@ fn is_extra(text: Str, clusters: [Cluster], at: Size) -> Bool {
 
 // Whether the characters at two positions have the same code points.
 inline fn are_same(text: Str, clusters: [Cluster], a: Size, b: Size) -> Bool {
-  proved require spell(clusters, text), a < clusters.size, b < clusters.size
+  proved require cover_and_match(clusters, text), a < clusters.size, b < clusters.size
   claim result == (cluster_bytes(text, clusters, a) == cluster_bytes(text, clusters, b))
 
   (one, other) = (clusters[a], clusters[b])

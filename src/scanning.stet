@@ -1,14 +1,15 @@
 // Divides a cleaned comment into pieces.
 
 import ./clusters {
-  Cluster, is_edge, max_width_per_byte, offsets_rise, spell, start_of, width_between, width_within,
+  Cluster, cover_and_match, is_edge, max_width_per_byte, offsets_rise, start_of, width_between,
+  width_within,
 }
 import ./people { People }
 import ./pieces { Line, Piece, Token, is_well_formed, tile, total_width }
 import ./shows { Show }
 import ./token_rules {
-  divides_word, has_letter_within, has_no_part_of_decimal, is_whole_number, spells_emote,
-  spells_link, spells_mention, spells_person, typed_between, typed_without_invisibles,
+  divides_word, has_letter_within, has_no_part_of_decimal, is_whole_number, seen_between,
+  spells_emote, spells_link, spells_mention, spells_person, typed_between,
 }
 import ./tokens { token_at }
 import ./tokens/listed_names { emote_or_link_at, start_no_emote_or_link }
@@ -16,7 +17,7 @@ import ./tokens/listed_names { emote_or_link_at, start_no_emote_or_link }
 part proofs/scanning
 
 pub fn scan(show: Show, people: read People?, take text: Text, clusters: [Cluster]) -> Line {
-  proved require spell(clusters, text)
+  proved require cover_and_match(clusters, text)
   claim result.text == old text and is_well_formed(result)
   claim links_only_to(show, result.pieces)
   claim end_at_edges(clusters, result.pieces) and are_measured(clusters, result.pieces)
@@ -75,7 +76,7 @@ pub spec fn are_as_typed(
 ) -> Bool {
   every piece in found {
     typed = typed_between(text, piece.start, piece.end)
-    seen = typed_without_invisibles(text, clusters, piece.start, piece.end)
+    seen = seen_between(text, clusters, piece.start, piece.end)
     match piece.token {
       :product(number) => spells_link(seen, number)
         and is_whole_number(clusters, seen, piece.start, piece.end)

@@ -1,5 +1,6 @@
 // States what has to have been typed for a piece to be a token. Only claims use it, and it reads
-// the comment's own text.
+// the comment's own text. What's `typed` is all of a piece's code points, in their ordinary forms.
+// What's `seen` is the same without any invisibles on its end.
 
 import ./clusters { Cluster, count_up_to }
 import ./code_points { chars_between }
@@ -13,12 +14,7 @@ pub spec fn typed_between(text: Str, start: Int, end: Int) -> [Int] {
 }
 
 // The same, but if the last visible character has only invisibles attached, they're left out.
-pub spec fn typed_without_invisibles(
-  text: Str,
-  clusters: [Cluster],
-  start: Int,
-  end: Int,
-) -> [Int] {
+pub spec fn seen_between(text: Str, clusters: [Cluster], start: Int, end: Int) -> [Int] {
   opaque
 
   if clusters.get(count_up_to(clusters, end) - 1) is some(last) and last.looks_bare {
@@ -29,13 +25,13 @@ pub spec fn typed_without_invisibles(
 }
 
 // It's the name, in brackets, of an emote of this show that has this id and a picture this wide.
-pub spec fn spells_emote(show: Show, typed: [Int], id: Int, width: Int) -> Bool {
+pub spec fn spells_emote(show: Show, seen: [Int], id: Int, width: Int) -> Bool {
   opaque
 
   any emote in show.all_emotes() {
     emote.id == id
       and emote.width == width
-      and typed == [Int('[')] + ordinary_text(emote.name) + [Int(']')]
+      and seen == [Int('[')] + ordinary_text(emote.name) + [Int(']')]
   }
 }
 
@@ -61,21 +57,20 @@ pub spec fn spells_person(people: read People?, typed: [Int], id: Int) -> Bool {
 pub const suffix_size = 3
 
 // It's "#12", "12号链接" or "#12号链接", with this number's digits.
-pub spec fn spells_link(typed: [Int], number: Int) -> Bool {
+pub spec fn spells_link(seen: [Int], number: Int) -> Bool {
   opaque
 
-  start = if starts_with_hash(typed) { 1 } else { 0 }
-  end = typed.size - if ends_with_suffix(typed) { suffix_size } else { 0 }
-  (starts_with_hash(typed) or ends_with_suffix(typed))
+  start = if starts_with_hash(seen) { 1 } else { 0 }
+  end = seen.size - if ends_with_suffix(seen) { suffix_size } else { 0 }
+  (starts_with_hash(seen) or ends_with_suffix(seen))
     and start < end
-    and spells_number(typed[start..end], number)
+    and spells_number(seen[start..end], number)
 }
 
-pub spec fn starts_with_hash(typed: [Int]) -> Bool { typed.first() == Int('#') }
+pub spec fn starts_with_hash(seen: [Int]) -> Bool { seen.first() == Int('#') }
 
-pub spec fn ends_with_suffix(typed: [Int]) -> Bool {
-  typed.size >= suffix_size
-    and typed[typed.size - suffix_size..] == [Int('号'), Int('链'), Int('接')]
+pub spec fn ends_with_suffix(seen: [Int]) -> Bool {
+  seen.size >= suffix_size and seen[seen.size - suffix_size..] == [Int('号'), Int('链'), Int('接')]
 }
 
 pub spec fn spells_number(digits: [Int], number: Int) -> Bool {
@@ -91,13 +86,13 @@ pub spec fn value_of(digits: [Int]) -> Int {
 // No ASCII letter or digit, in either form, is drawn right up against the number of the link
 // between these byte offsets. So what reads as "#123" is never a link to 12, and nor is
 // "112号链接".
-pub spec fn is_whole_number(clusters: [Cluster], typed: [Int], start: Int, end: Int) -> Bool {
+pub spec fn is_whole_number(clusters: [Cluster], seen: [Int], start: Int, end: Int) -> Bool {
   opaque
 
   every cluster in clusters {
     if ordinary_form(cluster.base) is 0x30..=0x39 | 0x41..=0x5a | 0x61..=0x7a {
-      (starts_with_hash(typed) or not are_drawn_together(clusters, cluster.end, start))
-        and (ends_with_suffix(typed) or not are_drawn_together(clusters, end, cluster.start))
+      (starts_with_hash(seen) or not are_drawn_together(clusters, cluster.end, start))
+        and (ends_with_suffix(seen) or not are_drawn_together(clusters, end, cluster.start))
     }
   }
 }

@@ -1,7 +1,7 @@
 // Recognizes the token that starts at a given visible character. Positions here count clusters, so
 // a token never takes part of one. Each kind of token has a module in tokens/.
 
-import ./clusters { Cluster, spell }
+import ./clusters { Cluster, cover_and_match }
 import ./people { People }
 import ./shows { Show }
 import ./tokens/emotes { emote_at }
@@ -21,7 +21,7 @@ pub fn token_at(
   clusters: [Cluster],
   at: Size,
 ) -> Match {
-  proved require spell(clusters, text)
+  proved require cover_and_match(clusters, text)
   require at < clusters.size
   claim at < result.end <= clusters.size
   claim is_as_typed(show, people, text, clusters, at, result)

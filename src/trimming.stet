@@ -1,4 +1,4 @@
-// Shortens a line to a width.
+// Cuts a line to a width, and ends it with an ellipsis.
 
 import ./clusters {
   Cluster, are_adjacent, clusters_are_in_order, covers, is_edge, start_of, width_of_one,

@@ -123,7 +123,7 @@ data PlainCluster {
   text: Text = "",
   base: Text = "",
   // Just the base if the rest is invisibles after it, and otherwise all of the text.
-  seen_as: Text = "",
+  seen: Text = "",
   is_letter: Bool = false,
   has_width: Bool = false,
 }
@@ -137,7 +137,7 @@ fn plain_cluster(host: Host, typed: Text) -> PlainCluster {
   PlainCluster {
     text: ordinary(typed),
     base: ordinary("{base}"),
-    seen_as: ordinary(if looks_like_base { "{base}" } else { typed }),
+    seen: ordinary(if looks_like_base { "{base}" } else { typed }),
     is_letter,
     has_width,
   }
@@ -185,32 +185,32 @@ fn is_joined_by_dot(outward: [PlainCluster]) -> Bool {
 fn text_of(clusters: [PlainCluster]) -> Text { clusters.map(cluster => cluster.text).join("") }
 
 // The last character of an emote or a link may have invisibles attached.
-fn token_text(clusters: [PlainCluster]) -> Text {
+fn seen_text(clusters: [PlainCluster]) -> Text {
   last = clusters.size - 1
-  text_of(clusters[..last]) + clusters[last].seen_as
+  text_of(clusters[..last]) + clusters[last].seen
 }
 
 fn plain_product(host: Host, clusters: [PlainCluster], start: Int, end: Int) -> Token? {
-  typed = token_text(clusters[start..end])
-  digits = typed.trim_prefix("#").trim_suffix("号链接")
+  seen = seen_text(clusters[start..end])
+  digits = seen.trim_prefix("#").trim_suffix("号链接")
   number = try digits.to_u64()
-  if digits == typed or typed.char_count() != end - start { return none }
-  if not typed.starts_with("#") and touches_alphanumeric(clusters[..start].reversed()) {
+  if digits == seen or seen.char_count() != end - start { return none }
+  if not seen.starts_with("#") and touches_alphanumeric(clusters[..start].reversed()) {
     return none
   }
 
-  if not typed.ends_with("号链接") and touches_alphanumeric(clusters[end..]) { return none }
+  if not seen.ends_with("号链接") and touches_alphanumeric(clusters[end..]) { return none }
 
-  before = clusters[..start + typed.count("#")]
-  after = clusters[end - 3 * typed.count("号链接")..]
+  before = clusters[..start + seen.count("#")]
+  after = clusters[end - 3 * seen.count("号链接")..]
   if is_joined_by_dot(before.reversed()) or is_joined_by_dot(after) { return none }
   if host.products.has(number) { :product(number) } else { none }
 }
 
 fn plain_emote(host: Host, clusters: [PlainCluster]) -> Token? {
   [open, .., close] = clusters else return none
-  if open.text != "[" or close.seen_as != "]" { return none }
-  found = try host.emotes.first_where(emote => "[{ordinary(emote.name)}]" == token_text(clusters))
+  if open.text != "[" or close.seen != "]" { return none }
+  found = try host.emotes.first_where(emote => "[{ordinary(emote.name)}]" == seen_text(clusters))
   :emote(found.id)
 }
 

@@ -19,7 +19,7 @@ pub spec fn found_without_mentions(
   clusters: [Cluster],
   at: Int,
 ) -> [Placed] {
-  require spell(clusters, text)
+  require cover_and_match(clusters, text)
   decreases clusters.size - at
 
   if not 0 <= at < clusters.size { return [] }
@@ -37,7 +37,7 @@ pub spec fn found_without_mentions(
 }
 
 proof fn nothing_is_skipped(show: Show, text: Str, clusters: [Cluster], at: Size, end: Size) {
-  require spell(clusters, text), at <= end <= clusters.size
+  require cover_and_match(clusters, text), at <= end <= clusters.size
   decreases end - at
   claim if start_no_emote_or_link(show, text, clusters, at, end) {
     found_without_mentions(show, text, clusters, at)

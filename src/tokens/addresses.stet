@@ -1,13 +1,13 @@
 // Tells an email address from a mention, with or without a list of people.
 
-import ../clusters { Cluster, spell, text_between }
+import ../clusters { Cluster, cover_and_match, text_between }
 import ../folding { fold }
 import ./neighbors { is_ascii_alphanumeric }
 import ./symbols { is_symbol, symbol_at }
 
 // Whether the @ at `at`, whose name runs up to `end`, seems to be part of an email address.
 pub inline fn is_email_address(text: Str, clusters: [Cluster], at: Size, end: Size) -> Bool {
-  proved require spell(clusters, text), at < end <= clusters.size
+  proved require cover_and_match(clusters, text), at < end <= clusters.size
 
   end > at + 1
     and can_end_mailbox(clusters, at - 1)

@@ -1,13 +1,13 @@
 // Recognizes the show's emotes.
 
-import ../clusters { Cluster, spell, text_between }
+import ../clusters { Cluster, cover_and_match, text_between }
 import ../shows { Show }
 import ./matches { Match, is_as_typed, name_is_as_typed }
 import ./symbols { is_symbol, last_symbol_at }
 
 // Matches "[name]".
 pub inline fn emote_at(show: Show, text: Str, clusters: [Cluster], at: Size) -> Match? {
-  proved require spell(clusters, text), is_symbol(clusters, at, '[')
+  proved require cover_and_match(clusters, text), is_symbol(clusters, at, '[')
   claim if result is some(found) {
     found.token is :emote(_) and is_as_typed(show, none, text, clusters, at, found)
   }

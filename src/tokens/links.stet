@@ -1,6 +1,6 @@
 // Recognizes links to the show's products.
 
-import ../clusters { Cluster, are_adjacent, clusters_are_in_order, spell }
+import ../clusters { Cluster, are_adjacent, clusters_are_in_order, cover_and_match }
 import ../folding { fold_char, ordinary_form }
 import ../shows { Show }
 import ../token_rules {

@@ -1,6 +1,8 @@
 // Recognizes mentions of the people in a list.
 
-import ../clusters { Cluster, are_adjacent, clusters_are_in_order, spell, start_of, text_between }
+import ../clusters {
+  Cluster, are_adjacent, clusters_are_in_order, cover_and_match, start_of, text_between,
+}
 import ../folding { ordinary_form, ordinary_text }
 import ../people { People, add_to_key, comparable }
 import ../shows { Show }
@@ -20,7 +22,7 @@ const max_name_size = 32
 
 // Matches an @ and the longest listed name that fits.
 pub fn person_at(show: Show, people: People, text: Str, clusters: [Cluster], at: Size) -> Match? {
-  proved require spell(clusters, text), is_symbol(clusters, at, '@')
+  proved require cover_and_match(clusters, text), is_symbol(clusters, at, '@')
   claim if result is some(found) {
     found.token is :person(_)
       and is_as_typed(show, people, text, clusters, at, found)
@@ -58,7 +60,7 @@ pub fn person_at(show: Show, people: People, text: Str, clusters: [Cluster], at:
 // `token_at` has its own copy of these cases, since calling this there slows every comment. The
 // helpers that both kinds of mention reach are `inline` for speed too.
 pub fn emote_or_link_at(show: Show, text: Str, clusters: [Cluster], at: Size) -> Match? {
-  proved require spell(clusters, text)
+  proved require cover_and_match(clusters, text)
   claim if result is some(found) {
     at < found.end <= clusters.size and found.token is :emote(_) | :product(_)
   }

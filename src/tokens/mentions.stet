@@ -1,6 +1,6 @@
 // Recognizes mentions when there's no list of people, and the emoticons that look like them.
 
-import ../clusters { Cluster, clusters_are_in_order, spell, text_between }
+import ../clusters { Cluster, clusters_are_in_order, cover_and_match, text_between }
 import ../folding { fold }
 import ../shows { Show }
 import ./addresses { is_email_address }
@@ -11,7 +11,7 @@ import ./symbols { is_symbol }
 // Matches an @ and the name after it. They're a mention if the name has a letter or digit, and
 // otherwise they begin an emoticon.
 pub fn mention_or_emoticon_at(show: Show, text: Str, clusters: [Cluster], at: Size) -> Match? {
-  proved require spell(clusters, text), is_symbol(clusters, at, '@')
+  proved require cover_and_match(clusters, text), is_symbol(clusters, at, '@')
   claim if result is some(found) {
     found.token is :mention(_) | :text and is_as_typed(show, none, text, clusters, at, found)
   }

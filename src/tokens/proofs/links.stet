@@ -18,13 +18,13 @@ spec fn can_spell_token(clusters: [Cluster]) -> Bool {
 spec fn symbols_make_link(clusters: [Cluster], first: Size, end: Size, number: Int) -> Bool {
   if not first < end <= clusters.size { return false }
 
-  typed = symbols(clusters[first..end])
-  digits_start = if starts_with_hash(typed) { first + 1 } else { first }
-  digits_end = if ends_with_suffix(typed) { end - suffix_size } else { end }
+  seen = symbols(clusters[first..end])
+  digits_start = if starts_with_hash(seen) { first + 1 } else { first }
+  digits_end = if ends_with_suffix(seen) { end - suffix_size } else { end }
   can_spell_token(clusters[first..end])
-    and spells_link(typed, number)
-    and (starts_with_hash(typed) or is_apart_before(clusters, first))
-    and (ends_with_suffix(typed) or is_apart_after(clusters, end))
+    and spells_link(seen, number)
+    and (starts_with_hash(seen) or is_apart_before(clusters, first))
+    and (ends_with_suffix(seen) or is_apart_after(clusters, end))
     and is_apart_from_points(clusters, digits_start, digits_end)
 }
 
@@ -73,7 +73,9 @@ spec fn takes_room(clusters: [Cluster], first: Int, end: Int) -> Bool {
 }
 
 proof fn symbols_are_as_typed(text: Str, clusters: [Cluster], first: Size, end: Size) {
-  require spell(clusters, text), first <= end <= clusters.size, are_bare(clusters[first..end])
+  require cover_and_match(clusters, text),
+    first <= end <= clusters.size,
+    are_bare(clusters[first..end])
   claim typed_as(text, clusters, first, end) == symbols(clusters[first..end])
 
   if first < end {
@@ -83,7 +85,7 @@ proof fn symbols_are_as_typed(text: Str, clusters: [Cluster], first: Size, end: 
 }
 
 pub proof fn link_is_as_typed(text: Str, clusters: [Cluster], first: Size, end: Size, number: Int) {
-  require spell(clusters, text), symbols_make_link(clusters, first, end, number)
+  require cover_and_match(clusters, text), symbols_make_link(clusters, first, end, number)
   claim is_link(text, clusters, first, end, number)
 
   symbols_are_as_typed(text, clusters, first, end - 1)

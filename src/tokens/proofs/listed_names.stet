@@ -12,7 +12,7 @@ pub spec fn start_no_emote_or_link(
 
 // The name after the symbol at `at` gains the character at `last`.
 proof fn name_goes_on(text: Str, clusters: [Cluster], at: Size, last: Size) {
-  require spell(clusters, text), at < last < clusters.size, clusters[at].is_bare
+  require cover_and_match(clusters, text), at < last < clusters.size, clusters[at].is_bare
 
   spec name = typed_as(text, clusters, at + 1, last + 1)
   spec added = ordinary_text(text_between(text, clusters, last, last + 1))

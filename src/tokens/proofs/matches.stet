@@ -35,19 +35,19 @@ pub spec fn typed_as(text: Str, clusters: [Cluster], first: Int, end: Int) -> [I
 // The same, without any invisibles on the last character.
 pub spec fn seen_as(text: Str, clusters: [Cluster], first: Int, end: Int) -> [Int] {
   if not 0 <= first <= end <= clusters.size { return [] }
-  typed_without_invisibles(text, clusters, start_of(clusters, first), start_of(clusters, end))
+  seen_between(text, clusters, start_of(clusters, first), start_of(clusters, end))
 }
 
 pub spec fn is_link(text: Str, clusters: [Cluster], first: Int, end: Int, number: Int) -> Bool {
-  typed = seen_as(text, clusters, first, end)
+  seen = seen_as(text, clusters, first, end)
   0 <= first < end <= clusters.size
-    and spells_link(typed, number)
-    and is_whole_number(clusters, typed, clusters[first].start, clusters[end - 1].end)
+    and spells_link(seen, number)
+    and is_whole_number(clusters, seen, clusters[first].start, clusters[end - 1].end)
     and has_no_part_of_decimal(clusters, clusters[first].start, clusters[end - 1].end)
 }
 
 pub proof fn last_is_seen_as_its_base(text: Str, clusters: [Cluster], first: Size, last: Size) {
-  require spell(clusters, text), first <= last < clusters.size, clusters[last].looks_bare
+  require cover_and_match(clusters, text), first <= last < clusters.size, clusters[last].looks_bare
   claim seen_as(text, clusters, first, last + 1)
     == typed_as(text, clusters, first, last) + [ordinary_form(clusters[last].base)]
 
@@ -61,7 +61,7 @@ pub proof fn typed_parts_join(
   middle: Size,
   end: Size,
 ) {
-  require spell(clusters, text), first <= middle <= end <= clusters.size
+  require cover_and_match(clusters, text), first <= middle <= end <= clusters.size
   claim typed_as(text, clusters, first, end)
     == typed_as(text, clusters, first, middle) + typed_as(text, clusters, middle, end)
 
@@ -77,7 +77,7 @@ pub proof fn typed_parts_join(
 
 // A name comes after the symbol at `at`, and runs up to position `end`, where there may be another.
 pub proof fn name_is_as_typed(text: Str, clusters: [Cluster], at: Size, end: Size) {
-  require spell(clusters, text), at < end <= clusters.size, clusters[at].is_bare
+  require cover_and_match(clusters, text), at < end <= clusters.size, clusters[at].is_bare
 
   spec name = ordinary_text(text_between(text, clusters, at + 1, end))
   spec typed = typed_as(text, clusters, at, end)
