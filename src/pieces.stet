@@ -1,5 +1,7 @@
 // The typed pieces that a comment is divided into.
 
+import ./clusters { Cluster }
+
 pub type Token =
   | text
   // The show's emote with this id.
@@ -19,6 +21,9 @@ pub data Piece { token: Token, start: Size, end: Size, width: Size }
 // Something to draw. Its pieces cover all of its text, in order, and its width is the sum of
 // theirs.
 pub data Line { text: Text, pieces: List<Piece>, width: Size }
+
+// A line with its visible characters, which shortening and trimming need.
+pub data ClusteredLine { line: Line, clusters: List<Cluster> }
 
 pub spec fn is_well_formed(line: Line) -> Bool {
   tile(line.pieces, line.text.size) and line.width == total_width(line.pieces)

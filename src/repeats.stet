@@ -8,7 +8,7 @@ import ./clusters {
   same_text_has_same_breaks, start_of, width_of_one, width_up_to, width_within, widths_after_adding,
 }
 import ./code_points { bytes_between, is_span }
-import ./pieces { Line, Piece, end_of, is_well_formed, tile, total_width }
+import ./pieces { ClusteredLine, Line, Piece, end_of, is_well_formed, tile, total_width }
 import ./repeat_rules {
   cluster_bytes, come_from, is_dropped, is_repeat, kept_positions, kept_text, starts_long_run,
 }
@@ -21,13 +21,10 @@ part proofs/repeats
 const long_run_size = 10
 const kept_run_size = 3
 
-// A line with its visible characters, which trimming needs.
-pub data Shortened { line: Line, clusters: List<Cluster> }
-
 // Drops all but the first few characters of each long run, or returns none if the line has no such
 // run. What trimming can't cut stays whole here too, or a link to 10000000000 would read "#1000".
 // For the same reason the pieces keep their tokens, and the new text is never scanned.
-pub fn shorten(line: Line, clusters: [Cluster]) -> Shortened? {
+pub fn shorten(line: Line, clusters: [Cluster]) -> ClusteredLine? {
   proved require is_well_formed(line), cover_and_match(clusters, line.text)
   proved require end_at_edges(clusters, line.pieces), are_measured(clusters, line.pieces)
   claim (result is none)
@@ -65,7 +62,7 @@ pub fn shorten(line: Line, clusters: [Cluster]) -> Shortened? {
   }
 
   proof offsets_rise(clusters, at, clusters.size)
-  Shortened { line: Line { text, pieces: found, width: line_width }, clusters: kept }
+  ClusteredLine { line: Line { text, pieces: found, width: line_width }, clusters: kept }
 }
 
 // Adds what stays of a piece to `text` and `kept`, and returns its width. `at` moves from the

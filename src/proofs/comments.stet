@@ -148,6 +148,18 @@ spec fn first_mentions(all: [Piece]) -> [u64] {
   }
 }
 
+// The line that's cut to fit, whether it was shortened or not. Only claims use this. It isn't a
+// `spec fn`, since it runs the code.
+fn before_cut(tables: Tables, full: Line, max_width: Int) -> ClusteredLine {
+  proved require is_well_formed(full),
+    end_at_edges(split(tables, full.text), full.pieces),
+    are_measured(split(tables, full.text), full.pieces)
+
+  clusters = split(tables, full.text)
+  if full.width > max_width and shorten(full, clusters) is some(short) { return short }
+  ClusteredLine { line: full, clusters }
+}
+
 // How many code points the trimmed line shows of the text that it was cut from.
 spec fn shown_count(text: Str, trimmed: Line) -> Int {
   last = trimmed.pieces.last() else return 0
@@ -166,6 +178,11 @@ spec fn is_joined_emoji(tables: Tables, chars: [Char], start: Int, end: Int) -> 
         tables.traits(chars[i]).category is :extend | :accent | :joiner
       }
     }
+}
+
+proof fn nobody_is_mentioned(all: [Piece]) {
+  require every piece in all { piece.token is not :person(_) }
+  claim first_mentions(all).is_empty()
 }
 
 proof fn cut_keeps_pieces(tables: Tables, line: Line, clusters: [Cluster], trimmed: Line) {
