@@ -3,22 +3,25 @@
 // A panic would end the chat server.
 must not panic
 
-import ./src/break_rules { is_break, stay_together }
 import ./src/char_tables { Tables }
 import ./src/cleaning { clean }
-import ./src/clusters { Cluster, are_clusters_of, split }
-import ./src/code_points { chars_between, chars_of }
-import ./src/comment_rules {
+import ./src/clusters { Cluster, split }
+import ./src/people { People, Person, comparable, is_name, names_are_as_listed }
+import ./src/pieces { ClusteredLine, Line, Piece, pieces_are_in_order }
+import ./src/repeats { shorten }
+import ./src/rules/break_rules { is_break, stay_together }
+import ./src/rules/cluster_rules { are_clusters_of }
+import ./src/rules/code_points { chars_between, chars_of }
+import ./src/rules/comment_rules {
   drops_only_repeats, is_cut_to_fit, is_divided_as_typed, shows_tokens_whole,
 }
-import ./src/people { People, Person, comparable, is_name, names_are_as_listed }
-import ./src/pieces { ClusteredLine, Line, Piece, is_well_formed }
-import ./src/repeat_rules { looks_the_same }
-import ./src/repeats { shorten }
-import ./src/scanning { are_measured, emotes_and_links, end_at_edges, found_without_mentions, scan }
+import ./src/rules/piece_rules { are_measured, end_at_edges, is_well_formed }
+import ./src/rules/repeat_rules { looks_the_same }
+import ./src/rules/token_rules { emotes_and_links, typed_between }
+import ./src/rules/trim_rules { is_cut_safely }
+import ./src/scanning { found_without_mentions, scan }
 import ./src/shows { Show }
-import ./src/token_rules { typed_between }
-import ./src/trimming { ellipsis, is_cut_safely, trim }
+import ./src/trimming { ellipsis, trim }
 
 part src/proofs/comments
 
@@ -56,7 +59,7 @@ export fn tokenize_with_people(
 }
 
 // These claims hold of both calls above. They follow the order of the work, and are spelled out in
-// src/comment_rules.stet. src/proofs/comments.stet derives more from them.
+// src/rules/comment_rules.stet. src/proofs/comments.stet derives more from them.
 fn make_comment(
   tables: Tables,
   show: Show,

@@ -1,7 +1,7 @@
 // Removes whatever would let one comment disturb the rest of the overlay.
 
 import ./char_tables { Tables }
-import ./code_points { chars_of }
+import ./rules/code_points { chars_of }
 
 part proofs/cleaning
 

@@ -2,12 +2,16 @@
 // measures them. Throughout the code, a visible character is a `cluster` and a code point is a
 // `char`.
 
-import ./break_rules {
+import ./char_tables { Category, Tables }
+import ./rules/break_rules {
   ends_with_consonant, ends_with_emoji, ends_with_linked_consonant, flag_letters_at_end, is_break,
   stay_together,
 }
-import ./char_tables { Category, Tables }
-import ./code_points { bytes_between, chars_between, is_span }
+import ./rules/cluster_rules {
+  are_adjacent, are_clusters_of, base_of, cluster_width, count_up_to, covers,
+  is_base_and_invisibles, is_cluster_of, is_one_cluster, width_up_to, width_within,
+}
+import ./rules/code_points { bytes_between, chars_between, is_span }
 
 part proofs/clusters
 
@@ -47,91 +51,6 @@ pub fn split(tables: Tables, text: Str) -> List<Cluster> {
   clusters
 }
 
-// The clusters are the text's visible characters, each with its true width and base.
-pub spec fn are_clusters_of(tables: Tables, text: Str, clusters: [Cluster]) -> Bool {
-  covers(clusters, text, text.size)
-    and every cluster in clusters { is_cluster_of(tables, text, cluster) }
-}
-
-pub spec fn is_cluster_of(tables: Tables, text: Str, cluster: Cluster) -> Bool {
-  is_one_cluster(tables, text, cluster.start, cluster.end)
-    and cluster.width == cluster_width(tables, text, cluster.start, cluster.end)
-    and has_true_base(tables, text, cluster)
-}
-
-// The base is the first code point that isn't a prepended mark, if there is one.
-spec fn has_true_base(tables: Tables, text: Str, cluster: Cluster) -> Bool {
-  chars = chars_between(text, cluster.start, cluster.end)
-  base_of(tables, chars) == cluster.base
-    and (tables.traits(cluster.base).is_letter or not cluster.is_letter)
-    and cluster.is_bare == (chars == [cluster.base])
-    and cluster.looks_bare == is_base_and_invisibles(tables, chars, cluster.base)
-}
-
-spec fn is_base_and_invisibles(tables: Tables, chars: [Char], base: Char) -> Bool {
-  chars.first() == base and every c in chars[1..] {
-    tables.traits(c).width == 0 and tables.traits(c).category is :extend | :joiner
-  }
-}
-
-spec fn base_of(tables: Tables, chars: [Char]) -> Char? {
-  chars.first_where(c => tables.traits(c).category is not :prepend) else chars.last()
-}
-
-// The clusters cover the whole text, and each bare one's base matches the text there. So tokens can
-// be read from the bases.
-pub spec fn cover_and_match(clusters: [Cluster], text: Str) -> Bool {
-  covers(clusters, text, text.size) and every cluster in clusters {
-    if cluster.is_bare {
-      chars_between(text, cluster.start, cluster.end) == [cluster.base]
-    }
-  }
-}
-
-// A sequence that the font knows takes two columns, and anything else is drawn as its parts.
-spec fn cluster_width(tables: Tables, text: Str, start: Int, end: Int) -> Int {
-  chars = chars_between(text, start, end)
-  if is_span(text, start, end) and chars.size > 1 and tables.has_emoji(text[start..end]) {
-    return 2
-  }
-
-  chars.sum(c => tables.traits(c).width)
-}
-
-// The width of the visible characters that end after one byte offset, and no later than another.
-pub spec fn width_within(clusters: [Cluster], start: Int, end: Int) -> Int {
-  width_up_to(clusters, end) - width_up_to(clusters, start)
-}
-
-pub spec fn width_up_to(clusters: [Cluster], offset: Int) -> Int {
-  opaque
-
-  clusters.sum(cluster => if cluster.end <= offset { cluster.width } else { 0 })
-}
-
-// Unicode's rules allow a break at both of these offsets, and nowhere between them.
-spec fn is_one_cluster(tables: Tables, text: Str, start: Int, end: Int) -> Bool {
-  is_break(tables, text, start)
-    and is_break(tables, text, end)
-    and every at in start + 1..end { not is_break(tables, text, at) }
-}
-
-// The clusters follow one another with no gaps, from the start of the text to `end`.
-pub spec fn covers(clusters: [Cluster], text: Str, end: Int) -> Bool {
-  are_adjacent(clusters)
-    and start_of(clusters, clusters.size) == end
-    and every cluster in clusters { text.is_boundary(cluster.end) }
-}
-
-pub spec fn are_adjacent(clusters: [Cluster]) -> Bool {
-  every i, cluster in clusters { cluster.start == start_of(clusters, i) }
-}
-
-// Some visible character ends at this byte offset.
-pub spec fn is_edge(clusters: [Cluster], offset: Int) -> Bool {
-  any cluster in clusters { cluster.end == offset }
-}
-
 // Returns the byte offset after the first `count` clusters.
 pub fn start_of(clusters: [Cluster], count: Int) -> Size {
   require 0 <= count <= clusters.size
@@ -144,11 +63,6 @@ pub fn text_between(text: Str, clusters: [Cluster], first: Size, end: Size) -> S
   proved require first <= end <= clusters.size, covers(clusters, text, text.size)
 
   text[start_of(clusters, first)..start_of(clusters, end)]
-}
-
-pub proof fn offsets_rise(clusters: [Cluster], first: Size, end: Size) {
-  require first <= end <= clusters.size, are_adjacent(clusters)
-  claim first == end or start_of(clusters, first) < start_of(clusters, end)
 }
 
 // Returns the width of `clusters[first..end]`.

@@ -1,7 +1,7 @@
 // Maps the forms that a Chinese keyboard types to their ordinary ones, for recognizing tokens. The
 // comment itself keeps the forms that were typed.
 
-import ./code_points { chars_of }
+import ./rules/code_points { chars_of }
 
 // Besides the full-width forms, this covers 【 and 】, which the bracket keys type.
 pub fn fold_char(c: Char) -> Char {

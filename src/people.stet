@@ -2,8 +2,8 @@
 
 import ./char_tables { Tables }
 import ./cleaning { clean }
-import ./code_points { chars_of }
 import ./folding { fold_char, ordinary_forms, ordinary_text }
+import ./rules/code_points { chars_of }
 
 part proofs/people
 

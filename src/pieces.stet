@@ -1,6 +1,9 @@
 // The typed pieces that a comment is divided into.
 
 import ./clusters { Cluster }
+import ./rules/piece_rules { end_of, tile }
+
+part proofs/pieces
 
 pub type Token =
   | text
@@ -24,20 +27,3 @@ pub data Line { text: Text, pieces: List<Piece>, width: Size }
 
 // A line with its visible characters, which shortening and trimming need.
 pub data ClusteredLine { line: Line, clusters: List<Cluster> }
-
-pub spec fn is_well_formed(line: Line) -> Bool {
-  tile(line.pieces, line.text.size) and line.width == total_width(line.pieces)
-}
-
-// The pieces follow one another from offset 0 to `end`, and none is empty.
-pub spec fn tile(pieces: [Piece], end: Int) -> Bool {
-  end_of(pieces, pieces.size) == end
-    and every i, piece in pieces { piece.start == end_of(pieces, i) and piece.start < piece.end }
-}
-
-// The byte offset after the first `count` pieces.
-pub spec fn end_of(pieces: [Piece], count: Int) -> Int {
-  if 0 < count <= pieces.size { pieces[count - 1].end } else { 0 }
-}
-
-pub spec fn total_width(pieces: [Piece]) -> Int { pieces.sum(piece => piece.width) }

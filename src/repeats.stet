@@ -1,18 +1,20 @@
 // Shortens the long runs of one visible character that come from holding a key down.
 
-import ./break_rules { is_break }
 import ./char_tables { Tables }
 import ./clusters {
-  Cluster, are_clusters_of, clusters_are_in_order, copy_is_a_cluster, count_of_first,
-  cover_and_match, covers, is_cluster_of, is_copy, is_edge, max_width_per_byte, offsets_rise,
-  same_text_has_same_breaks, start_of, width_of_one, width_up_to, width_within, widths_after_adding,
+  Cluster, clusters_are_in_order, copy_is_a_cluster, count_of_first, is_copy, max_width_per_byte,
+  offsets_rise, same_text_has_same_breaks, start_of, width_of_one, widths_after_adding,
 }
-import ./code_points { bytes_between, is_span }
-import ./pieces { ClusteredLine, Line, Piece, end_of, is_well_formed, tile, total_width }
-import ./repeat_rules {
+import ./pieces { ClusteredLine, Line, Piece, pieces_are_in_order }
+import ./rules/break_rules { is_break }
+import ./rules/cluster_rules {
+  are_clusters_of, cover_and_match, covers, is_cluster_of, is_edge, width_up_to, width_within,
+}
+import ./rules/code_points { bytes_between, is_span }
+import ./rules/piece_rules { are_measured, end_at_edges, end_of, is_well_formed, tile, total_width }
+import ./rules/repeat_rules {
   cluster_bytes, come_from, is_dropped, is_repeat, kept_positions, kept_text, starts_long_run,
 }
-import ./scanning { are_measured, end_at_edges }
 import ./trimming { may_be_cut }
 
 part proofs/repeats

@@ -1,16 +1,12 @@
 // Divides a cleaned comment into pieces.
 
-import ./clusters {
-  Cluster, cover_and_match, is_edge, max_width_per_byte, offsets_rise, start_of, width_between,
-  width_within,
-}
+import ./clusters { Cluster, max_width_per_byte, offsets_rise, start_of, width_between }
 import ./people { People }
-import ./pieces { Line, Piece, Token, is_well_formed, tile, total_width }
+import ./pieces { Line, Piece }
+import ./rules/cluster_rules { cover_and_match, width_within }
+import ./rules/piece_rules { are_measured, end_at_edges, is_well_formed, tile, total_width }
+import ./rules/token_rules { Placed, are_as_typed, emotes_and_links, links_only_to }
 import ./shows { Show }
-import ./token_rules {
-  divides_word, has_letter_within, has_no_part_of_decimal, is_whole_number, seen_between,
-  spells_emote, spells_link, spells_mention, spells_person, typed_between,
-}
 import ./tokens { token_at }
 import ./tokens/listed_names { emote_or_link_at, start_no_emote_or_link }
 
@@ -58,49 +54,6 @@ pub fn scan(show: Show, people: read People?, take text: Text, clusters: [Cluste
   }
 
   Line { text, pieces: found, width }
-}
-
-pub spec fn links_only_to(show: Show, found: [Piece]) -> Bool {
-  every piece in found {
-    if piece.token is :product(number) { show.has_product(number) }
-  }
-}
-
-// Each token is the one that its piece of the text spells, and an emote is as wide as its picture.
-pub spec fn are_as_typed(
-  show: Show,
-  people: read People?,
-  text: Str,
-  clusters: [Cluster],
-  found: [Piece],
-) -> Bool {
-  every piece in found {
-    typed = typed_between(text, piece.start, piece.end)
-    seen = seen_between(text, clusters, piece.start, piece.end)
-    match piece.token {
-      :product(number) => spells_link(seen, number)
-        and is_whole_number(clusters, seen, piece.start, piece.end)
-        and has_no_part_of_decimal(clusters, piece.start, piece.end)
-      :emote(id) => spells_emote(show, seen, id, piece.width)
-      :mention(name) =>
-        spells_mention(typed, name) and has_letter_within(clusters, piece.start, piece.end)
-      :person(id) => spells_person(people, typed, id) and not divides_word(clusters, piece.end)
-      :text => true
-      :ellipsis => false
-    }
-  }
-}
-
-pub spec fn end_at_edges(clusters: [Cluster], found: [Piece]) -> Bool {
-  every piece in found { is_edge(clusters, piece.end) }
-}
-
-// Each piece that's drawn as the comment's own characters is exactly as wide as they are.
-pub spec fn are_measured(clusters: [Cluster], found: [Piece]) -> Bool {
-  every piece in found {
-    piece.token is :emote(_) | :ellipsis
-      or piece.width == width_within(clusters, piece.start, piece.end)
-  }
 }
 
 // Text that follows text joins its piece.

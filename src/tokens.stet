@@ -1,8 +1,9 @@
 // Recognizes the token that starts at a given visible character. Positions here count clusters, so
 // a token never takes part of one. Each kind of token has a module in tokens/.
 
-import ./clusters { Cluster, cover_and_match }
+import ./clusters { Cluster }
 import ./people { People }
+import ./rules/cluster_rules { cover_and_match }
 import ./shows { Show }
 import ./tokens/emotes { emote_at }
 import ./tokens/links { link_at, link_is_as_typed }

@@ -1,11 +1,12 @@
 // Cuts a line to a width, and ends it with an ellipsis.
 
-import ./clusters {
-  Cluster, are_adjacent, clusters_are_in_order, covers, is_edge, start_of, width_of_one,
-  width_within,
+import ./clusters { Cluster, clusters_are_in_order, start_of, width_of_one }
+import ./pieces { Line, Piece, Token, pieces_are_in_order }
+import ./rules/cluster_rules { are_adjacent, covers, is_edge, width_within }
+import ./rules/piece_rules { are_measured, end_at_edges, end_of, is_well_formed, tile, total_width }
+import ./rules/trim_rules {
+  is_cut_safely, is_start_of, is_too_wide_at, keeps_all_that_fits, next_is_too_wide,
 }
-import ./pieces { Line, Piece, Token, end_of, is_well_formed, tile, total_width }
-import ./scanning { are_measured, end_at_edges }
 
 pub const ellipsis = '…'
 
@@ -33,64 +34,6 @@ pub fn trim(line: Line, clusters: [Cluster], max_width: Int, ellipsis_width: u8)
   text = "{line.text[..cut]}{ellipsis}"
   kept.push(Piece { token: :ellipsis, start: cut, end: text.size, width: ellipsis_width })
   Line { text, pieces: kept, width }
-}
-
-// `trimmed` is the start of `full` and then an ellipsis, and the cut isn't inside a visible
-// character, an emote, a product link or the mention of a listed person.
-pub spec fn is_cut_safely(
-  full: Line,
-  trimmed: Line,
-  clusters: [Cluster],
-  ellipsis_width: Int,
-) -> Bool {
-  last = trimmed.pieces.last() else return false
-  cut = last.start
-  last.token is :ellipsis
-    and last.width == ellipsis_width
-    and cut <= full.text.size
-    and trimmed.text.bytes == full.text.bytes[..cut] + "…".bytes
-    and (cut == 0 or is_edge(clusters, cut))
-    and is_start_of(full.pieces, trimmed.pieces[..trimmed.pieces.size - 1])
-    and every piece in full.pieces {
-      if piece.token is :emote(_) | :product(_) | :person(_) { not piece.start < cut < piece.end }
-    }
-}
-
-// What comes just after the cut wouldn't have fitted.
-pub spec fn keeps_all_that_fits(
-  full: Line,
-  trimmed: Line,
-  clusters: [Cluster],
-  max_width: Int,
-) -> Bool {
-  last = trimmed.pieces.last() else return false
-  next_is_too_wide(full.pieces, clusters, last.start, max_width - trimmed.width)
-}
-
-spec fn next_is_too_wide(all: [Piece], clusters: [Cluster], cut: Int, room: Int) -> Bool {
-  any piece in all {
-    piece.start <= cut < piece.end
-      and if piece.token is :text | :mention(_) {
-        is_too_wide_at(clusters, cut, room)
-      } else {
-        piece.width > room
-      }
-  }
-}
-
-spec fn is_too_wide_at(clusters: [Cluster], offset: Int, room: Int) -> Bool {
-  any cluster in clusters { cluster.start == offset and cluster.width > room }
-}
-
-// Each kept piece is the original one, or a shorter part of text or of a mention.
-spec fn is_start_of(all: [Piece], kept: [Piece]) -> Bool {
-  kept.size <= all.size and every i, piece in kept {
-    piece == all[i]
-      or (piece.token is :text | :mention(_)
-        and piece.token == all[i].token
-        and piece.start == all[i].start
-        and piece.end < all[i].end)
-  }
 }
 
 fn pieces_that_fit(all: [Piece], clusters: [Cluster], room: Size) -> List<Piece> {
@@ -154,11 +97,4 @@ fn part_that_fits(piece: Piece, clusters: [Cluster], room: Size) -> Piece? {
   }
 
   if end == piece.start { none } else { Piece { ..piece, end, width } }
-}
-
-pub proof fn pieces_are_in_order(all: [Piece]) {
-  require tile(all, end_of(all, all.size))
-  claim every j in 0..all.size {
-    every i in 0..j { all[i].end <= all[j].start }
-  }
 }

@@ -66,13 +66,6 @@ pub proof fn clusters_are_in_order(clusters: [Cluster]) {
   }
 }
 
-// How many visible characters end at or before a byte offset.
-pub spec fn count_up_to(clusters: [Cluster], offset: Int) -> Int {
-  opaque
-
-  clusters.count(cluster => cluster.end <= offset)
-}
-
 pub proof fn count_of_first(clusters: [Cluster], count: Int) {
   require 0 <= count <= clusters.size, are_adjacent(clusters)
 
@@ -172,4 +165,9 @@ pub proof fn copy_is_a_cluster(
       at - other.start,
     )
   }
+}
+
+pub proof fn offsets_rise(clusters: [Cluster], first: Size, end: Size) {
+  require first <= end <= clusters.size, are_adjacent(clusters)
+  claim first == end or start_of(clusters, first) < start_of(clusters, end)
 }

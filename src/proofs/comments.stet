@@ -198,7 +198,7 @@ proof fn cut_keeps_pieces(tables: Tables, line: Line, clusters: [Cluster], trimm
     }
   }
 
-  trimming.pieces_are_in_order(trimmed.pieces)
+  pieces_are_in_order(trimmed.pieces)
 }
 
 proof fn cut_follows_the_rules(

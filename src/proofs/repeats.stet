@@ -27,7 +27,7 @@ proof fn only_its_piece_counts(line: Line, clusters: [Cluster], piece: Piece, at
   claim is_dropped(line, clusters, at)
     == (may_be_cut(piece.token) and is_repeat(line.text, clusters, at))
 
-  trimming.pieces_are_in_order(line.pieces)
+  pieces_are_in_order(line.pieces)
 }
 
 // Shortening never joins two visible characters, or divides one. So the characters that it returns

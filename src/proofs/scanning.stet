@@ -1,17 +1,5 @@
 part of scanning
 
-// A piece, with numbers that have no limit.
-pub spec data Placed { token: Token, start: Int, end: Int, width: Int }
-
-pub spec fn emotes_and_links(all: [Piece]) -> [Placed] {
-  all.filter(piece => piece.token is :emote(_) | :product(_)).map(piece => Placed {
-    token: piece.token,
-    start: piece.start,
-    end: piece.end,
-    width: piece.width,
-  })
-}
-
 // The emotes and links from a position on, if every @ is text. No list of people comes into it.
 pub spec fn found_without_mentions(
   show: Show,

@@ -1,7 +1,8 @@
 // Tells an email address from a mention, with or without a list of people.
 
-import ../clusters { Cluster, cover_and_match, text_between }
+import ../clusters { Cluster, text_between }
 import ../folding { fold }
+import ../rules/cluster_rules { cover_and_match }
 import ./neighbors { is_ascii_alphanumeric }
 import ./symbols { is_symbol, symbol_at }
 

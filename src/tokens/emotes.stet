@@ -1,6 +1,7 @@
 // Recognizes the show's emotes.
 
-import ../clusters { Cluster, cover_and_match, text_between }
+import ../clusters { Cluster, text_between }
+import ../rules/cluster_rules { cover_and_match }
 import ../shows { Show }
 import ./matches { Match, is_as_typed, name_is_as_typed }
 import ./symbols { is_symbol, last_symbol_at }

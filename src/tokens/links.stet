@@ -1,12 +1,13 @@
 // Recognizes links to the show's products.
 
-import ../clusters { Cluster, are_adjacent, clusters_are_in_order, cover_and_match }
+import ../clusters { Cluster, clusters_are_in_order }
 import ../folding { fold_char, ordinary_form }
-import ../shows { Show }
-import ../token_rules {
+import ../rules/cluster_rules { are_adjacent, cover_and_match }
+import ../rules/token_rules {
   ends_with_suffix, has_no_part_of_decimal, read_as_decimal, spells_link, spells_number,
   starts_with_hash, suffix_size,
 }
+import ../shows { Show }
 import ./matches { Match, is_link, last_is_seen_as_its_base, seen_as, typed_as, typed_parts_join }
 import ./neighbors { follows, is_ascii_alphanumeric, precedes }
 import ./symbols { can_go_on, goes_on_with, is_symbol, last_symbol_at }

@@ -1,12 +1,11 @@
 // Recognizes mentions of the people in a list.
 
-import ../clusters {
-  Cluster, are_adjacent, clusters_are_in_order, cover_and_match, start_of, text_between,
-}
+import ../clusters { Cluster, clusters_are_in_order, start_of, text_between }
 import ../folding { ordinary_form, ordinary_text }
 import ../people { People, add_to_key, comparable }
+import ../rules/cluster_rules { are_adjacent, cover_and_match }
+import ../rules/token_rules { divides_word }
 import ../shows { Show }
-import ../token_rules { divides_word }
 import ./addresses { is_email_address }
 import ./emotes { emote_at }
 import ./links { link_at }

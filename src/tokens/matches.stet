@@ -1,17 +1,16 @@
 // What the search for each kind of token returns.
 
-import ../clusters {
-  Cluster, count_of_first, cover_and_match, offsets_rise, start_of, text_between,
-}
-import ../code_points
+import ../clusters { Cluster, count_of_first, offsets_rise, start_of, text_between }
 import ../folding { ordinary_form, ordinary_text }
 import ../people { People }
 import ../pieces { Token }
-import ../shows { Show }
-import ../token_rules {
+import ../rules/cluster_rules { cover_and_match }
+import ../rules/code_points
+import ../rules/token_rules {
   divides_word, has_letter_within, has_no_part_of_decimal, is_whole_number, seen_between,
   spells_emote, spells_link, spells_mention, spells_person, typed_between,
 }
+import ../shows { Show }
 
 part proofs/matches
 

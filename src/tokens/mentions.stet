@@ -1,7 +1,8 @@
 // Recognizes mentions when there's no list of people, and the emoticons that look like them.
 
-import ../clusters { Cluster, clusters_are_in_order, cover_and_match, text_between }
+import ../clusters { Cluster, clusters_are_in_order, text_between }
 import ../folding { fold }
+import ../rules/cluster_rules { cover_and_match }
 import ../shows { Show }
 import ./addresses { is_email_address }
 import ./matches { Match, is_as_typed, name_is_as_typed }

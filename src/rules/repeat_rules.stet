@@ -1,9 +1,10 @@
 // States what shortening keeps of a line. Only claims use it, and it shares nothing with
 // repeats.stet, so that one slip can't change both.
 
-import ./clusters { Cluster, count_up_to }
+import ../clusters { Cluster }
+import ../pieces { Line, Piece }
+import ./cluster_rules { count_up_to }
 import ./code_points { bytes_between }
-import ./pieces { Line, Piece }
 
 pub spec fn cluster_bytes(text: Str, clusters: [Cluster], at: Int) -> [u8] {
   cluster = clusters.get(at) else return []

@@ -2,11 +2,44 @@
 // the comment's own text. What's `typed` is all of a piece's code points, in their ordinary forms.
 // What's `seen` is the same without any invisibles on its end.
 
-import ./clusters { Cluster, count_up_to }
+import ../clusters { Cluster }
+import ../folding { ordinary_form, ordinary_forms, ordinary_text }
+import ../people { People }
+import ../pieces { Piece, Token }
+import ../shows { Show }
+import ./cluster_rules { count_up_to }
 import ./code_points { chars_between }
-import ./folding { ordinary_form, ordinary_forms, ordinary_text }
-import ./people { People }
-import ./shows { Show }
+
+pub spec fn links_only_to(show: Show, found: [Piece]) -> Bool {
+  every piece in found {
+    if piece.token is :product(number) { show.has_product(number) }
+  }
+}
+
+// Each token is the one that its piece of the text spells, and an emote is as wide as its picture.
+pub spec fn are_as_typed(
+  show: Show,
+  people: read People?,
+  text: Str,
+  clusters: [Cluster],
+  found: [Piece],
+) -> Bool {
+  every piece in found {
+    typed = typed_between(text, piece.start, piece.end)
+    seen = seen_between(text, clusters, piece.start, piece.end)
+    match piece.token {
+      :product(number) => spells_link(seen, number)
+        and is_whole_number(clusters, seen, piece.start, piece.end)
+        and has_no_part_of_decimal(clusters, piece.start, piece.end)
+      :emote(id) => spells_emote(show, seen, id, piece.width)
+      :mention(name) =>
+        spells_mention(typed, name) and has_letter_within(clusters, piece.start, piece.end)
+      :person(id) => spells_person(people, typed, id) and not divides_word(clusters, piece.end)
+      :text => true
+      :ellipsis => false
+    }
+  }
+}
 
 // The code points between two byte offsets, in their ordinary forms.
 pub spec fn typed_between(text: Str, start: Int, end: Int) -> [Int] {
@@ -142,4 +175,16 @@ pub spec fn are_drawn_together(clusters: [Cluster], left: Int, right: Int) -> Bo
   left <= right and every cluster in clusters {
     if left <= cluster.start and cluster.end <= right { cluster.width == 0 }
   }
+}
+
+// A piece, with numbers that have no limit.
+pub spec data Placed { token: Token, start: Int, end: Int, width: Int }
+
+pub spec fn emotes_and_links(all: [Piece]) -> [Placed] {
+  all.filter(piece => piece.token is :emote(_) | :product(_)).map(piece => Placed {
+    token: piece.token,
+    start: piece.start,
+    end: piece.end,
+    width: piece.width,
+  })
 }

@@ -1,14 +1,16 @@
 // States what each stage of a call has to give. Only claims use it.
 
+import ../char_tables { Tables }
+import ../clusters { Cluster }
+import ../people { People }
+import ../pieces { ClusteredLine, Line }
+import ../shows { Show }
 import ./break_rules { is_break }
-import ./char_tables { Tables }
-import ./clusters { Cluster, are_clusters_of }
-import ./people { People }
-import ./pieces { ClusteredLine, Line, is_well_formed }
+import ./cluster_rules { are_clusters_of }
+import ./piece_rules { are_measured, end_at_edges, is_well_formed }
 import ./repeat_rules { come_from, kept_text, looks_the_same, starts_long_run }
-import ./scanning { are_as_typed, are_measured, end_at_edges, links_only_to }
-import ./shows { Show }
-import ./trimming { is_cut_safely, keeps_all_that_fits }
+import ./token_rules { are_as_typed, links_only_to }
+import ./trim_rules { is_cut_safely, keeps_all_that_fits }
 
 pub spec fn is_divided_as_typed(
   tables: Tables,

@@ -2,7 +2,7 @@
 // looking back through the text. Only claims use it. It shares nothing with the state machine in
 // clusters.stet, so that one slip can't change both.
 
-import ./char_tables { Tables }
+import ../char_tables { Tables }
 import ./code_points { chars_between }
 
 // Whether a byte offset is between two visible characters, or at either end of the text.
