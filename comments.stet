@@ -6,15 +6,17 @@ must not panic
 import ./src/char_tables { Tables }
 import ./src/cleaning { clean }
 import ./src/clusters { Cluster, split }
-import ./src/people { People, Person, comparable, is_name, names_are_as_listed }
+import ./src/people { People, Person, names_are_as_listed }
 import ./src/pieces { ClusteredLine, Line, Piece, pieces_are_in_order }
-import ./src/repeats { shorten }
-import ./src/rules/break_rules { is_break, stay_together }
+import ./src/repeats { kept_are_clusters, shorten }
+import ./src/rules/break_rules { ends_with_emoji, flag_letters_at_end, is_break, stay_together }
 import ./src/rules/cluster_rules { are_clusters_of }
-import ./src/rules/code_points { chars_between, chars_of }
+import ./src/rules/code_points { chars_between, chars_of, text_is_its_two_sides }
 import ./src/rules/comment_rules {
-  drops_only_repeats, is_cut_to_fit, is_divided_as_typed, shows_tokens_whole,
+  drops_only_repeats, first_mentions, is_cut_to_fit, is_divided_as_typed, is_joined_emoji, mentions,
+  shown_count, shows_tokens_whole,
 }
+import ./src/rules/name_rules { comparable, is_name }
 import ./src/rules/piece_rules { are_measured, end_at_edges, is_well_formed }
 import ./src/rules/repeat_rules { looks_the_same }
 import ./src/rules/token_rules { emotes_and_links, typed_between }
@@ -97,20 +99,20 @@ fn make_comment(
   Comment { full: full.line, trimmed, to_notify }
 }
 
-inline fn full_line(tables: Tables, show: Show, people: read People?, raw: [u8]) -> ClusteredLine {
+fn full_line(tables: Tables, show: Show, people: read People?, raw: [u8]) -> ClusteredLine {
   text = clean(tables, raw)
   clusters = split(tables, text)
   ClusteredLine { line: scan(show, people, text, clusters), clusters }
 }
 
-inline fn trimmed_line(tables: Tables, full: ClusteredLine, max_width: Int) -> Line {
+fn trimmed_line(tables: Tables, full: ClusteredLine, max_width: Int) -> Line {
   proved require is_well_formed(full.line), are_clusters_of(tables, full.line.text, full.clusters)
   proved require end_at_edges(full.clusters, full.line.pieces)
   proved require are_measured(full.clusters, full.line.pieces)
 
   shortened = if full.line.width > max_width { shorten(full.line, full.clusters) } else { none }
   proof if shortened is some(short) {
-    repeats.kept_are_clusters(tables, full.line, full.clusters, short.line.text, short.clusters)
+    kept_are_clusters(tables, full.line, full.clusters, short.line.text, short.clusters)
   }
 
   uncut = shortened else full

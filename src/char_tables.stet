@@ -1,6 +1,8 @@
 // Holds what the host knows about each code point. The library has no Unicode data of its own, so
 // the host can match its tables to the overlay's font.
 
+import ./rules/table_rules { are_listed_traits, is_in_order }
+
 // How a code point joins its neighbors. These are the Grapheme_Cluster_Break values of Unicode's
 // UAX #29, with a few of them divided further:
 // - `control` is Control, CR or LF.
@@ -84,16 +86,3 @@ export fn Tables.new(ranges: [CharRange], emoji: [Text]) -> Tables fails TablesE
 pub fn Tables.traits(self, c: Char) -> Traits { @by_code_point.get(Int(c)) else unlisted }
 
 pub fn Tables.has_emoji(self, sequence: Str) -> Bool { @emoji.has(sequence) }
-
-spec fn is_in_order(ranges: [CharRange], index: Int) -> Bool {
-  range = ranges.get(index) else return false
-  range.first <= range.last <= 0x10_ffff and (index == 0 or ranges[index - 1].last < range.first)
-}
-
-// The traits are those of the range that has this code point, or `unlisted` if none does.
-spec fn are_listed_traits(ranges: [CharRange], code: Int, traits: Traits) -> Bool {
-  (traits == unlisted or any range in ranges { range.first <= code <= range.last })
-    and every range in ranges {
-      if range.first <= code <= range.last { traits == range.traits }
-    }
-}

@@ -1,7 +1,11 @@
 // Removes whatever would let one comment disturb the rest of the overlay.
 
 import ./char_tables { Tables }
-import ./rules/code_points { chars_of }
+import ./rules/cleaning_rules {
+  accent_count, has_recent_width, holds_accents, invisible_count, is_accent, is_control,
+  is_harmless, is_invisible, is_padding, is_pile, with_spaces, without_padding, writing_in,
+}
+import ./rules/code_points { chars_of, same_chars_are_same_text }
 
 part proofs/cleaning
 
@@ -60,7 +64,7 @@ export fn clean(tables: Tables, raw: [u8]) -> Text {
     cleaned.push_char(c)
   }
 
-  proof code_points.same_chars_are_same_text(cleaned, text)
+  proof same_chars_are_same_text(cleaned, text)
   cleaned
 }
 
@@ -90,38 +94,4 @@ pub fn is_always_removed(c: Char) -> Bool {
 
 fn is_direction_control(c: Char) -> Bool {
   c is '\u{61c}' | '\u{200e}' | '\u{200f}' | '\u{202a}'..='\u{202e}' | '\u{2066}'..='\u{2069}'
-}
-
-// How many more accents may follow these characters.
-spec fn accent_room_after(tables: Tables, chars: [Char]) -> Int {
-  claim result <= max_accents
-
-  last = chars.last() else return 0
-  before = accent_room_after(tables, chars[..chars.size - 1])
-  match role(tables, last) {
-    :base => max_accents
-    :accent => before - 1
-    :invisible | :attached | :control => before
-  }
-}
-
-// How many more invisibles may follow them.
-spec fn invisible_room_after(tables: Tables, chars: [Char]) -> Int {
-  claim result <= max_invisibles
-
-  last = chars.last() else return 0
-  before = invisible_room_after(tables, chars[..chars.size - 1])
-  match role(tables, last) {
-    :base | :attached => max_invisibles
-    :invisible => before - 1
-    :accent | :control => before
-  }
-}
-
-spec fn is_clean(tables: Tables, chars: [Char]) -> Bool {
-  last = chars.last() else return true
-  is_clean(tables, chars[..chars.size - 1])
-    and role(tables, last) is not :control
-    and accent_room_after(tables, chars) >= 0
-    and invisible_room_after(tables, chars) >= 0
 }

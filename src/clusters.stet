@@ -11,7 +11,7 @@ import ./rules/cluster_rules {
   are_adjacent, are_clusters_of, base_of, cluster_width, count_up_to, covers,
   is_base_and_invisibles, is_cluster_of, is_one_cluster, width_up_to, width_within,
 }
-import ./rules/code_points { bytes_between, chars_between, is_span }
+import ./rules/code_points { bytes_between, chars_between, first_char_of_rest, is_span, spans_join }
 
 part proofs/clusters
 
@@ -111,9 +111,9 @@ fn cluster_at(tables: Tables, text: Str, start: Size) -> Cluster {
     }
 
     proof {
-      code_points.first_char_of_rest(text, end, c)
-      code_points.spans_join(text, 0, end, end + c.utf8_size())
-      code_points.spans_join(text, start, end, end + c.utf8_size())
+      first_char_of_rest(text, end, c)
+      spans_join(text, 0, end, end + c.utf8_size())
+      spans_join(text, start, end, end + c.utf8_size())
       joins_follows_the_rules(tables, chars_between(text, 0, end), c)
       next_state_follows_the_rules(tables, chars_between(text, 0, end), c)
     }

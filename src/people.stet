@@ -2,8 +2,10 @@
 
 import ./char_tables { Tables }
 import ./cleaning { clean }
-import ./folding { fold_char, ordinary_forms, ordinary_text }
+import ./folding { fold_char }
 import ./rules/code_points { chars_of }
+import ./rules/folding_rules { ordinary_forms, ordinary_text }
+import ./rules/name_rules { comparable, is_name, without_end_spaces }
 
 part proofs/people
 

@@ -10,7 +10,7 @@ import ./rules/break_rules { is_break }
 import ./rules/cluster_rules {
   are_clusters_of, cover_and_match, covers, is_cluster_of, is_edge, width_up_to, width_within,
 }
-import ./rules/code_points { bytes_between, is_span }
+import ./rules/code_points { bytes_between, is_span, same_chars_are_same_text }
 import ./rules/piece_rules { are_measured, end_at_edges, end_of, is_well_formed, tile, total_width }
 import ./rules/repeat_rules {
   cluster_bytes, come_from, is_dropped, is_repeat, kept_positions, kept_text, starts_long_run,
@@ -188,7 +188,7 @@ inline fn are_same(text: Str, clusters: [Cluster], a: Size, b: Size) -> Bool {
   claim result == (cluster_bytes(text, clusters, a) == cluster_bytes(text, clusters, b))
 
   (one, other) = (clusters[a], clusters[b])
-  proof code_points.same_chars_are_same_text(text[one.start..one.end], text[other.start..other.end])
+  proof same_chars_are_same_text(text[one.start..one.end], text[other.start..other.end])
   if one.is_bare and other.is_bare { return one.base == other.base }
   text.bytes[one.start..one.end] == text.bytes[other.start..other.end]
 }

@@ -3,7 +3,10 @@
 import ./char_tables { Tables }
 import ./cleaning { clean }
 import ./clusters { split }
-import ./folding { fold, ordinary_text }
+import ./folding { fold }
+import ./rules/folding_rules { ordinary_text }
+
+part proofs/shows
 
 // An emote that's typed as its name in square brackets, and drawn as a picture `width` columns
 // wide.
@@ -66,5 +69,3 @@ pub fn Show.emote(self, name: Str) -> read Emote? {
 
   @emotes.get(key)
 }
-
-pub spec fn Show.all_emotes(self) -> [Emote] { @emotes.values() }

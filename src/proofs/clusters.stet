@@ -124,7 +124,7 @@ proof fn break_is_local(tables: Tables, text: Str, start: Int, end: Int, offset:
 
   if text.is_boundary(at) {
     prove chars_between(text, start, at).size > 0 and chars_between(text, at, end).size > 0
-    code_points.spans_join(text, at, end, text.size)
+    spans_join(text, at, end, text.size)
     state_starts_afresh(tables, chars_between(text, 0, start), chars_between(text, start, at))
     next = chars_between(text, at, end)[0]
     joins_follows_the_rules(tables, chars_between(text, 0, at), next)

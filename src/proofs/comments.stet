@@ -76,7 +76,7 @@ pub proof fn no_cluster_ends_inside_an_emoji(
     flag_letters_are_counted(tables, chars, start, edge)
   }
 
-  code_points.text_is_its_two_sides(text, clusters[at].end)
+  text_is_its_two_sides(text, clusters[at].end)
   if is_joined_emoji(tables, chars, start, end) { emoji_goes_on(tables, chars, start, end, edge) }
 }
 
@@ -129,25 +129,6 @@ pub proof fn no_list_changes_an_emote_or_a_link(
   claim line.text == other.text and emotes_and_links(line.pieces) == emotes_and_links(other.pieces)
 }
 
-spec fn mentions(all: [Piece], id: u64) -> Bool {
-  any piece in all { piece.token == :person(id) }
-}
-
-// The people whom the pieces mention, once each, in order of first mention.
-spec fn first_mentions(all: [Piece]) -> [u64] {
-  claim every id: u64 {
-    result.count_of(id) == if mentions(all, id) { 1 } else { 0 }
-  }
-
-  last = all.last() else return []
-  before = all[..all.size - 1]
-  if last.token is :person(id) and not mentions(before, id) {
-    first_mentions(before) + [id]
-  } else {
-    first_mentions(before)
-  }
-}
-
 // The line that's cut to fit, whether it was shortened or not. Only claims use this. It isn't a
 // `spec fn`, since it runs the code.
 fn before_cut(tables: Tables, full: Line, max_width: Int) -> ClusteredLine {
@@ -158,26 +139,6 @@ fn before_cut(tables: Tables, full: Line, max_width: Int) -> ClusteredLine {
   clusters = split(tables, full.text)
   if full.width > max_width and shorten(full, clusters) is some(short) { return short }
   ClusteredLine { line: full, clusters }
-}
-
-// How many code points the trimmed line shows of the text that it was cut from.
-spec fn shown_count(text: Str, trimmed: Line) -> Int {
-  last = trimmed.pieces.last() else return 0
-  chars_between(text, 0, if last.token is :ellipsis { last.start } else { last.end }).size
-}
-
-// `chars[start..end]` is pictographs with a joiner between each and the next. Each may have a skin
-// tone, a variation selector, accents or tags, so this covers flags such as Scotland's too.
-spec fn is_joined_emoji(tables: Tables, chars: [Char], start: Int, end: Int) -> Bool {
-  0 <= start < end <= chars.size
-    and tables.traits(chars[start]).category is :pictograph
-    and every i in start + 1..end {
-      if tables.traits(chars[i - 1]).category is :joiner {
-        tables.traits(chars[i]).category is :pictograph
-      } else {
-        tables.traits(chars[i]).category is :extend | :accent | :joiner
-      }
-    }
 }
 
 proof fn nobody_is_mentioned(all: [Piece]) {
@@ -217,7 +178,7 @@ proof fn cut_follows_the_rules(
 
   if comment.trimmed.pieces.last() is some(last) {
     cut = if last.token is :ellipsis { last.start } else { last.end }
-    code_points.text_is_its_two_sides(text, cut)
+    text_is_its_two_sides(text, cut)
   }
 }
 
@@ -225,7 +186,7 @@ proof fn flag_letters_are_counted(tables: Tables, chars: [Char], start: Int, end
   require 0 <= start <= end <= chars.size
   require every c in chars[start..end] { tables.traits(c).category is :regional_indicator }
   require start == 0 or tables.traits(chars[start - 1]).category is not :regional_indicator
-  claim break_rules.flag_letters_at_end(tables, chars[..end]) == end - start
+  claim flag_letters_at_end(tables, chars[..end]) == end - start
 
   if start < end { flag_letters_are_counted(tables, chars, start, end - 1) }
 }
@@ -234,7 +195,7 @@ proof fn emoji_goes_on(tables: Tables, chars: [Char], start: Int, end: Int, at: 
   require is_joined_emoji(tables, chars, start, end), start < at < end
 
   spec is_after_joiner = tables.traits(chars[at - 1]).category is :joiner
-  claim break_rules.ends_with_emoji(tables, chars[..if is_after_joiner { at - 1 } else { at }])
+  claim ends_with_emoji(tables, chars[..if is_after_joiner { at - 1 } else { at }])
 
   if start + 1 < at { emoji_goes_on(tables, chars, start, end, at - 1) }
 }

@@ -3,10 +3,11 @@
 import ../char_tables { Tables }
 import ../clusters { Cluster }
 import ../people { People }
-import ../pieces { ClusteredLine, Line }
+import ../pieces { ClusteredLine, Line, Piece }
 import ../shows { Show }
 import ./break_rules { is_break }
 import ./cluster_rules { are_clusters_of }
+import ./code_points { chars_between }
 import ./piece_rules { are_measured, end_at_edges, is_well_formed }
 import ./repeat_rules { come_from, kept_text, looks_the_same, starts_long_run }
 import ./token_rules { are_as_typed, links_only_to }
@@ -90,4 +91,43 @@ pub spec fn shows_tokens_whole(show: Show, full: Line, trimmed: Line) -> Bool {
       any original in full.pieces { looks_the_same(full.text, original, trimmed.text, piece) }
     }
   }
+}
+
+// The people whom the pieces mention, once each, in order of first mention.
+pub spec fn first_mentions(all: [Piece]) -> [u64] {
+  claim every id: u64 {
+    result.count_of(id) == if mentions(all, id) { 1 } else { 0 }
+  }
+
+  last = all.last() else return []
+  before = all[..all.size - 1]
+  if last.token is :person(id) and not mentions(before, id) {
+    first_mentions(before) + [id]
+  } else {
+    first_mentions(before)
+  }
+}
+
+pub spec fn mentions(all: [Piece], id: u64) -> Bool {
+  any piece in all { piece.token == :person(id) }
+}
+
+// How many code points the trimmed line shows of the text that it was cut from.
+pub spec fn shown_count(text: Str, trimmed: Line) -> Int {
+  last = trimmed.pieces.last() else return 0
+  chars_between(text, 0, if last.token is :ellipsis { last.start } else { last.end }).size
+}
+
+// `chars[start..end]` is pictographs with a joiner between each and the next. Each may have a skin
+// tone, a variation selector, accents or tags, so this covers flags such as Scotland's too.
+pub spec fn is_joined_emoji(tables: Tables, chars: [Char], start: Int, end: Int) -> Bool {
+  0 <= start < end <= chars.size
+    and tables.traits(chars[start]).category is :pictograph
+    and every i in start + 1..end {
+      if tables.traits(chars[i - 1]).category is :joiner {
+        tables.traits(chars[i]).category is :pictograph
+      } else {
+        tables.traits(chars[i]).category is :extend | :accent | :joiner
+      }
+    }
 }

@@ -3,12 +3,12 @@
 // What's `seen` is the same without any invisibles on its end.
 
 import ../clusters { Cluster }
-import ../folding { ordinary_form, ordinary_forms, ordinary_text }
 import ../people { People }
 import ../pieces { Piece, Token }
 import ../shows { Show }
 import ./cluster_rules { count_up_to }
 import ./code_points { chars_between }
+import ./folding_rules { ordinary_form, ordinary_forms, ordinary_text }
 
 pub spec fn links_only_to(show: Show, found: [Piece]) -> Bool {
   every piece in found {

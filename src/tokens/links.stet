@@ -1,8 +1,9 @@
 // Recognizes links to the show's products.
 
 import ../clusters { Cluster, clusters_are_in_order }
-import ../folding { fold_char, ordinary_form }
+import ../folding { fold_char }
 import ../rules/cluster_rules { are_adjacent, cover_and_match }
+import ../rules/folding_rules { ordinary_form }
 import ../rules/token_rules {
   ends_with_suffix, has_no_part_of_decimal, read_as_decimal, spells_link, spells_number,
   starts_with_hash, suffix_size,

@@ -1,9 +1,10 @@
 // Recognizes mentions of the people in a list.
 
 import ../clusters { Cluster, clusters_are_in_order, start_of, text_between }
-import ../folding { ordinary_form, ordinary_text }
-import ../people { People, add_to_key, comparable }
+import ../people { People, add_to_key }
 import ../rules/cluster_rules { are_adjacent, cover_and_match }
+import ../rules/folding_rules { ordinary_form, ordinary_text }
+import ../rules/name_rules { comparable }
 import ../rules/token_rules { divides_word }
 import ../shows { Show }
 import ./addresses { is_email_address }

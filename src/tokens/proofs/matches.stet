@@ -67,12 +67,7 @@ pub proof fn typed_parts_join(
 
   offsets_rise(clusters, first, middle)
   offsets_rise(clusters, middle, end)
-  code_points.spans_join(
-    text,
-    start_of(clusters, first),
-    start_of(clusters, middle),
-    start_of(clusters, end),
-  )
+  spans_join(text, start_of(clusters, first), start_of(clusters, middle), start_of(clusters, end))
 }
 
 // A name comes after the symbol at `at`, and runs up to position `end`, where there may be another.
