@@ -3,9 +3,11 @@
 #include <unicode/brkiter.h>
 #include <unicode/normalizer2.h>
 
+#include <algorithm>
 #include <memory>
 #include <mutex>
 #include <random>
+#include <set>
 #include <thread>
 
 #include "icu_tables.hpp"
@@ -15,12 +17,34 @@ using comments::Comment;
 using comments::People;
 using comments::view;
 
+inline std::vector<void (*)()> all_tests;
+
+// Defines a test, and adds it to those that `main` runs.
+#define TEST(name)                                                       \
+  static void name();                                                    \
+  static const bool name##_is_added = (all_tests.push_back(name), true); \
+  static void name()
+
 static const comments::Tables tables = comments::icu_tables();
 static const comments::Show show(tables, {{1, "doge", 2}, {2, "比心", 3}}, {1, 3, 9, 11, 12});
 
 static std::string utf8(UChar32 c) {
   std::string text;
   return icu::UnicodeString(c).toUTF8String(text);
+}
+
+// Returns the code points and sequences that a pattern gives, such as [:Emoji:]. There must be some.
+static std::set<std::string> icu_set(const char *pattern) {
+  UErrorCode status = U_ZERO_ERROR;
+  icu::UnicodeSet set(icu::UnicodeString::fromUTF8(pattern), status);
+  EXPECT(U_SUCCESS(status) && !set.isEmpty(), pattern);
+
+  std::set<std::string> members;
+  for (icu::UnicodeSetIterator each(set); each.next();) {
+    std::string member;
+    members.insert(each.getString().toUTF8String(member));
+  }
+  return members;
 }
 
 // Returns the byte offset after each visible character.
@@ -53,7 +77,7 @@ static void expect_cuts_like_icu(const std::string &raw) {
   }
 }
 
-static void every_emoji_is_kept_whole() {
+TEST(every_emoji_is_kept_whole) {
   std::vector<std::string> emoji = comments::icu_emoji();
   EXPECT(emoji.size() > 2000, "ICU's emoji");
   for (const std::string &one : emoji) {
@@ -65,18 +89,13 @@ static void every_emoji_is_kept_whole() {
 }
 
 // Besides the sequences, this has the emoji of one code point, such as a lone skin tone.
-static void cleaning_changes_no_emoji() {
-  UErrorCode status = U_ZERO_ERROR;
-  icu::UnicodeSet emoji(u"[[:RGI_Emoji:][:Emoji:]]", status);
-  EXPECT(U_SUCCESS(status) && emoji.size() > 3000, "ICU's emoji");
-  for (icu::UnicodeSetIterator each(emoji); each.next();) {
-    std::string raw;
-    each.getString().toUTF8String(raw);
-    EXPECT(comments::clean(tables, raw) == raw, raw);
-  }
+TEST(cleaning_changes_no_emoji) {
+  const std::set<std::string> emoji = icu_set("[[:RGI_Emoji:][:Emoji:]]");
+  EXPECT(emoji.size() > 3000, "ICU's emoji");
+  for (const std::string &raw : emoji) EXPECT(comments::clean(tables, raw) == raw, raw);
 }
 
-static void every_code_point_is_cleaned_and_cut_as_icu_says() {
+TEST(every_code_point_is_cleaned_and_cut_as_icu_says) {
   for (UChar32 c = 0; c <= UCHAR_MAX_VALUE; c++) {
     if (U_IS_SURROGATE(c)) continue;
     std::string one = utf8(c), raw = "好" + repeat(one, 6);
@@ -96,14 +115,14 @@ static void every_code_point_is_cleaned_and_cut_as_icu_says() {
   }
 }
 
-static void everyday_writing_is_left_alone() {
+TEST(everyday_writing_is_left_alone) {
   for (std::string raw : {"Tie\u0302\u0301ng Việt", "ที่นี่น้ำ", "བསྒྲུབས་", "स्त्र्यं", "ياخشىمۇسىز", "שָׁלוֹם",
                           "ကျွန်ုပ်", "\u1112\u1161\u11ab글", "(๑•̀ㅂ•́)و✧", "ｶﾞｷﾞ"}) {
     EXPECT(comments::clean(tables, raw) == raw, raw);
   }
 }
 
-static void a_character_keeps_only_eight_joiners() {
+TEST(a_character_keeps_only_eight_joiners) {
   for (size_t count : {5000, 1000000}) {
     std::string raw = "a" + repeat("\u200d", count), kept = "a" + repeat("\u200d", 8);
     Comment comment(tables, show, raw, 40);
@@ -122,7 +141,7 @@ static void expect_pieces(const std::string &raw, const std::vector<std::string>
   EXPECT(describe(Comment(tables, show, raw, 40).trimmed()) == expected, raw);
 }
 
-static void a_price_or_a_date_is_not_a_link() {
+TEST(a_price_or_a_date_is_not_a_link) {
   for (std::string raw : {"#9.9包邮", "＃１１．１１狂欢", "9.9号链接", "1.3号链接", "#12.\u200d5", "#12\u1160.5"}) {
     expect_pieces(raw, {raw});
   }
@@ -134,7 +153,7 @@ static void a_price_or_a_date_is_not_a_link() {
   expect_pieces("#1.#3", {"product 1: #1", ".", "product 3: #3"});
 }
 
-static void the_limits_in_the_readme_hold() {
+TEST(the_limits_in_the_readme_hold) {
   for (std::string raw : {"三号链接", "12號鏈接", "谢谢@Tom.ok"}) expect_pieces(raw, {raw});
   expect_pieces("@主播这个多少钱", {"mention 主播这个多少钱: @主播这个多少钱"});
   expect_pieces("#12月大促#", {"product 12: #12", "月大促#"});
@@ -151,7 +170,7 @@ static void the_limits_in_the_readme_hold() {
   for (std::string raw : {"a\u1161", "1\u20e3"}) EXPECT(Comment(tables, show, raw, 0).full().width == 1, raw);
 }
 
-static void an_email_address_is_told_from_a_mention() {
+TEST(an_email_address_is_told_from_a_mention) {
   for (std::string raw : {"张三@qq.com", "手机号＠１６３．ｃｏｍ", "li_@example.com"}) expect_pieces(raw, {raw});
   expect_pieces("666@主播.3号链接", {"666", "mention 主播: @主播", ".", "product 3: 3号链接"});
   expect_pieces("谢谢@Tom.", {"谢谢", "mention Tom: @Tom", "."});
@@ -160,15 +179,12 @@ static void an_email_address_is_told_from_a_mention() {
 }
 
 // Unicode's own categories say what a letter or a digit is. One that's prepended would join the @.
-static void a_mailbox_may_be_in_any_script_but_a_domain_is_ascii() {
-  UErrorCode status = U_ZERO_ERROR;
-  icu::UnicodeSet letters(u"[[:L:][:Nd:]-[:DI:]-[:GCB=Prepend:]]", status);
-  icu::UnicodeSet ascii(u"[0-9A-Za-z０-９Ａ-Ｚａ-ｚ]", status);
-  EXPECT(U_SUCCESS(status) && !letters.isEmpty(), "ICU's sets");
-  for (icu::UnicodeSetIterator each(letters); each.next();) {
-    std::string one = utf8(each.getCodepoint()), raw = "li@a" + one + ".cn";
+TEST(a_mailbox_may_be_in_any_script_but_a_domain_is_ascii) {
+  const std::set<std::string> ascii = icu_set("[0-9A-Za-z０-９Ａ-Ｚａ-ｚ]");
+  for (const std::string &one : icu_set("[[:L:][:Nd:]-[:DI:]-[:GCB=Prepend:]]")) {
+    std::string raw = "li@a" + one + ".cn";
     expect_pieces("a" + one + "@qq.com", {"a" + one + "@qq.com"});
-    if (ascii.contains(each.getCodepoint())) {
+    if (ascii.contains(one)) {
       expect_pieces(raw, {raw});
     } else {
       expect_pieces(raw, {"li", "mention a" + one + ": @a" + one, ".cn"});
@@ -182,34 +198,31 @@ static void expect_one_mention(const std::string &name) {
   EXPECT(first.token.kind == comments_Token_mention && first.end == int64_t(1 + name.size()), name);
 }
 
-static void everyday_names_are_mentioned_whole() {
+TEST(everyday_names_are_mentioned_whole) {
   for (std::string name : {"二〇二四", "亨利Ⅷ", "မောင်မောင်", "ᨲᩣ", "佐々木", "प्रिया", "น้ำ"}) expect_one_mention(name);
 }
 
 // Unicode's list of what identifiers may hold says what's part of a word. It has a little punctuation
 // and a few symbols too, which a name needn't.
-static void a_name_holds_every_part_of_a_word_and_ends_at_a_space_or_sign() {
-  UErrorCode status = U_ZERO_ERROR;
-  icu::UnicodeSet word(u"[[:ID_Continue:]-[:P:]-[:S:]-[:No:]-[:DI:]]", status);
-  icu::UnicodeSet ends(u"[[:Z:][:P:][:S:]-[:Emoji_Modifier:]-[_＿\\-－·]]", status);
-  EXPECT(U_SUCCESS(status) && !word.isEmpty() && !ends.isEmpty(), "ICU's sets");
-  for (icu::UnicodeSetIterator each(word); each.next();) expect_one_mention("a" + utf8(each.getCodepoint()) + "b");
-  for (icu::UnicodeSetIterator each(ends); each.next();) {
-    std::string raw = "@a" + utf8(each.getCodepoint()) + "b";
+TEST(a_name_holds_every_part_of_a_word_and_ends_at_a_space_or_sign) {
+  for (const std::string &part : icu_set("[[:ID_Continue:]-[:P:]-[:S:]-[:No:]-[:DI:]]")) {
+    expect_one_mention("a" + part + "b");
+  }
+  for (const std::string &end : icu_set("[[:Z:][:P:][:S:]-[:Emoji_Modifier:]-[_＿\\-－·]]")) {
+    std::string raw = "@a" + end + "b";
     EXPECT(comments::pieces(Comment(tables, show, raw, 0).full()).front().end == 2, raw);
   }
 }
 
 // The proofs have their own list of the full-width forms, so this asks ICU for Unicode's.
-static void every_full_width_form_matches_its_ordinary_one() {
+TEST(every_full_width_form_matches_its_ordinary_one) {
   UErrorCode status = U_ZERO_ERROR;
   const icu::Normalizer2 *nfkc = icu::Normalizer2::getNFKCInstance(status);
-  icu::UnicodeSet forms(u"[[:Decomposition_Type=Wide:]-[［］]]", status);  // No name has a bracket.
-  EXPECT(U_SUCCESS(status) && !forms.isEmpty(), "ICU's full-width forms");
-  for (icu::UnicodeSetIterator each(forms); each.next();) {
+  EXPECT(U_SUCCESS(status), "ICU's normalizer");
+  for (const std::string &wide : icu_set("[[:Decomposition_Type=Wide:]-[［］]]")) {  // No name has a bracket.
     icu::UnicodeString decomposed;
-    nfkc->getRawDecomposition(each.getCodepoint(), decomposed);
-    std::string wide = utf8(each.getCodepoint()), ordinary = utf8(decomposed.char32At(0));
+    nfkc->getRawDecomposition(icu::UnicodeString::fromUTF8(wide).char32At(0), decomposed);
+    std::string ordinary = utf8(decomposed.char32At(0));
     for (const auto &[name, typed] : {std::pair(wide, ordinary), std::pair(ordinary, wide)}) {
       Comment comment(tables, comments::Show(tables, {{1, name, 2}}, {}), "[" + typed + "]", 0);
       EXPECT(comments::pieces(comment.full()).front().token.kind == comments_Token_emote, wide);
@@ -218,7 +231,7 @@ static void every_full_width_form_matches_its_ordinary_one() {
 }
 
 // The proofs take the tables' widths on trust, and so does the comparison with ICU.
-static void the_tables_give_the_usual_widths() {
+TEST(the_tables_give_the_usual_widths) {
   std::pair<std::string, int64_t> cases[] = {
       {"a", 1}, {"ｶ", 1}, {"e\u0301", 1}, {"a\u200d\ufe0f", 1}, {"好", 2}, {"Ａ", 2}, {"…", 2}, {"❤", 2},
       {"🇨", 2}, {"\u1112\u1161\u11ab", 2}, {"a🏽", 3}, {"⸺", 4}, {"⸻", 6}, {"\ufdfd", 20}};
@@ -226,13 +239,13 @@ static void the_tables_give_the_usual_widths() {
 }
 
 // ICU's rule for conjuncts depends on its version, so this one is written out.
-static void a_conjunct_is_kept_whole() {
+TEST(a_conjunct_is_kept_whole) {
   std::string raw = "क्षि好好";
   EXPECT(view(Comment(tables, show, raw, 4).trimmed().text) == "…", raw);
   EXPECT(view(Comment(tables, show, raw, 5).trimmed().text) == "क्षि…", raw);
 }
 
-static void mixed_comments_are_cut_as_icu_says() {
+TEST(mixed_comments_are_cut_as_icu_says) {
   const char *fragments[] = {"a", "好", "🇨", "🇳", "👩", "❤", "🏽", "\u200d", "\ufe0f", "\u0301", "\u0600",
                              "\u1100", "\u1161", "\u11a8", "가", "\u093e", "\u202e", "\n", "\xff", "\xe2\x80"};
   std::mt19937 random(1);
@@ -253,7 +266,7 @@ static std::string refusal(Build build) {
   return "";
 }
 
-static void bad_tables_and_emotes_throw() {
+TEST(bad_tables_and_emotes_throw) {
   auto of_range = [](comments::CharRange range) { return refusal([&] { comments::Tables({range}, {}); }); };
   EXPECT(of_range({2, 1, {}}) == "bad range at index 0", "a backward range");
   EXPECT(!of_range({1, 2, {99, 1, false}}).empty(), "an unknown category");
@@ -267,14 +280,14 @@ static void bad_tables_and_emotes_throw() {
   EXPECT(!of_emote({2, "\xff", 2}).empty(), "bad UTF-8");
 }
 
-static void empty_arguments_are_accepted() {
+TEST(empty_arguments_are_accepted) {
   comments::Tables no_tables({}, {});
   comments::Show no_show(no_tables, {}, {});
   EXPECT(comments::pieces(Comment(no_tables, no_show, std::string_view(), 10).trimmed()).empty(), "");
   EXPECT(view(Comment(no_tables, no_show, "#1\u202e[doge]", 4).trimmed().text) == "#1[…", "no tables");
 }
 
-static void threads_share_the_tables_and_the_show() {
+TEST(threads_share_the_tables_and_the_show) {
   std::vector<std::jthread> threads;
   for (int id = 0; id < 4; id++) {
     threads.emplace_back([id] {
@@ -291,7 +304,7 @@ static void threads_share_the_tables_and_the_show() {
 }
 
 // Any of these would take hours if its time grew with the square of its size.
-static void huge_comments_are_handled() {
+TEST(huge_comments_are_handled) {
   for (std::string_view part : {"[", "[a", "]", "0", "#", "#0", "@", "@a", "a", "a@", "好0", "#1", "[doge]", "🇨",
                                 "👩\u200d", "\u0301", "\u0600", "\u202e", "\xff", "\u1160", "\u1160#1", "1.",
                                 "#1\u1160.\u1160", "\u200d", "\ufe0f\u0301\u202e", "_", "_@", "_@a", "1\ufe0f",
@@ -306,7 +319,6 @@ static void huge_comments_are_handled() {
   }
 }
 
-static const comments::Show room_show(tables, {{1, "doge", 2}}, {3, 12});
 static const People room(tables, {{1, "主播"}, {1, "琦琦"}, {2, "小美"}, {3, "小美妈妈"}, {4, "Lily Wang"}, {5, "Tom"},
                                   {6, "小美❤"}, {7, "小美3"}, {8, "主播3号链接"}, {9, "小美[doge]"},
                                   {10, "【官方】客服"}, {11, "qq"}, {12, "qq.com"}, {13, "ＴＯＭ"}, {14, "小美👩"},
@@ -317,23 +329,23 @@ using Ids = std::vector<uint64_t>;
 static Ids notified(const Comment &comment) { return {comment.to_notify().begin(), comment.to_notify().end()}; }
 
 static void expect_among(const People &people, const std::string &raw, const std::vector<std::string> &expected,
-                         const Ids &ids, const comments::Show &in_show = room_show) {
+                         const Ids &ids, const comments::Show &in_show = show) {
   Comment comment(tables, in_show, people, raw, 40);
   EXPECT(describe(comment.full()) == expected && notified(comment) == ids, raw);
 }
 
-static void a_listed_name_is_found_in_any_form() {
+TEST(a_listed_name_is_found_in_any_form) {
   std::string raw = "@主播这个多少钱";
   expect_among(room, raw, {"person 1: @主播", "这个多少钱"}, {1});
   expect_among(room, "＠ｌｉｌｙ\u3000ＷＡＮＧ看看", {"person 4: ＠ｌｉｌｙ\u3000ＷＡＮＧ", "看看"}, {4});
   expect_among(room, "@[官方]客服在吗", {"person 10: @[官方]客服", "在吗"}, {10});
   expect_among(People(tables, {}), raw, {raw}, {});
 
-  Comment unlisted(tables, room_show, raw, 40);
+  Comment unlisted(tables, show, raw, 40);
   EXPECT(describe(unlisted.full()) == std::vector{"mention 主播这个多少钱: " + raw} && notified(unlisted).empty(), raw);
 }
 
-static void the_longest_name_of_whole_characters_wins() {
+TEST(the_longest_name_of_whole_characters_wins) {
   expect_among(room, "@小美妈妈好", {"person 3: @小美妈妈", "好"}, {3});
   expect_among(room, "@小美妈呀", {"person 2: @小美", "妈呀"}, {2});
   expect_among(room, "@小美❤\ufe0f来", {"person 6: @小美❤\ufe0f", "来"}, {6});
@@ -342,14 +354,14 @@ static void the_longest_name_of_whole_characters_wins() {
   expect_among(room, "@路人@主播", {"@路人", "person 1: @主播"}, {1});
 }
 
-static void part_of_a_word_or_an_address_is_nobody() {
+TEST(part_of_a_word_or_an_address_is_nobody) {
   for (std::string raw : {"@Tommy", "@Tom２", "@Tom\u1160my", "张三@qq.com"}) expect_among(room, raw, {raw}, {});
   expect_among(room, "@TOM你好", {"person 5: @TOM", "你好"}, {5});
   expect_among(room, "@小美35", {"person 2: @小美", "35"}, {2});
   expect_among(room, "@qq.com", {"person 12: @qq.com"}, {12});
 }
 
-static void part_of_a_word_with_accents_is_nobody() {
+TEST(part_of_a_word_with_accents_is_nobody) {
   People people(tables, {{1, "Tom"}, {2, "José"}, {3, "Nguy"}, {4, "小美"}, {5, "小美é"}});
   for (std::string raw : {"@Tomás", "@Josée", "@José２", "@Nguyễn", "@Tom\u1160ás"}) expect_among(people, raw, {raw}, {});
   expect_among(people, "@José好", {"person 2: @José", "好"}, {2});
@@ -358,7 +370,7 @@ static void part_of_a_word_with_accents_is_nobody() {
   expect_among(people, "#12é", {"product 12: #12", "é"}, {});
 }
 
-static void no_name_captures_an_emote_or_a_link() {
+TEST(no_name_captures_an_emote_or_a_link) {
   expect_among(room, "@小美3号链接", {"person 2: @小美", "product 3: 3号链接"}, {2});
   expect_among(room, "@主播3号链接", {"person 1: @主播", "product 3: 3号链接"}, {1});
   expect_among(room, "@小美[doge]", {"person 2: @小美", "emote 1: [doge]"}, {2});
@@ -369,10 +381,10 @@ static void no_name_captures_an_emote_or_a_link() {
   expect_among(room, "@小美[doge]", {"person 9: @小美[doge]"}, {9}, bare);
 }
 
-static void a_person_is_shown_whole_or_not_at_all_and_notified_once() {
+TEST(a_person_is_shown_whole_or_not_at_all_and_notified_once) {
   std::string raw = "谢谢@小美妈妈真好";
   for (int64_t width = 0; width <= 16; width++) {
-    Comment comment(tables, room_show, room, raw, width);
+    Comment comment(tables, show, room, raw, width);
     EXPECT(comment.full().width == 17 && notified(comment) == Ids{3}, raw);
     if (width >= 6) EXPECT(view(comment.trimmed().text) == (width < 15 ? "谢谢…" : "谢谢@小美妈妈…"), raw);
   }
@@ -381,7 +393,7 @@ static void a_person_is_shown_whole_or_not_at_all_and_notified_once() {
                {"person 2: @小美", "person 1: @琦琦", "person 5: @Tom", "person 1: @主播", "person 2: @小美"}, {2, 1, 5});
 }
 
-static void any_bytes_are_a_name_and_any_number_an_id() {
+TEST(any_bytes_are_a_name_and_any_number_an_id) {
   People odd(tables, {{20, ""}, {21, "  "}, {22, " \u202e阿花\n"}, {23, "a\xff"}});
   expect_among(odd, "@  ", {"@  "}, {});
   expect_among(odd, "@阿花好", {"person 22: @阿花", "好"}, {22});
@@ -390,10 +402,10 @@ static void any_bytes_are_a_name_and_any_number_an_id() {
   People laughing(tables, {{0, repeat("哈", 33)}, {UINT64_MAX, repeat("哈", 32)}});
   std::string raw = "@" + repeat("哈", 33);
   expect_among(laughing, raw, {"person 18446744073709551615: @" + repeat("哈", 32), "哈"}, {UINT64_MAX});
-  EXPECT(view(Comment(tables, room_show, laughing, raw, 40).trimmed().text) == "…", raw);
+  EXPECT(view(Comment(tables, show, laughing, raw, 40).trimmed().text) == "…", raw);
 }
 
-static void the_limits_of_a_list_in_the_readme_hold() {
+TEST(the_limits_of_a_list_in_the_readme_hold) {
   People people(tables, {{1, "主播"}, {2, "小美"}, {3, "主播这"}, {4, "Tom"}, {5, "Иван"}, {6, "小美 @主播"}});
   expect_among(people, "@Tom_2", {"person 4: @Tom", "_2"}, {4});
   expect_among(people, "@Иванов", {"person 5: @Иван", "ов"}, {5});
@@ -404,7 +416,7 @@ static void the_limits_of_a_list_in_the_readme_hold() {
 }
 
 // Each thread also replaces the list now and then, while the others may still be reading the old one.
-static void threads_share_a_list_and_replace_it() {
+TEST(threads_share_a_list_and_replace_it) {
   auto make = [](uint64_t id) { return std::make_shared<const People>(tables, std::vector<comments::Person>{{id, "小美"}}); };
   std::mutex mutex;
   std::pair<uint64_t, std::shared_ptr<const People>> latest = {0, make(0)};
@@ -426,7 +438,7 @@ static void threads_share_a_list_and_replace_it() {
 }
 
 // These would take hours if each name were tried, or a long one were followed to its end.
-static void huge_comments_are_handled_in_a_full_room() {
+TEST(huge_comments_are_handled_in_a_full_room) {
   std::vector<comments::Person> listed;
   for (uint64_t id = 0; id < 100000; id++) listed.push_back({id, "观众" + std::to_string(id)});
   std::string everyone;
@@ -448,15 +460,15 @@ static void huge_comments_are_handled_in_a_full_room() {
 
 static void expect_trimmed(const std::string &raw, int64_t max_width, const std::vector<std::string> &expected,
                            int64_t width) {
-  Comment comment(tables, room_show, raw, max_width);
+  Comment comment(tables, show, raw, max_width);
   EXPECT(describe(comment.trimmed()) == expected && comment.trimmed().width == width, raw);
   EXPECT(view(comment.full().text) == comments::clean(tables, raw), raw);
 }
 
-static void a_long_run_is_shortened_only_in_a_comment_that_is_too_wide() {
+TEST(a_long_run_is_shortened_only_in_a_comment_that_is_too_wide) {
   std::string question = repeat("哈", 30) + "3号链接还有吗";
   expect_trimmed(question, 40, {"哈哈哈", "product 3: 3号链接", "还有吗"}, 19);
-  EXPECT(Comment(tables, room_show, question, 40).full().width == 73, question);
+  EXPECT(Comment(tables, show, question, 40).full().width == 73, question);
 
   std::string laugh = repeat("哈", 20);
   expect_trimmed(laugh, 40, {laugh}, 40);
@@ -472,7 +484,7 @@ static void a_long_run_is_shortened_only_in_a_comment_that_is_too_wide() {
   expect_trimmed("18888888888", 10, {"1888"}, 4);
 }
 
-static void a_long_run_is_ten_of_one_visible_character_after_cleaning() {
+TEST(a_long_run_is_ten_of_one_visible_character_after_cleaning) {
   expect_trimmed(repeat("哈", 10) + "好看", 20, {"哈哈哈好看"}, 10);
   expect_trimmed(repeat("哈", 9) + "好看", 20, {repeat("哈", 9), "ellipsis: …"}, 20);
   expect_trimmed(repeat("\n", 50) + "你好", 40, {"   你好"}, 7);
@@ -489,9 +501,9 @@ static void a_long_run_is_ten_of_one_visible_character_after_cleaning() {
   for (const std::string &one : comments::icu_emoji()) expect_trimmed(repeat(one, 10), 19, {repeat(one, 3)}, 6);
 }
 
-static void shortening_changes_no_name_and_nobody_to_notify() {
+TEST(shortening_changes_no_name_and_nobody_to_notify) {
   std::string raw = repeat("6", 40) + "@主播" + repeat("!", 10);
-  Comment comment(tables, room_show, People(tables, {{1, "主播"}}), raw, 40);
+  Comment comment(tables, show, People(tables, {{1, "主播"}}), raw, 40);
   std::vector<std::string> expected = {"666", "person 1: @主播", "!!!"};
   EXPECT(describe(comment.trimmed()) == expected && notified(comment) == Ids{1}, raw);
 
@@ -500,7 +512,7 @@ static void shortening_changes_no_name_and_nobody_to_notify() {
 }
 
 // These would take hours if each run or piece cost a pass over the comment.
-static void huge_comments_are_shortened() {
+TEST(huge_comments_are_shortened) {
   const size_t count = 200000;
   const std::string chain = repeat("👩\u200d", count / 10) + "👩", nines = repeat("666666666#3 ", count);
   std::pair<std::string, std::string> cases[] = {
@@ -515,14 +527,14 @@ static void huge_comments_are_shortened() {
   }
 }
 
-static void an_invisible_on_its_end_leaves_a_link_or_an_emote_whole() {
+TEST(an_invisible_on_its_end_leaves_a_link_or_an_emote_whole) {
   const std::string link = "3号链接\ufe0f", emote = "[doge]\ufe0f", start = repeat("好看", 8) + "呀";
   expect_trimmed(link, 40, {"product 3: " + link}, 7);
   expect_trimmed("＃１２\u200c\u200d", 40, {"product 12: ＃１２\u200c\u200d"}, 6);
   expect_trimmed(emote + "好", 40, {"emote 1: " + emote, "好"}, 4);
   expect_pieces("#12\ufe0f号链接", {"product 12: #12\ufe0f", "号链接"});
 
-  EXPECT(Comment(tables, room_show, start + link, 40).full().width == 41, link);
+  EXPECT(Comment(tables, show, start + link, 40).full().width == 41, link);
   expect_trimmed(start + link, 40, {start, "ellipsis: …"}, 36);
   expect_trimmed(start + "呀" + emote + "好", 40, {start + "呀", "emote 1: " + emote, "好"}, 40);
 
@@ -537,21 +549,21 @@ static void an_invisible_on_its_end_leaves_a_link_or_an_emote_whole() {
 }
 
 // Unicode's own properties say what attaches to a character, and which of those can't be seen.
-static void only_what_is_unseen_may_be_attached_to_a_link_or_an_emote() {
-  UErrorCode status = U_ZERO_ERROR;
-  icu::UnicodeSet attached(u"[[:GCB=Extend:][:GCB=ZWJ:][:GCB=SpacingMark:]]", status), unseen(u"[:DI:]", status);
-  EXPECT(U_SUCCESS(status) && attached.containsSome(unseen), "ICU's sets");
+TEST(only_what_is_unseen_may_be_attached_to_a_link_or_an_emote) {
+  const std::set<std::string> attached = icu_set("[[:GCB=Extend:][:GCB=ZWJ:][:GCB=SpacingMark:]]");
+  const std::set<std::string> unseen = icu_set("[:DI:]");
+  EXPECT(std::ranges::any_of(attached, [&](const std::string &one) { return unseen.contains(one); }), "ICU's sets");
   std::pair<std::string, std::string> tokens[] = {
       {"emote 1: ", "[doge]"}, {"product 12: ", "#12"}, {"product 3: ", "3号链接"}};
-  for (icu::UnicodeSetIterator each(attached); each.next();) {
+  for (const std::string &one : attached) {
     for (const auto &[token, typed] : tokens) {
-      std::string raw = typed + utf8(each.getCodepoint());
-      expect_pieces(raw, {unseen.contains(each.getCodepoint()) ? token + raw : raw});
+      std::string raw = typed + one;
+      expect_pieces(raw, {unseen.contains(one) ? token + raw : raw});
     }
   }
 }
 
-static void an_emoticon_is_not_a_mention() {
+TEST(an_emoticon_is_not_a_mention) {
   for (std::string raw : {"好贵@_@", "＠＿＿＠", "@-@", "@·", "@_@好贵", "@_@_@好"}) expect_pieces(raw, {raw});
   expect_pieces("@_3号链接", {"@_", "product 3: 3号链接"});
   expect_pieces("@_@ @小美", {"@_@ ", "mention 小美: @小美"});
@@ -561,7 +573,7 @@ static void an_emoticon_is_not_a_mention() {
   expect_among(People(tables, {{1, "主播"}}), "@_@主播", {"@_", "person 1: @主播"}, {1});
 }
 
-static void a_comment_outlives_all_that_it_was_made_from() {
+TEST(a_comment_outlives_all_that_it_was_made_from) {
   const std::string typed = "＠小美 3号链接[doge]";
   std::vector<Comment> made;
   {
@@ -590,7 +602,7 @@ static void a_comment_outlives_all_that_it_was_made_from() {
   expect_intact(with_list, "person 7: ＠小美", {7});
 }
 
-static void an_emoji_sequence_that_is_not_utf8_throws_a_runtime_error() {
+TEST(an_emoji_sequence_that_is_not_utf8_throws_a_runtime_error) {
   try {
     comments::Tables({}, {"\xff"});
     EXPECT(false, "the byte 0xFF");
@@ -598,13 +610,13 @@ static void an_emoji_sequence_that_is_not_utf8_throws_a_runtime_error() {
   }
 }
 
-static void spaces_are_not_collapsed_or_stripped() {
+TEST(spaces_are_not_collapsed_or_stripped) {
   const std::string raw = " 好\r\n好 ", cleaned = " 好  好 ";
   EXPECT(comments::clean(tables, raw) == cleaned, raw);
   expect_trimmed(raw, 40, {cleaned}, 8);
 }
 
-static void emotes_may_share_an_id_and_a_product_may_be_zero() {
+TEST(emotes_may_share_an_id_and_a_product_may_be_zero) {
   const comments::Show own_show(tables, {{1, "doge", 2}, {1, "狗头", 4}}, {0});
   const std::string raw = "[doge]【狗头】#000", first = "emote 1: [doge]", second = "emote 1: 【狗头】";
   auto shown_at = [&](int64_t max_width) { return describe(Comment(tables, own_show, raw, max_width).trimmed()); };
@@ -617,81 +629,35 @@ static void emotes_may_share_an_id_and_a_product_may_be_zero() {
   EXPECT(pieces[0].width == 2 && pieces[1].width == 4 && pieces[2].width == 4, raw);
 }
 
-static void what_is_left_of_an_emoticon_or_a_mention_keeps_its_kind() {
+TEST(what_is_left_of_an_emoticon_or_a_mention_keeps_its_kind) {
   expect_trimmed("@" + repeat("_", 30) + "@好", 20, {"@___@好"}, 7);
   expect_trimmed("@___小美", 6, {"mention ___小美: @___", "ellipsis: …"}, 6);
 }
 
-static void an_invisible_stays_on_its_token_and_sets_its_character_apart_from_a_run() {
+TEST(an_invisible_stays_on_its_token_and_sets_its_character_apart_from_a_run) {
   expect_trimmed(repeat("哈", 30) + "[doge]\ufe0f", 40, {"哈哈哈", "emote 1: [doge]\ufe0f"}, 8);
   expect_trimmed("3号链接\ufe0f" + repeat("接", 9), 20, {"product 3: 3号链接\ufe0f", repeat("接", 5), "ellipsis: …"}, 19);
 }
 
-static void a_listed_name_ignores_no_invisible_but_the_emoji_selector() {
+TEST(a_listed_name_ignores_no_invisible_but_the_emoji_selector) {
   const People people(tables, {{1, "主播"}, {2, "Tom"}});
   expect_among(people, "@主播\ufe0f好", {"person 1: @主播\ufe0f", "好"}, {1});
   expect_among(people, "@主播\u200c好", {"@主播\u200c好"}, {});
 }
 
-static void what_is_taken_for_an_address_notifies_nobody_and_hides_no_link() {
+TEST(what_is_taken_for_an_address_notifies_nobody_and_hides_no_link) {
   const People people(tables, {{1, "主播"}, {2, "Tom"}});
   expect_among(people, "666@Tom.3号链接", {"666@Tom.", "product 3: 3号链接"}, {});
 }
 
-static void a_comma_does_not_join_digits_as_a_dot_does() { expect_pieces("#1,299包邮", {"product 1: #1", ",299包邮"}); }
+TEST(a_comma_does_not_join_digits_as_a_dot_does) { expect_pieces("#1,299包邮", {"product 1: #1", ",299包邮"}); }
 
-static void nothing_marks_a_shortened_price() { expect_trimmed("我出10000000000元买这件", 20, {"我出1000元买这件"}, 16); }
+TEST(nothing_marks_a_shortened_price) { expect_trimmed("我出10000000000元买这件", 20, {"我出1000元买这件"}, 16); }
 
-static void a_row_of_skin_tones_is_one_character_and_not_a_run() {
+TEST(a_row_of_skin_tones_is_one_character_and_not_a_run) {
   expect_trimmed(repeat("🏽", 30) + "问题", 40, {"ellipsis: …"}, 2);
 }
 
 int main() {
-  every_emoji_is_kept_whole();
-  cleaning_changes_no_emoji();
-  every_code_point_is_cleaned_and_cut_as_icu_says();
-  everyday_writing_is_left_alone();
-  a_character_keeps_only_eight_joiners();
-  a_price_or_a_date_is_not_a_link();
-  the_limits_in_the_readme_hold();
-  an_email_address_is_told_from_a_mention();
-  a_mailbox_may_be_in_any_script_but_a_domain_is_ascii();
-  a_name_holds_every_part_of_a_word_and_ends_at_a_space_or_sign();
-  everyday_names_are_mentioned_whole();
-  every_full_width_form_matches_its_ordinary_one();
-  the_tables_give_the_usual_widths();
-  a_conjunct_is_kept_whole();
-  mixed_comments_are_cut_as_icu_says();
-  bad_tables_and_emotes_throw();
-  empty_arguments_are_accepted();
-  threads_share_the_tables_and_the_show();
-  huge_comments_are_handled();
-  a_listed_name_is_found_in_any_form();
-  the_longest_name_of_whole_characters_wins();
-  part_of_a_word_or_an_address_is_nobody();
-  part_of_a_word_with_accents_is_nobody();
-  no_name_captures_an_emote_or_a_link();
-  a_person_is_shown_whole_or_not_at_all_and_notified_once();
-  any_bytes_are_a_name_and_any_number_an_id();
-  the_limits_of_a_list_in_the_readme_hold();
-  threads_share_a_list_and_replace_it();
-  huge_comments_are_handled_in_a_full_room();
-  a_long_run_is_shortened_only_in_a_comment_that_is_too_wide();
-  a_long_run_is_ten_of_one_visible_character_after_cleaning();
-  shortening_changes_no_name_and_nobody_to_notify();
-  huge_comments_are_shortened();
-  an_invisible_on_its_end_leaves_a_link_or_an_emote_whole();
-  only_what_is_unseen_may_be_attached_to_a_link_or_an_emote();
-  an_emoticon_is_not_a_mention();
-  a_comment_outlives_all_that_it_was_made_from();
-  an_emoji_sequence_that_is_not_utf8_throws_a_runtime_error();
-  spaces_are_not_collapsed_or_stripped();
-  emotes_may_share_an_id_and_a_product_may_be_zero();
-  what_is_left_of_an_emoticon_or_a_mention_keeps_its_kind();
-  an_invisible_stays_on_its_token_and_sets_its_character_apart_from_a_run();
-  a_listed_name_ignores_no_invisible_but_the_emoji_selector();
-  what_is_taken_for_an_address_notifies_nobody_and_hides_no_link();
-  a_comma_does_not_join_digits_as_a_dot_does();
-  nothing_marks_a_shortened_price();
-  a_row_of_skin_tones_is_one_character_and_not_a_run();
+  for (auto test : all_tests) test();
 }
