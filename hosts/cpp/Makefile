@@ -8,6 +8,12 @@ all: $(DIST)/overlay $(DIST)/tests $(DIST)/memory_tests $(DIST)/memory_tests_wit
 $(DIST)/%: %.cpp $(wildcard *.hpp) $(LIBRARY)
 	$(CXX) $(CXXFLAGS) $< $(LIBRARY) -licuuc -pthread -o $@
 
+$(DIST)/tests: $(patsubst tests/%.cpp,$(DIST)/tests_%.o,$(wildcard tests/*.cpp)) $(LIBRARY)
+	$(CXX) $^ -licuuc -pthread -o $@
+
+$(DIST)/tests_%.o: tests/%.cpp $(wildcard *.hpp tests/*.hpp) $(DIST)/c/libcomments.a
+	$(CXX) $(CXXFLAGS) -c $< -o $@
+
 $(DIST)/%.o: $(DIST)/c/%.c $(DIST)/c/libcomments.a
 	$(CC) -O2 -c $< -o $@
 
