@@ -3,11 +3,7 @@
 set -eu
 
 stet build --lib c comments.stet -o dist/c
-make -s -j4 -C hosts/cpp
-
-dist/tests
-dist/memory_tests
-dist/memory_tests_without_spans
+make -s -j4 -C hosts/cpp demo check
 
 printf '%s\n' '＠小美 ３号链接还有吗【比心】#99 🇨🇳🇨🇳' '太好看了买买买买买买买买买买买买买 #12 冲冲冲' \
   '太好看了买它买它买它买它买它买它买 #12 冲冲冲' | dist/overlay 38 > dist/overlay.txt

@@ -1,27 +1,41 @@
-# Builds the C++ programs in dist/, against the library that's been built in dist/c.
+# Builds the C++ programs in dist/, against the library that's been built in dist/c. By itself, make
+# builds just the demo.
 DIST := ../../dist
 CXXFLAGS := -std=c++20 -O2 -Wall -Wextra -Werror -isystem $(DIST)/c
-LIBRARY := $(DIST)/comments_rt.o $(DIST)/comments_try.o $(DIST)/c/libcomments.a
+LDLIBS := -licuuc -pthread
+HEADERS := $(wildcard *.hpp)
 
-all: $(DIST)/overlay $(DIST)/tests $(DIST)/memory_tests $(DIST)/memory_tests_without_spans
+# A program links the library, and the runtime that it gets its memory from.
+LIBRARY := $(DIST)/comments_try.o $(DIST)/c/libcomments.a
+RUNTIME := $(DIST)/comments_rt.o
 
-$(DIST)/%: %.cpp $(wildcard *.hpp) $(LIBRARY)
-	$(CXX) $(CXXFLAGS) $< $(LIBRARY) -licuuc -pthread -o $@
+demo: $(DIST)/overlay
 
-$(DIST)/tests: $(patsubst tests/%.cpp,$(DIST)/tests_%.o,$(wildcard tests/*.cpp)) $(LIBRARY)
-	$(CXX) $^ -licuuc -pthread -o $@
+# Builds and runs the three test programs, side by side if make is given -j.
+check: run_tests run_memory_tests run_memory_tests_without_spans
 
-$(DIST)/tests_%.o: tests/%.cpp $(wildcard *.hpp tests/*.hpp) $(DIST)/c/libcomments.a
-	$(CXX) $(CXXFLAGS) -c $< -o $@
+run_%: $(DIST)/%
+	$<
+
+$(DIST)/%: %.cpp $(HEADERS) $(RUNTIME) $(LIBRARY)
+	$(CXX) $(CXXFLAGS) $< $(RUNTIME) $(LIBRARY) $(LDLIBS) -o $@
 
 $(DIST)/%.o: $(DIST)/c/%.c $(DIST)/c/libcomments.a
 	$(CC) -O2 -c $< -o $@
 
-# A heap cuts small blocks from larger spans. Without those, a test can refuse each block.
-$(DIST)/memory_tests_without_spans: memory_tests.cpp $(wildcard *.hpp) $(DIST)/without_spans.o $(LIBRARY)
-	$(CXX) $(CXXFLAGS) $< $(filter-out %_rt.o %pp,$^) -licuuc -pthread -o $@
+$(DIST)/tests: $(patsubst tests/%.cpp,$(DIST)/tests_%.o,$(wildcard tests/*.cpp)) $(RUNTIME) $(LIBRARY)
+	$(CXX) $^ $(LDLIBS) -o $@
 
-$(DIST)/without_spans.o: $(DIST)/c/comments_rt.c $(DIST)/c/libcomments.a
+$(DIST)/tests_%.o: tests/%.cpp tests/fixtures.hpp $(HEADERS) $(DIST)/c/libcomments.a
+	$(CXX) $(CXXFLAGS) -c $< -o $@
+
+# A heap cuts small blocks from larger spans. This program has a runtime without those in place of
+# the usual one, so that a test can refuse each block.
+$(DIST)/memory_tests_without_spans: memory_tests.cpp $(HEADERS) $(DIST)/rt_without_spans.o $(LIBRARY)
+	$(CXX) $(CXXFLAGS) $< $(DIST)/rt_without_spans.o $(LIBRARY) $(LDLIBS) -o $@
+
+$(DIST)/rt_without_spans.o: $(DIST)/c/comments_rt.c $(DIST)/c/libcomments.a
 	$(CC) -O2 -Dcomments_WITHOUT_SPANS -c $< -o $@
 
+.PHONY: demo check
 .SECONDARY:
