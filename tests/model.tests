@@ -18,7 +18,11 @@ const mentions = "@|＠|a|Ｂ|é|好|_|.| |@a|@好|@_"
 const emotes = "[|]|【|】|doge|比心|[doge]|【比心】"
 const emoji = "🇨|🇳|🇨🇳|👍|🏽|{family}|\u{200d}|\u{fe0f}\u{20e3}"
 const clutter = "\u{301}|\u{301}\u{301}\u{301}|\u{1161}|\u{93e}|\u{202e}|\u{200b}|\n"
-const seven_invisibles = "\u{200c}\u{fe0f}\u{e0067}\u{e007f}\u{200d}\u{200d}\u{200d}"
+
+const invisible_chars: List<Char> = "\u{200c}\u{fe0f}\u{e0067}\u{e007f}\u{200d}".char_list()
+
+// This is one short of what cleaning keeps, so its neighbors can take it to the limit or past it.
+const seven_invisibles: Text = Text.from_chars(invisible_chars) + "\u{200d}\u{200d}"
 
 const fragments: List<Text> =
   parts("{links}|{mentions}|{emotes}|{emoji}|{clutter}|{seven_invisibles}")
@@ -143,29 +147,23 @@ fn plain_cluster(host: Host, typed: Text) -> PlainCluster {
   }
 }
 
-fn PlainCluster.is_alphanumeric(self) -> Bool {
-  @base.get(0) is some(byte) and (byte.is_letter() or byte.is_digit())
+fn is_ascii_alphanumeric(cluster: PlainCluster) -> Bool {
+  cluster.base.get(0) is some(byte) and (byte.is_letter() or byte.is_digit())
 }
 
-fn PlainCluster.is_in_word(self) -> Bool {
-  @is_alphanumeric()
-    or (("\u{c0}" <= @base <= "\u{24f}" or "\u{1e00}" <= @base <= "\u{1eff}")
-      and @base is not "×" | "÷")
+fn is_latin_alphanumeric(cluster: PlainCluster) -> Bool {
+  is_ascii_alphanumeric(cluster)
+    or (("\u{c0}" <= cluster.base <= "\u{24f}" or "\u{1e00}" <= cluster.base <= "\u{1eff}")
+      and cluster.base is not "×" | "÷")
 }
 
 fn at(clusters: [PlainCluster], index: Int) -> PlainCluster {
   clusters.get(index) else PlainCluster {}
 }
 
-// What a viewer sees beside a number is the nearest character that takes any room.
-fn touches_alphanumeric(outward: [PlainCluster]) -> Bool {
-  outward.first_where(next => next.has_width or next.is_alphanumeric()) is some(nearest)
-    and nearest.is_alphanumeric()
-}
-
-fn touches_word(outward: [PlainCluster]) -> Bool {
-  outward.first_where(next => next.has_width or next.is_in_word()) is some(nearest)
-    and nearest.is_in_word()
+// What a viewer sees beside a number or a name is the nearest character that takes any room.
+fn touches(outward: [PlainCluster], matches: fn(PlainCluster) -> Bool) -> Bool {
+  outward.first_where(next => next.has_width or matches(next)) is some(nearest) and matches(nearest)
 }
 
 // Reading outward from a number, a viewer sees a dot and then a digit.
@@ -190,16 +188,18 @@ fn seen_text(clusters: [PlainCluster]) -> Text {
   text_of(clusters[..last]) + clusters[last].seen
 }
 
-fn plain_product(host: Host, clusters: [PlainCluster], start: Int, end: Int) -> Token? {
+fn plain_link(host: Host, clusters: [PlainCluster], start: Int, end: Int) -> Token? {
   seen = seen_text(clusters[start..end])
   digits = seen.trim_prefix("#").trim_suffix("号链接")
   number = try digits.to_u64()
   if digits == seen or seen.char_count() != end - start { return none }
-  if not seen.starts_with("#") and touches_alphanumeric(clusters[..start].reversed()) {
+  if not seen.starts_with("#") and touches(clusters[..start].reversed(), is_ascii_alphanumeric) {
     return none
   }
 
-  if not seen.ends_with("号链接") and touches_alphanumeric(clusters[end..]) { return none }
+  if not seen.ends_with("号链接") and touches(clusters[end..], is_ascii_alphanumeric) {
+    return none
+  }
 
   before = clusters[..start + seen.count("#")]
   after = clusters[end - 3 * seen.count("号链接")..]
@@ -217,7 +217,7 @@ fn plain_emote(host: Host, clusters: [PlainCluster]) -> Token? {
 // Returns the longest emote or link that starts at a character, and where it ends.
 fn plain_emote_or_link(host: Host, clusters: [PlainCluster], start: Int) -> (Token, Int)? {
   for end in reverse start + 1..clusters.size + 1 {
-    found = plain_emote(host, clusters[start..end]) else plain_product(host, clusters, start, end)
+    found = plain_emote(host, clusters[start..end]) else plain_link(host, clusters, start, end)
     if found is some(token) { return (token, end) }
   }
 
@@ -256,7 +256,7 @@ fn plain_mention(host: Host, clusters: [PlainCluster], start: Int) -> (Token, In
   is_email = (before.is_letter or before.text is "_" | "-" | "+")
     and name.size == name.char_count()
     and at(clusters, end).text == "."
-    and at(clusters, end + 1).is_alphanumeric()
+    and is_ascii_alphanumeric(at(clusters, end + 1))
   if end > start + 1 and is_email { return none }
   if host.people is some(listed) { return plain_person(host, listed, clusters, start) }
   if end == start + 1 { none } else { (:mention(name), end) }
@@ -274,7 +274,8 @@ fn plain_person(
   taken = in_emotes_and_links(host, clusters)
   for end in reverse start + 2..min(start + 33, clusters.size) + 1 {
     if taken.any(i => start <= i < end) { continue }
-    if touches_word(clusters[..end].reversed()) and touches_word(clusters[end..]) { continue }
+    sides = [clusters[..end].reversed(), copy clusters[end..]]
+    if sides.all(outward => touches(outward, is_latin_alphanumeric)) { continue }
 
     typed = comparable(text_of(clusters[start + 1..end]))
     for person in listed {
@@ -394,7 +395,8 @@ fn plain_to_notify(units: [Unit]) -> List<u64> {
   ids
 }
 
-fn check_at_every_width(raw: Str) {
+// Compares the library with the plain version at every width, without a list of people.
+fn compare_under_sample_host(raw: Str) {
   units = plain_units(sample_host, plain_clean(sample_host, raw))
   for max_width in 0..=plain_line(units).width {
     comment = tokenize(samples.tables, sample_show, raw, max_width)
@@ -406,10 +408,10 @@ fn check_at_every_width(raw: Str) {
 type Fragments = List<Fragment> where it.size <= 16
 
 test "generated comments agree with the plain version" (typed: Fragments) {
-  check_at_every_width(words(typed))
+  compare_under_sample_host(words(typed))
 }
 
-type Invisible = Int where 0 <= it < 5
+type Invisible = Int where 0 <= it < invisible_chars.size
 type Invisibles = List<Invisible> where 1 <= it.size <= 10
 
 // What a viewer can tell of each piece.
@@ -420,10 +422,10 @@ test "invisibles on the end of every emote and link change nothing that's seen" 
   typed: Fragments,
   attached: Invisibles,
 ) {
-  invisibles = Text.from_chars(attached.map(i => seven_invisibles.char_list()[i]))
+  padding = Text.from_chars(attached.map(i => invisible_chars[i]))
   line = tokenize(samples.tables, sample_show, words(typed), 0).full
   padded = line.pieces.map(piece => {
-    ending = if piece.token is :emote(_) | :product(_) { invisibles } else { "" }
+    ending = if piece.token is :emote(_) | :product(_) { padding } else { "" }
     line.text[piece.start..piece.end] + ending
   })
 
@@ -434,7 +436,7 @@ test "every three fragments in a row agree with the plain version" {
   set_time_limit(120s)
   for a in fragments {
     for b in fragments {
-      for c in fragments { check_at_every_width(a + b + c) }
+      for c in fragments { compare_under_sample_host(a + b + c) }
     }
   }
 }
@@ -457,7 +459,7 @@ test "every ASCII character, in either form, agrees with the plain version aroun
         "{c}doge]",
         "[doge{c}",
       ] {
-        check_at_every_width(raw)
+        compare_under_sample_host(raw)
       }
     }
   }
@@ -569,15 +571,18 @@ fn Host.make_show(edit self, tables: Tables) -> Show {
   Show.new(tables, @emotes, @products)
 }
 
-fn check_with_own_host(typed: [Part], ellipsis: Traits, has_list: Bool = false) {
+// Makes a comment and its host from the same parts, and compares the two versions on those.
+fn compare_under_generated_host(typed: [Part], ellipsis: Traits, has_list: Bool = false) {
   var host = copy sample_host, raw = ""
   if has_list { host.people = List<Person>() }
   host.changed['…'] = ellipsis
   for part in typed { raw.add(host.add(part)) }
-  check_with_host(host, raw)
+  compare_under_given_host(host, raw)
 }
 
-fn check_with_host(take host: Host, raw: Str) {
+// Builds the library's tables, show and any list from the host's data, and compares the two
+// versions.
+fn compare_under_given_host(take host: Host, raw: Str) {
   ellipsis = host.traits('…')
   names = (host.people else []).map(person => person.name.utf8_lossy()).join(" ")
   all_text = raw + names + host.emotes.map(emote => emote.name).join("") + "[]… "
@@ -604,11 +609,11 @@ fn check_with_host(take host: Host, raw: Str) {
 }
 
 test "generated tables and shows agree with the plain version" (typed: Parts, ellipsis: Traits) {
-  check_with_own_host(typed, ellipsis)
+  compare_under_generated_host(typed, ellipsis)
 }
 
 test "generated lists of people agree with the plain version" (typed: Parts, ellipsis: Traits) {
-  check_with_own_host(typed, ellipsis, has_list: true)
+  compare_under_generated_host(typed, ellipsis, has_list: true)
 }
 
 test "every two fragments after an @, with each start of them listed, agree with the plain version" {
@@ -620,7 +625,7 @@ test "every two fragments after an @, with each start of them listed, agree with
   for a in 0..fragments.size {
     for b in 0..fragments.size {
       typed: Parts = [:plain([letter]), :mention([a, b], listings), :plain([letter])]
-      check_with_own_host(typed, sample_host.traits('…'), has_list: true)
+      compare_under_generated_host(typed, sample_host.traits('…'), has_list: true)
     }
   }
 }
@@ -631,7 +636,7 @@ test "every Latin letter, and those around them, agrees with the plain version b
     c = Char.of(u32(code)) else panic("it's a character")
     var host = copy sample_host
     host.people = ["a", "{c}"].map(name => Person { id: u64(name.size), name: name.bytes })
-    check_with_host(host, "@a{c} @{c}a #1{c}3号链接")
+    compare_under_given_host(host, "@a{c} @{c}a #1{c}3号链接")
   }
 }
 
@@ -651,7 +656,7 @@ test "a run in or beside any token agrees with the plain version" {
         host.people = names.map(name => Person { id: u64(name.size), name: name.bytes })
       }
 
-      check_with_host(host, raw + raw)
+      compare_under_given_host(host, raw + raw)
     }
   }
 }
@@ -663,7 +668,7 @@ test "any fragment may have any category, with or without a width" {
     for category in Category.all {
       for (width, is_letter) in [(0, false), (1, true), (255, false)] {
         traits = Traits { category, width: u8(width), is_letter }
-        check_with_own_host([:plain([mention]), :pile(i, traits), :link(7, :hash)], traits)
+        compare_under_generated_host([:plain([mention]), :pile(i, traits), :link(7, :hash)], traits)
       }
     }
   }
@@ -676,7 +681,10 @@ test "what's attached to any character of an emote or a link may have any traits
     var host = copy sample_host
     host.changed['~'] = traits
     for attached in ["~", "\u{fe0f}~", "~\u{fe0f}"] {
-      check_with_host(host, Text.from_chars(typed[..i]) + attached + Text.from_chars(typed[i..]))
+      compare_under_given_host(
+        host,
+        Text.from_chars(typed[..i]) + attached + Text.from_chars(typed[i..]),
+      )
     }
   }
 }
